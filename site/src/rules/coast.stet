@@ -1,0 +1,82 @@
+// The shore of an island, and where a swinging ruler crosses it.
+//
+// Every distance is a whole number of hundredths of a mile, so that the rules compare and add them
+// exactly. A place on the shore is named by how far along it is from the starting flag.
+import ./point { Point }
+
+pub const mile = 100
+
+// A closed line through `corners`. Nothing changes a Coast once it has been made.
+pub type Coast {
+  pub readonly corners: List<Point>,
+  // How far along the shore each corner is.
+  places: List<Int>,
+  pub readonly length: Int,
+}
+  claim @length > 0
+
+pub fn Coast.new(take corners: List<Point>) -> Coast {
+  require corners.size >= 3
+
+  var places = List<Int>(), length = 0
+  for i, corner in corners {
+    places.push(length)
+
+    // A side is rounded up, so that going one unit along it never moves a point by more than one.
+    length += corner.distance_to(corners[(i + 1) % corners.size]).ceil().to_int_clamped(low: 1)
+  }
+
+  Coast { corners, places, length }
+}
+
+// A place past the end of the shore is on the next time round.
+pub fn Coast.point_at(self, place: Int) -> Point {
+  along = place.floor_mod(@length)
+  side = @places.partition_point(start => start <= along) - 1
+  (start, end) = (@places[side], @places.get(side + 1) else @length)
+  share = F64(along - start) / F64(end - start)
+  @corners[side].toward(@corners[(side + 1) % @corners.size], share)
+}
+
+// The distance between two places as the crow flies.
+pub fn Coast.span(self, from: Int, to: Int) -> Int {
+  claim result >= 0
+
+  @point_at(from).distance_to(@point_at(to)).round().to_int_clamped(low: 0)
+}
+
+// The first place in `start..end` that's exactly one ruler from `pivot`.
+pub fn Coast.first_crossing(self, pivot: Int, ruler: Int, start: Int, end: Int) -> Int? {
+  claim if result is some(place) { start <= place < end and @span(pivot, place) == ruler }
+
+  var place = start
+  while place < end {
+    // The shore can't reach the circle in less than its distance from it, so that much is skipped.
+    miss = (@span(pivot, place) - ruler).abs()
+    if miss == 0 { return place }
+    place += miss
+  }
+
+  none
+}
+
+// Where a ruler that swings around `pivot` crosses the shore, in the order that a walker would meet
+// them. Crossings that are too close together to aim at count as one.
+pub fn Coast.crossings(self, pivot: Int, ruler: Int) -> List<Int> {
+  var found = List<Int>(), start = pivot
+  while @first_crossing(pivot, ruler, start, pivot + @length) is some(place) {
+    found.push(place % @length)
+    start = place + ruler / 3 + 1
+  }
+
+  found
+}
+
+// The line of the shore from one place to a later one.
+pub fn Coast.between(self, from: Int, to: Int) -> List<Point> {
+  require 0 <= from <= to <= @length
+
+  first = @places.partition_point(place => place <= from)
+  end = @places.partition_point(place => place < to)
+  [@point_at(from)] + @corners[first..max(first, end)] + [@point_at(to)]
+}
