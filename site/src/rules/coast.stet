@@ -13,13 +13,15 @@ pub type Coast {
   places: List<Int>,
   pub readonly length: Int,
 }
-  claim @length > 0
+  claim @length > 0 and @places.size == @corners.size and @places.first() == 0
 
 pub fn Coast.new(take corners: List<Point>) -> Coast {
   require corners.size >= 3
 
   var places = List<Int>(), length = 0
   for i, corner in corners {
+    invariant places.size == i and (if i == 0 { length == 0 } else { places[0] == 0 })
+
     places.push(length)
 
     // A side is rounded up, so that going one unit along it never moves a point by more than one.

@@ -1,0 +1,104 @@
+// One walk of the dividers around the island: which steps are accepted, and how long it comes to.
+import ./coast { Coast }
+
+// `stretch` is the most shore that one step may pass over.
+pub data Reach { ruler: Int, stretch: Int } where ruler > 0 and stretch > 0
+
+pub type Verdict = accepted | behind | too_far | off_the_ruler
+
+pub type Lap {
+  pub readonly coast: Frozen<Coast>,
+  pub readonly reach: Reach,
+  // Each place where a point has been planted, beginning with the flag.
+  pub readonly stops: List<Int>,
+  // The straight line from the last stop back to the flag, once the lap has closed.
+  pub readonly gap: Int?,
+}
+  claim @stops.first() == 0
+  // Nobody is paid twice for the same shore, by turning back or by going on past the flag.
+  claim every i in 1..@stops.size { @stops[i - 1] < @stops[i] }
+  claim every stop in @stops { 0 <= stop < @coast.length }
+  // Every step is one ruler long, and passes over no more than the allowed stretch.
+  claim every i in 1..@stops.size { @coast.span(@stops[i - 1], @stops[i]) == @reach.ruler }
+  claim every i in 1..@stops.size { @stops[i] - @stops[i - 1] <= @reach.stretch }
+  // The closing gap is the true distance home, and is held to the same limits as a step.
+  claim if @gap is some(gap) {
+    gap == @coast.span(@stops[@stops.size - 1], 0)
+      and 0 <= gap <= @reach.ruler
+      and @coast.length - @stops[@stops.size - 1] <= @reach.stretch
+  }
+
+pub fn Lap.new(take coast: Frozen<Coast>, reach: Reach) -> Lap {
+  Lap { coast, reach, stops: [0], gap: none }
+}
+
+// The place where the fixed point stands.
+pub fn Lap.pivot(self) -> Int { @stops[@stops.size - 1] }
+
+pub fn Lap.steps(self) -> Int { @stops.size - 1 }
+
+pub fn Lap.is_closed(self) -> Bool { @gap is not none }
+
+// A lap that's still open has no gap to add.
+pub fn Lap.length(self) -> Int {
+  claim result == (@stops.size - 1) * @reach.ruler + (@gap else 0)
+
+  // Nobody is paid for more or less than the outline that they drew.
+  claim if @is_closed() {
+    result == outline_length(self, @steps()) + @coast.span(@pivot(), 0)
+  }
+
+  proof each_side_is_a_ruler(self, @steps())
+  @steps() * @reach.ruler + (@gap else 0)
+}
+
+pub fn Lap.crossings(self) -> List<Int> { @coast.crossings(@pivot(), @reach.ruler) }
+
+pub fn Lap.judge(self, place: Int) -> Verdict {
+  claim (result == :accepted)
+    == (@pivot() < place < @coast.length
+      and place - @pivot() <= @reach.stretch
+      and @coast.span(@pivot(), place) == @reach.ruler)
+
+  if place <= @pivot() or place >= @coast.length { return :behind }
+  if @coast.span(@pivot(), place) != @reach.ruler { return :off_the_ruler }
+  ahead = place - @pivot()
+  if ahead <= @reach.stretch { return :accepted }
+
+  // Early in a lap, the shore just behind the flag is also most of a lap ahead.
+  if ahead > @coast.length / 2 { :behind } else { :too_far }
+}
+
+// Moves the dividers to `place` if that's accepted. The lap closes once the flag is in reach.
+pub fn Lap.step_to(edit self, place: Int) -> Verdict {
+  proved require not @is_closed()
+  claim result == (old self).judge(place)
+  claim if result == :accepted { @stops == old @stops + [place] } else { identical(self, old self) }
+  claim identical(@coast, old @coast) and @reach == old @reach
+  claim if result == :accepted {
+    @is_closed()
+      == (@coast.span(place, 0) <= @reach.ruler and @coast.length - place <= @reach.stretch)
+  }
+
+  verdict = @judge(place)
+  if verdict != :accepted { return verdict }
+
+  gap = @coast.span(place, 0)
+  is_home = gap <= @reach.ruler and @coast.length - place <= @reach.stretch
+  @stops.push(place)
+  if is_home { @gap = gap }
+  verdict
+}
+
+// The first `count` sides of a lap's outline, each measured on the chart.
+spec fn outline_length(lap: Lap, count: Int) -> Int {
+  if count <= 0 or count >= lap.stops.size { return 0 }
+  outline_length(lap, count - 1) + lap.coast.span(lap.stops[count - 1], lap.stops[count])
+}
+
+proof fn each_side_is_a_ruler(lap: Lap, count: Int) {
+  require 0 <= count < lap.stops.size
+  claim outline_length(lap, count) == count * lap.reach.ruler
+
+  if count > 0 { each_side_is_a_ruler(lap, count - 1) }
+}
