@@ -15,3 +15,6 @@ pub fn inlet() -> Coast {
     (0, 0), (300, 0), (300, 600), (500, 600), (500, 0), (1000, 0), (1000, 1000), (0, 1000),
   ])
 }
+
+// A square that's large enough for a whole survey, with sides of 96 miles.
+pub fn wide_square() -> Coast { coast_through([(0, 0), (9600, 0), (9600, 9600), (0, 9600)]) }

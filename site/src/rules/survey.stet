@@ -1,0 +1,111 @@
+// The whole commission: four laps of one coast, with a day for each and one day to spare.
+import ./coast { Coast, mile }
+import ./lap { Lap, Verdict }
+import ./terms { Terms }
+
+pub const lap_count = 4
+pub const day_count = 5
+pub const first_ruler = 32 * mile
+
+// A day ends with its lap on the chart, or with the surveyor caught out in the dark.
+pub type Stage = walking | home | benighted
+
+pub type Survey {
+  pub readonly coast: Frozen<Coast>,
+  // The laps that have closed, which include today's once it has.
+  pub readonly charted: List<Lap>,
+  pub readonly lap: Lap,
+  pub readonly day: Int,
+  // How many presses today's light is good for, and how many have been made.
+  pub readonly daylight: Int,
+  pub readonly presses: Int,
+}
+  // There's at most one lap a day, and the commission is never overrun.
+  claim 1 <= @day <= day_count and @charted.size <= min(@day, lap_count)
+  claim if not @lap.is_closed() { @charted.size < min(@day, lap_count) }
+  // The coast never changes between laps.
+  claim identical(@lap.coast, @coast)
+  claim every lap in @charted { identical(lap.coast, @coast) }
+  // Only a lap that has closed is on the chart, and each of those halves the ruler.
+  claim every lap in @charted { lap.is_closed() }
+  claim every i, lap in @charted { lap.reach.ruler == ruler_after(i) }
+  claim if @lap.is_closed() { identical(@charted.last(), some(@lap)) }
+  claim if not @lap.is_closed() { @lap.reach.ruler == ruler_after(@charted.size) }
+  // Every step is paid for in daylight, and none is taken after dark.
+  claim @lap.steps() <= @presses <= @daylight
+
+// The ruler once some number of laps have closed.
+pub fn ruler_after(laps: Int) -> Int {
+  require 0 <= laps <= lap_count
+
+  first_ruler >> laps
+}
+
+claim every laps in 0..lap_count { ruler_after(laps + 1) * 2 == ruler_after(laps) }
+
+pub fn Survey.new(take coast: Coast) -> Survey {
+  claim result.charted.is_empty() and result.stage() == :walking
+
+  shared = Frozen.of(coast)
+  terms = Terms(shared, first_ruler)
+  lap = Lap(shared, terms.reach)
+  Survey { coast: shared, charted: [], lap, day: 1, daylight: terms.daylight, presses: 0 }
+}
+
+pub fn Survey.light_left(self) -> Int { @daylight - @presses }
+
+pub fn Survey.stage(self) -> Stage {
+  if @lap.is_closed() { return :home }
+  if @presses < @daylight { :walking } else { :benighted }
+}
+
+pub fn Survey.is_over(self) -> Bool {
+  @stage() != :walking and (@charted.size == lap_count or @day == day_count)
+}
+
+// Tries to plant the free point at `place`. A slip takes as long as a step. Once the day has ended,
+// a press does nothing and has no verdict.
+pub fn Survey.plant(edit self, place: Int) -> Verdict? {
+  claim if old @stage() == :walking {
+    result == (old @lap).judge(place) and @presses == old @presses + 1
+  } else {
+    result is none and identical(self, old self)
+  }
+
+  claim @lap.stops == if result == :accepted { old @lap.stops + [place] } else { old @lap.stops }
+  claim identical(@coast, old @coast) and @day == old @day and @daylight == old @daylight
+
+  // What's on the chart stays there.
+  claim @charted.size >= old @charted.size
+  claim every i, lap in old @charted { identical(@charted[i], lap) }
+
+  // A lap is paid for once, on the step that closes it.
+  claim @pay()
+    == old @pay() + if result == :accepted and @lap.is_closed() { @lap.length() } else { 0 }
+
+  if @stage() != :walking { return none }
+  @presses += 1
+  verdict = @lap.step_to(place)
+  if @lap.is_closed() { @charted.push(@lap) }
+  verdict
+}
+
+// Starts the next lap from the flag. One that the dark cut short is walked again.
+pub fn Survey.begin_next_day(edit self) {
+  claim identical(@coast, old @coast) and identical(@charted, old @charted)
+  claim if old @stage() == :walking or old @is_over() {
+    identical(self, old self)
+  } else {
+    @day == old @day + 1 and @stage() == :walking and @presses == 0
+  }
+
+  if @stage() == :walking or @is_over() { return }
+  terms = Terms(@coast, ruler_after(@charted.size))
+  @lap = Lap(@coast, terms.reach)
+  @day += 1
+  @daylight = terms.daylight
+  @presses = 0
+}
+
+// The pay is in pence. At a pound a mile, that's a penny for each hundredth.
+pub fn Survey.pay(self) -> Int { @charted.sum(lap => lap.length()) }
