@@ -1,0 +1,94 @@
+// The free point of the dividers, which swings clockwise and rests at each crossing that's open.
+import math { pi, tau }
+import ./lap { Lap, Verdict }
+import ./point { Point }
+
+// These are in seconds.
+const full_turn = 1.1
+const least_travel = 0.14
+const rest = 0.6
+
+// The point takes a moment to lift, so that a double click doesn't plant it twice.
+const lift = 0.18
+
+// Where there's a choice, the open crossing that's nearest along the shore is the long way round.
+pub type Kind = only_way | long_way | short_cut | refused
+
+pub data Crossing { key place: Int, point: Point, angle: F64, kind: Kind }
+
+pub type Swing {
+  pub readonly pivot: Point,
+  pub readonly crossings: List<Crossing>,
+  // The point is on its way from the angle `start` to `target`, or is resting there.
+  start: F64,
+  target: Crossing,
+  seconds: F64 = 0.0,
+  age: F64 = 0.0,
+}
+
+// The point starts from the last stop, as it does when real dividers are walked. There's no swing
+// if no crossing is open, which the terms of a lap rule out until it has closed.
+pub fn Swing.of(lap: Lap) -> Swing? {
+  pivot = lap.coast.point_at(lap.pivot())
+  crossings = crossings_of(lap)
+  last_stop = lap.stops.get(lap.steps() - 1)
+  start = last_stop.map(place => pivot.angle_to(lap.coast.point_at(place))) else pi
+  target = try next_open(crossings, start)
+  Swing { pivot, crossings, start, target }
+}
+
+fn crossings_of(lap: Lap) -> List<Crossing> {
+  pivot = lap.coast.point_at(lap.pivot())
+  places = lap.crossings()
+  open = places.filter(place => lap.judge(place) == :accepted)
+  places.map(place => {
+    point = lap.coast.point_at(place)
+    Crossing { place, point, angle: pivot.angle_to(point), kind: kind_of(place, open) }
+  })
+}
+
+fn kind_of(place: Int, open: [Int]) -> Kind {
+  if not open.has(place) { return :refused }
+  if open.size == 1 { return :only_way }
+  if open.min() == place { :long_way } else { :short_cut }
+}
+
+fn next_open(crossings: [Crossing], angle: F64) -> Crossing? {
+  crossings.filter(it => it.kind != :refused).min_by(it => clockwise(angle, it.angle))
+}
+
+// How far it is from one angle to another. From an angle to itself, that's a whole turn.
+fn clockwise(from: F64, to: F64) -> F64 { tau - (from - to).floor_mod(tau) }
+
+fn Swing.travel_time(self) -> F64 {
+  least_travel + full_turn * clockwise(@start, @target.angle) / tau
+}
+
+pub fn Swing.angle(self) -> F64 {
+  share = min(@seconds / @travel_time(), 1.0)
+  @start + clockwise(@start, @target.angle) * share * share * (3.0 - 2.0 * share)
+}
+
+// This falls from 1 to 0 while the point rests, and is none while it's moving.
+pub fn Swing.rest_left(self) -> F64? {
+  rested = @seconds - @travel_time()
+  if rested >= 0.0 { 1.0 - rested / rest } else { none }
+}
+
+// Where a press would plant the point: at the crossing that's nearest to it, open or not.
+pub fn Swing.current(self) -> Crossing? {
+  if @age < lift { return none }
+  if @rest_left() is not none { return @target }
+  angle = @angle()
+  @crossings.min_by(it => min(clockwise(angle, it.angle), clockwise(it.angle, angle)))
+}
+
+pub fn Swing.advance(edit self, seconds: F64) {
+  @age += seconds
+  @seconds += seconds
+  if @seconds >= @travel_time() + rest {
+    @start = @target.angle
+    @target = next_open(@crossings, @start) else panic("the target was open a moment ago")
+    @seconds = 0.0
+  }
+}
