@@ -27,3 +27,9 @@ body {
   color: var(--chalk);
   font-variant-numeric: lining-nums;
 }
+
+/* Each lap has its own ink, which has to show on both the chart and the desk. */
+.lap-1 { --lap: #8a6fd1 }
+.lap-2 { --lap: #2b9a70 }
+.lap-3 { --lap: #e07b14 }
+.lap-4 { --lap: #d6364a }

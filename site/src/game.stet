@@ -1,13 +1,21 @@
 // What the page knows, and the things that a player can do to it.
 import router
 import ./island/island { IslandNumber, island_count }
+import ./rules/lap { Verdict }
 import ./rules/survey { Survey }
+import ./rules/swing { Swing }
 
 pub var number = number_in_address() else any_island()
 pub var survey = Survey(island.coast_of(@number))
+pub var swing = Swing.of(@survey.lap)
 
-// Whatever reads this isn't drawn again at each step, as it would be if it read the survey.
+// What came of the latest press today.
+pub var verdict: Verdict? = none
+
+// A view that reads these is drawn again only when they change, and not at each step or frame.
 pub live coast = @survey.coast
+pub live crossings = @swing?.crossings else []
+pub live current = @swing?.current()
 
 fn number_in_address() -> IslandNumber? {
   IslandNumber.of(try (try router.query("island")).to_int())
@@ -20,4 +28,25 @@ task keep_address {
   restart on @number
 
   router.replace("?island={@number}")
+}
+
+task keep_swinging {
+  run while @swing is not none
+
+  var last_frame = await Window.next_frame()
+  loop {
+    now = await Window.next_frame()
+
+    // A hidden tab gets no frames, so a long gap counts as a short one.
+    if edit @swing is some(moving) { moving.advance(min(now - last_frame, 100.0) / 1000.0) }
+    last_frame = now
+  }
+}
+
+pub fn plant() {
+  crossing = @current else return
+  @verdict = @survey.plant(crossing.place)
+
+  // After a slip the point starts over too, so that one fumbled double click is only one slip.
+  @swing = if @survey.stage() == :walking { Swing.of(@survey.lap) } else { none }
 }

@@ -3,15 +3,22 @@
   inset: 0;
   container-type: size;
   overflow: clip;
+  cursor: pointer;
+  user-select: none;
+  touch-action: manipulation;
+  -webkit-tap-highlight-color: transparent;
 }
 
 .sheet {
   position: absolute;
   top: 50%;
   left: 50%;
-  width: 100cqmin;
   aspect-ratio: 1;
-  translate: -50% -50%;
+  transition: translate 0.7s ease-out, width 0.7s ease-out;
+}
+
+@media (prefers-reduced-motion: reduce) {
+  .sheet { transition: none }
 }
 
 svg {
@@ -20,4 +27,5 @@ svg {
   width: 100%;
   height: 100%;
   overflow: visible;
+  will-change: transform;
 }

@@ -1,14 +1,51 @@
-// The chart in its frame.
+// The chart in its frame, which follows the dividers around the island.
 import ../game
-import ./drawing
+import ../rules/lap { Lap }
+import ../rules/point { Point }
+import ./drawing { sheet_size }
+import ./outline { Flag, Outline }
+import ./step { Step }
 import ./terrain { Terrain }
 
+// The frame shows a square of the chart that's `size` across, with `focus` in its middle.
+data Camera { focus: Point = Point {}, size: F64 = sheet_size }
+
+// A short ruler is seen from closer up, but with more rulers' worth of coast around it.
+fn camera_over(lap: Lap) -> Camera {
+  ruler = F64(lap.reach.ruler)
+  size = 2.9 * ruler + 900.0
+
+  // From far off the view leans toward the middle, to keep most of the island in sight.
+  Camera { focus: lap.coast.point_at(lap.pivot()) * (1.0 - ruler / 9000.0), size }
+}
+
 pub view Board() {
-  <div class="board">
-    <div class="sheet">
+  live camera = if game.survey.stage() == :walking {
+    camera_over(game.survey.lap)
+  } else {
+    Camera {}
+  }
+
+  live unit = @camera.size / 720.0
+
+  // The browser slides the whole sheet, so the terrain isn't drawn again as the view moves.
+  <div class="board" on.pointerdown={if event.button == 0 { game.plant() }}>
+    <div
+      class="sheet"
+      style.width="{100.0 * sheet_size / @camera.size}cqmin"
+      style.translate="{shift(@camera.focus.x)}% {shift(@camera.focus.y)}%"
+    >
       <svg viewBox={drawing.view_box()} role="img" aria-label="The island">
         <Terrain coast={game.coast}/>
+      </svg>
+      <svg viewBox={drawing.view_box()} aria-hidden="true">
+        <Outline lap={game.survey.lap} number={game.survey.lap_number()} unit={@unit}/>
+        <Flag at={game.coast.point_at(0)} unit={@unit}/>
+        if game.survey.stage() == :walking { <Step unit={@unit}/> }
       </svg>
     </div>
   </div>
 }
+
+// How far to move the sheet, as a percentage of its size, to bring a coordinate to the middle.
+fn shift(coordinate: F64) -> F64 { -50.0 - 100.0 * coordinate / sheet_size }
