@@ -9,7 +9,7 @@ main {
 }
 
 header { grid-area: header }
-header p { color: var(--faded); font-style: italic }
+header p { margin: 0; color: var(--faded); font-style: italic }
 
 h1 {
   color: var(--brass);
@@ -19,6 +19,8 @@ h1 {
   letter-spacing: 0.02em;
   line-height: 1.15;
 }
+
+.book { grid-area: book; margin: -0.3rem; padding: 0.3rem; overflow-y: auto }
 
 .frame {
   grid-area: frame;

@@ -1,12 +1,22 @@
 // A game about measuring a coast with dividers. This file lays out the page.
+import widgets/shortcuts { Command }
+import ./book/book { FieldBook }
 import ./chart/board { Board }
 import ./game
 import ./island/names
 
+type Key = press
+
+const commands: List<Command<Key>> = [Command { id: :press, label: "Plant the point", keys: "space" }]
+
+var listener = shortcuts.Listener()
+
 fn press_key(event: KeyEvent) {
-  if event.key != " " { return }
-  event.prevent_default()
-  if not event.repeat { game.plant() }
+  key = @listener.press(event, commands) else return
+  if event.repeat { return }
+  match key {
+    :press => game.press()
+  }
 }
 
 view Page() {
@@ -16,5 +26,6 @@ view Page() {
       <p>"Chart No. {game.number} · {names.of_island(game.number)}"</p>
     </header>
     <div class="frame"><Board/></div>
+    <div class="book"><FieldBook/></div>
   </main>
 }

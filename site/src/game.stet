@@ -5,17 +5,30 @@ import ./rules/lap { Verdict }
 import ./rules/survey { Survey }
 import ./rules/swing { Swing }
 
+pub type Scene = briefing | walking | evening | final_chart
+
 pub var number = number_in_address() else any_island()
 pub var survey = Survey(island.coast_of(@number))
 pub var swing = Swing.of(@survey.lap)
+var has_begun = false
 
 // What came of the latest press today.
 pub var verdict: Verdict? = none
 
+pub live scene = scene_of(@survey, @has_begun)
+pub live is_settling = settle.running
+
 // A view that reads these is drawn again only when they change, and not at each step or frame.
 pub live coast = @survey.coast
+pub live charted = @survey.charted
 pub live crossings = @swing?.crossings else []
 pub live current = @swing?.current()
+
+fn scene_of(survey: Survey, has_begun: Bool) -> Scene {
+  if not has_begun { return :briefing }
+  if survey.is_over() { return :final_chart }
+  if survey.stage() == :walking { :walking } else { :evening }
+}
 
 fn number_in_address() -> IslandNumber? {
   IslandNumber.of(try (try router.query("island")).to_int())
@@ -43,10 +56,44 @@ task keep_swinging {
   }
 }
 
-pub fn plant() {
+// The game has one button, which does whatever comes next.
+pub fn press() {
+  match @scene {
+    :briefing => begin()
+    :walking => plant()
+    :evening => if not settle.running { begin_next_day() }
+    :final_chart => return
+  }
+}
+
+fn begin() {
+  @has_begun = true
+  restart_swing()
+}
+
+fn plant() {
   crossing = @current else return
   @verdict = @survey.plant(crossing.place)
 
   // After a slip the point starts over too, so that one fumbled double click is only one slip.
+  restart_swing()
+  if @survey.stage() != :walking { settle() }
+}
+
+fn begin_next_day() {
+  @survey.begin_next_day()
+  @verdict = none
+  restart_swing()
+}
+
+fn restart_swing() {
   @swing = if @survey.stage() == :walking { Swing.of(@survey.lap) } else { none }
+}
+
+// A player who has found a rhythm will press once more after the day has ended. While this runs,
+// that press doesn't whisk the day's result away.
+action settle() {
+  restart if running
+
+  await sleep(1500ms)
 }

@@ -1,5 +1,13 @@
 // Ways for a page test to play, using only what the page shows.
-import test_tabs { BrowserTab, css, wait }
+import test_tabs { BrowserTab, css, open_tab, wait }
+
+// Opens an island and begins its first day.
+pub fn set_out(island: Int) -> BrowserTab {
+  tab = open_tab("/?island={island}")
+  tab.set_frame_rate(20)
+  tab.click("Begin the survey")
+  tab
+}
 
 pub fn wait_for(tab: BrowserTab, selector: Str) {
   for _ in 0..400 {
@@ -13,6 +21,29 @@ pub fn wait_for(tab: BrowserTab, selector: Str) {
 // Waits until the point rests on a crossing of this kind, or on the only one that's open.
 pub fn step(tab: BrowserTab, kind: Str) {
   wait_for(tab, "svg:has(.rest) .current:is(.{kind}, .only_way)")
+  tab.press("space")
+}
+
+pub fn slip(tab: BrowserTab) {
+  wait_for(tab, ".current.refused")
+  tab.press("space")
+}
+
+pub fn is_walking(tab: BrowserTab) -> Bool { tab.is_visible("Plant the point") }
+
+// Steps until the day ends, and returns how many steps that took.
+pub fn walk_lap(tab: BrowserTab, kind: Str) -> Int {
+  var steps = 0
+  while is_walking(tab) {
+    step(tab, kind)
+    steps += 1
+  }
+
+  steps
+}
+
+pub fn sleep_on_it(tab: BrowserTab) {
+  wait(2s)
   tab.press("space")
 }
 

@@ -4,6 +4,8 @@ import ./rules/coast { mile }
 // A length in full, such as "1,204.50".
 pub fn miles(length: Int) -> Text { "{(length / mile).with_commas()}.{(length % mile).zero_pad(2)}" }
 
+pub fn pounds(pence: Int) -> Text { "£{miles(pence)}" }
+
 // A length to the nearest mile, such as "16 miles".
 pub fn whole_miles(length: Int) -> Text { ((length + mile / 2) / mile).with_noun("mile", "miles") }
 

@@ -29,3 +29,5 @@ svg {
   overflow: visible;
   will-change: transform;
 }
+
+.faint { opacity: 0.22 }

@@ -20,16 +20,12 @@ fn camera_over(lap: Lap) -> Camera {
 }
 
 pub view Board() {
-  live camera = if game.survey.stage() == :walking {
-    camera_over(game.survey.lap)
-  } else {
-    Camera {}
-  }
+  live camera = if game.scene == :walking { camera_over(game.survey.lap) } else { Camera {} }
 
   live unit = @camera.size / 720.0
 
   // The browser slides the whole sheet, so the terrain isn't drawn again as the view moves.
-  <div class="board" on.pointerdown={if event.button == 0 { game.plant() }}>
+  <div class="board" on.pointerdown={if event.button == 0 { game.press() }}>
     <div
       class="sheet"
       style.width="{100.0 * sheet_size / @camera.size}cqmin"
@@ -39,7 +35,12 @@ pub view Board() {
         <Terrain coast={game.coast}/>
       </svg>
       <svg viewBox={drawing.view_box()} aria-hidden="true">
-        <Outline lap={game.survey.lap} number={game.survey.lap_number()} unit={@unit}/>
+        <g class.faint={game.scene == :walking}>
+          for i, lap in game.charted key i { <Outline lap={lap} number={i + 1} unit={@unit}/> }
+        </g>
+        if not game.survey.lap.is_closed() {
+          <Outline lap={game.survey.lap} number={game.survey.lap_number()} unit={@unit}/>
+        }
         <Flag at={game.coast.point_at(0)} unit={@unit}/>
         if game.survey.stage() == :walking { <Step unit={@unit}/> }
       </svg>

@@ -1,0 +1,36 @@
+// The surveyor's field book, beside the chart. It says what's happening and what to do next.
+import widgets/shortcuts { KeyCaps }
+import ../game
+import ./pages { Briefing, Evening, Legend, Today }
+
+pub view FieldBook() {
+  <div class="field-book">
+    match game.scene {
+      :briefing => <Briefing/>
+      :walking => <Today survey={game.survey} verdict={game.verdict}/>
+      :evening | :final_chart => <Evening survey={game.survey}/>
+    }
+    if game.scene != :final_chart { <MainButton/> }
+    if game.scene is :briefing | :walking { <Legend/> }
+  </div>
+}
+
+// It's the same button from one scene to the next, so that it keeps the focus.
+view MainButton() {
+  live label: Text = match game.scene {
+    :briefing => "Begin the survey"
+    :evening => "Set out on day {game.survey.day + 1}"
+    else => "Plant the point"
+  }
+
+  <button
+    id="main-button"
+    class="primary"
+    aria-label={@label}
+    aria-disabled={game.is_settling}
+    on.click={game.press()}
+  >
+    <span>{@label}</span>
+    <KeyCaps keys="space"/>
+  </button>
+}

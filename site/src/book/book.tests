@@ -1,0 +1,73 @@
+import test_tabs { css, open_tab, role, wait }
+import ../playing {
+  corners, distance, is_walking, number, set_out, sleep_on_it, slip, step, wait_for, walk_lap,
+}
+
+with test_tabs
+
+test "nothing is planted until the survey has begun" {
+  tab = open_tab("/?island=3")
+  wait_for(tab, ".rest")
+  tab.press("space")
+  expect tab.texts(css("h2")) == ["Day 1 of 5 Lap 1 of 4"]
+  expect tab.texts(css("dd")) == ["32 miles", "284 miles", "0 miles"]
+}
+
+test "a step and a slip each use a step's light, but waiting uses none" {
+  tab = set_out(3)
+  wait(20s)
+  expect tab.is_visible("Light for 7 more steps")
+  step(tab, "long_way")
+  expect tab.is_visible("Light for 6 more steps") and tab.texts(css("dd"))[2] == "32 miles"
+  slip(tab)
+  expect tab.is_visible("Light for 5 more steps") and tab.texts(css("dd"))[2] == "32 miles"
+  expect tab.is_visible("That's back the way you came. The slip cost you a step's light.")
+}
+
+test "Space presses the button once, though it has the focus" {
+  tab = set_out(3)
+  expect tab.is_focused("Plant the point")
+  step(tab, "long_way")
+  wait(1s)
+  expect tab.is_visible("Light for 6 more steps")
+}
+
+test "the evening's sum is that of the outline, and the next day's ruler is half as long" {
+  tab = set_out(3)
+  steps = walk_lap(tab, "long_way")
+  [last_stop, flag] = corners(tab, ".gap") else panic("the gap should be one line")
+  gap = distance(last_stop, flag)
+  total = F64(steps * 32) + gap
+  expect tab.texts(css(".sum"))
+    == ["{steps} steps × 32 miles + a gap of {gap.to_fixed(2)} = {total.to_fixed(2)} miles"]
+  expect tab.has_text(
+    role(:status),
+    "That's £{total.to_fixed(2)} earned. Tomorrow's ruler is 16 miles",
+  )
+
+  shore = tab.attribute(css(".land"), "points")
+  sleep_on_it(tab)
+  expect tab.texts(css("h2")) == ["Day 2 of 5 Lap 2 of 4"] and tab.texts(css("dd"))[0] == "16 miles"
+  expect tab.attribute(css(".land"), "points") == shore
+}
+
+test "one press too many doesn't skip the evening" {
+  tab = set_out(3)
+  _ = walk_lap(tab, "short_cut")
+  wait(1s)
+  tab.press("space")
+  expect tab.is_visible("Home before dark")
+}
+
+test "a lap that's open at sunset is walked again" {
+  tab = set_out(3)
+  step(tab, "long_way")
+  while is_walking(tab) { slip(tab) }
+  expect tab.is_visible("Caught by the dark")
+    and tab.has_text(role(:status), "its 32 miles go unpaid")
+  wait(2s)
+  tab.click("Set out on day 2")
+  expect tab.texts(css("h2")) == ["Day 2 of 5 Lap 1 of 4"]
+  expect tab.texts(css("dd")) == ["32 miles", "284 miles", "0 miles"]
+  expect tab.count(css(".slip")) == 0 and corners(tab, ".steps").size == 1
+}

@@ -1,0 +1,98 @@
+// What the field book says before the survey, during each day and at the end of one.
+import ../chart/step { Mark }
+import ../rules/lap { Lap, Verdict }
+import ../rules/survey { Survey, day_count, lap_count, ruler_after }
+import ../rules/swing { Kind }
+import ../words { miles, pounds, whole_miles }
+
+pub view Briefing() {
+  <section>
+    <h2>"How long is this coast?"</h2>
+    <p>
+      "The Admiralty will pay " <strong>"£1 for every mile"</strong>
+      " that you measure, so you'd like it to be long."
+    </p>
+    <p>
+      "One point of your dividers stays planted while the other swings. Press when it rests on the "
+      "crossing that you want, and walk right round to the flag."
+    </p>
+    <p>
+      "Each lap halves your ruler. You have five days for four laps, and every press uses up "
+      "daylight. " <strong>"A lap that's open at sunset pays nothing."</strong>
+    </p>
+  </section>
+}
+
+pub view Today(survey: Survey, verdict: Verdict?) {
+  live lap = survey.lap
+
+  <section class="today">
+    <h2>
+      "Day {survey.day} of {day_count}"
+      <small class="lap-{survey.lap_number()}">"Lap {survey.lap_number()} of {lap_count}"</small>
+    </h2>
+    <dl>
+      <div><dt>"Ruler"</dt><dd>{whole_miles(@lap.reach.ruler)}</dd></div>
+      <div><dt>"May skip"</dt><dd>{whole_miles(@lap.reach.stretch)}</dd></div>
+      <div><dt>"Measured"</dt><dd>{whole_miles(@lap.length())}</dd></div>
+    </dl>
+    <p class="light">"Light for {survey.light_left().with_noun("more step", "more steps")}"</p>
+    <p role="status" class="remark" class.slip={verdict is some(it) and it != :accepted}>
+      {verdict.map(it => remark_on(it)) else ""}
+    </p>
+  </section>
+}
+
+table remark_on(verdict: Verdict) -> Str {
+  :accepted      => ""
+  :behind        => "That's back the way you came. The slip cost you a step's light."
+  :too_far       => "That skips too much shore. The slip cost you a step's light."
+  :off_the_ruler => "That isn't one ruler away. The slip cost you a step's light."
+}
+
+pub view Evening(survey: Survey) {
+  live next_ruler = whole_miles(ruler_after(survey.charted.size))
+
+  <section role="status">
+    if survey.stage() == :home {
+      <h2>if survey.light_left() == 0 { "Home on the last ray" } else { "Home before dark" }</h2>
+      <Sum lap={survey.lap}/>
+      <p>
+        "That's {pounds(survey.lap.length())} earned. Tomorrow's ruler is {@next_ruler}, and will "
+        "find inlets that this one stepped over."
+      </p>
+    } else {
+      <h2>"Caught by the dark"</h2>
+      <p>
+        "The lap never closed, so its {whole_miles(survey.lap.length())} go unpaid. Tomorrow you'll "
+        "walk it again, with the same ruler of {@next_ruler}."
+      </p>
+    }
+  </section>
+}
+
+view Sum(lap: Lap) {
+  <p class="sum">
+    "{lap.steps()} steps × {whole_miles(lap.reach.ruler)} + a gap of {miles(lap.gap else 0)} = "
+    <strong>"{miles(lap.length())} miles"</strong>
+  </p>
+}
+
+table meaning(kind: Kind) -> (Str, Str) {
+  :long_way  => ("The long way", "hugs the shore, for more miles.")
+  :short_cut => ("A short cut", "skips some, and saves daylight.")
+  :only_way  => ("The only way on", "leaves you no choice.")
+  :refused   => ("Refused", "is behind, or past the yellow stretch.")
+}
+
+pub view Legend() {
+  <ul class="legend" aria-label="Kinds of crossing">
+    for kind in [Kind.long_way, :short_cut, :only_way, :refused] {
+      (name, note) = meaning(kind)
+      <li>
+        <svg viewBox="-13 -13 26 26" aria-hidden="true"><Mark kind={kind}/></svg>
+        <span><strong>{name}</strong>" {note}"</span>
+      </li>
+    }
+  </ul>
+}
