@@ -7,7 +7,9 @@ import ./island/names
 
 type Key = press
 
-const commands: List<Command<Key>> = [Command { id: :press, label: "Plant the point", keys: "space" }]
+const commands: List<Command<Key>> = [
+  Command { id: :press, label: "Plant the point", keys: "space" },
+]
 
 var listener = shortcuts.Listener()
 

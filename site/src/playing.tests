@@ -56,6 +56,8 @@ pub fn corners(tab: BrowserTab, selector: Str) -> List<(F64, F64)> {
   })
 }
 
-pub fn number(text: Str) -> F64 { text.replace(",", "").to_float() else panic("{text} isn't a number") }
+pub fn number(text: Str) -> F64 {
+  text.replace(",", "").to_float() else panic("{text} isn't a number")
+}
 
 pub fn distance(from: (F64, F64), to: (F64, F64)) -> F64 { (to.0 - from.0).hypot(to.1 - from.1) }

@@ -2,7 +2,9 @@
 import ./rules/coast { mile }
 
 // A length in full, such as "1,204.50".
-pub fn miles(length: Int) -> Text { "{(length / mile).with_commas()}.{(length % mile).zero_pad(2)}" }
+pub fn miles(length: Int) -> Text {
+  "{(length / mile).with_commas()}.{(length % mile).zero_pad(2)}"
+}
 
 pub fn pounds(pence: Int) -> Text { "£{miles(pence)}" }
 

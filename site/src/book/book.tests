@@ -10,7 +10,14 @@ test "nothing is planted until the survey has begun" {
   wait_for(tab, ".rest")
   tab.press("space")
   expect tab.texts(css("h2")) == ["Day 1 of 5 Lap 1 of 4"]
-  expect tab.texts(css("dd")) == ["32 miles", "284 miles", "0 miles"]
+  expect tab.texts(css("dd")) == ["32 miles", "270 miles", "0 miles"]
+}
+
+test "the yellow stretch is as long as the book says that a step may skip" {
+  tab = set_out(3)
+  shore = corners(tab, ".allowed")
+  drawn = List.filled_by(shore.size - 1, i => distance(shore[i], shore[i + 1])).sum()
+  expect tab.texts(css("dd"))[1] == "{drawn.to_fixed(0)} miles"
 }
 
 test "a step and a slip each use a step's light, but waiting uses none" {
@@ -68,6 +75,6 @@ test "a lap that's open at sunset is walked again" {
   wait(2s)
   tab.click("Set out on day 2")
   expect tab.texts(css("h2")) == ["Day 2 of 5 Lap 1 of 4"]
-  expect tab.texts(css("dd")) == ["32 miles", "284 miles", "0 miles"]
+  expect tab.texts(css("dd")) == ["32 miles", "270 miles", "0 miles"]
   expect tab.count(css(".slip")) == 0 and corners(tab, ".steps").size == 1
 }

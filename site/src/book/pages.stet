@@ -55,7 +55,9 @@ pub view Evening(survey: Survey) {
 
   <section role="status">
     if survey.stage() == :home {
-      <h2>if survey.light_left() == 0 { "Home on the last ray" } else { "Home before dark" }</h2>
+      <h2>
+        if survey.light_left() == 0 { "Home on the last ray" } else { "Home before dark" }
+      </h2>
       <Sum lap={survey.lap}/>
       <p>
         "That's {pounds(survey.lap.length())} earned. Tomorrow's ruler is {@next_ruler}, and will "

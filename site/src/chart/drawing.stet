@@ -4,7 +4,9 @@ import ../rules/point { Point }
 // The sheet is a square of this size, with the island in its middle.
 pub const sheet_size = 9600.0
 
-pub fn view_box() -> Text { "{-sheet_size / 2.0} {-sheet_size / 2.0} {sheet_size} {sheet_size}" }
+pub fn view_box() -> Text {
+  "{-sheet_size / 2.0} {-sheet_size / 2.0} {sheet_size} {sheet_size}"
+}
 
 pub fn pair(point: Point) -> Text { "{point.x.round_to(1)},{point.y.round_to(1)}" }
 

@@ -6,13 +6,15 @@ import ../rules/swing { Crossing, Kind }
 import ./dividers { Dividers }
 import ./drawing { pair, pairs }
 
-// `unit` is about one pixel's worth of chart, by which things keep their size as the view closes in.
+// `unit` is about one pixel's worth of chart, by which things keep their size as the view closes
+// in.
 pub view Step(unit: F64) {
   live lap = game.survey.lap
   live pivot = @lap.coast.point_at(@lap.pivot())
   live ruler = F64(@lap.reach.ruler)
   live allowed = shore_until(@lap, min(@lap.pivot() + @lap.reach.stretch, @lap.coast.length))
-  live passed = game.current.map(it => if it.kind == :refused { "" } else { shore_until(@lap, it.place) })
+  live passed =
+    game.current.map(it => if it.kind == :refused { "" } else { shore_until(@lap, it.place) })
 
   <polyline class="allowed" points={@allowed} stroke-width={9.0 * unit}/>
   <polyline

@@ -2,10 +2,12 @@
 import ./island { IslandNumber }
 
 const styles: List<Text> = ["Isle of", "Great", "Little", "Outer", "North", "Old", "Far"]
+
 const starts: List<Text> = [
   "Skerr", "Fret", "Snag", "Crink", "Tatt", "Gnarl", "Frazz", "Kink", "Rumpl", "Scragg", "Wrack",
   "Jagg", "Shard",
 ]
+
 const ends: List<Text> = [
   "ay", "holm", "ow", "ey", "ness", "more", "wick", "en", "ock", "isk", "ister",
 ]

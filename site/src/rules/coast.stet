@@ -10,33 +10,30 @@ pub const mile = 100
 pub type Coast {
   pub readonly corners: List<Point>,
   // How far along the shore each corner is.
-  places: List<Int>,
+  places: List<F64>,
   pub readonly length: Int,
 }
-  claim @length > 0 and @places.size == @corners.size and @places.first() == 0
+  claim @length > 0 and @places.size == @corners.size
 
 pub fn Coast.new(take corners: List<Point>) -> Coast {
   require corners.size >= 3
 
-  var places = List<Int>(), length = 0
+  var places = List<F64>(), walked = 0.0
   for i, corner in corners {
-    invariant places.size == i and (if i == 0 { length == 0 } else { places[0] == 0 })
-
-    places.push(length)
-
-    // A side is rounded up, so that going one unit along it never moves a point by more than one.
-    length += corner.distance_to(corners[(i + 1) % corners.size]).ceil().to_int_clamped(low: 1)
+    places.push(walked)
+    walked += corner.distance_to(corners[(i + 1) % corners.size])
   }
 
-  Coast { corners, places, length }
+  // Rounding up means that going one unit along the shore never moves a point by more than one.
+  Coast { corners, places, length: walked.ceil().to_int_clamped(low: 1) }
 }
 
 // A place past the end of the shore is on the next time round.
 pub fn Coast.point_at(self, place: Int) -> Point {
-  along = place.floor_mod(@length)
+  along = F64(place.floor_mod(@length))
   side = @places.partition_point(start => start <= along) - 1
-  (start, end) = (@places[side], @places.get(side + 1) else @length)
-  share = F64(along - start) / F64(end - start)
+  (start, end) = (@places[side], @places.get(side + 1) else F64(@length))
+  share = (along - start) / (end - start)
   @corners[side].toward(@corners[(side + 1) % @corners.size], share)
 }
 
@@ -78,7 +75,7 @@ pub fn Coast.crossings(self, pivot: Int, ruler: Int) -> List<Int> {
 pub fn Coast.between(self, from: Int, to: Int) -> List<Point> {
   require 0 <= from <= to <= @length
 
-  first = @places.partition_point(place => place <= from)
-  end = @places.partition_point(place => place < to)
+  first = @places.partition_point(place => place <= F64(from))
+  end = @places.partition_point(place => place < F64(to))
   [@point_at(from)] + @corners[first..max(first, end)] + [@point_at(to)]
 }

@@ -3,6 +3,9 @@ import ./shapes { coast_through, inlet, square }
 expect square().length == 4000
 expect inlet().length == 5200
 
+// A zigzag of 99 diagonals, and a line back. Rounding each side up would make it 298.
+expect coast_through(List.filled_by(100, i => (i, i % 2))).length == 240
+
 test "a place is measured along the shore, and wraps around at the flag" {
   expect square().point_at(0) == Point {}
   expect square().point_at(1250) == Point { x: 1000.0, y: 250.0 }

@@ -53,7 +53,9 @@ pub fn Survey.new(take coast: Coast) -> Survey {
 }
 
 // Which lap is today's, counting from 1.
-pub fn Survey.lap_number(self) -> Int { @charted.size + if @lap.is_closed() { 0 } else { 1 } }
+pub fn Survey.lap_number(self) -> Int {
+  @charted.size + if @lap.is_closed() { 0 } else { 1 }
+}
 
 pub fn Survey.light_left(self) -> Int { @daylight - @presses }
 
