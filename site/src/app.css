@@ -12,6 +12,7 @@ header { grid-area: header }
 header p { margin: 0; color: var(--faded); font-style: italic }
 
 h1 {
+  margin: 0;
   color: var(--brass);
   font-size: 2.1rem;
   font-weight: 400;

@@ -21,6 +21,7 @@ pub live is_settling = settle.running
 // A view that reads these is drawn again only when they change, and not at each step or frame.
 pub live coast = @survey.coast
 pub live charted = @survey.charted
+pub live outlook = @survey.outlook()
 pub live crossings = @swing?.crossings else []
 pub live current = @swing?.current()
 
@@ -78,6 +79,12 @@ fn plant() {
   // After a slip the point starts over too, so that one fumbled double click is only one slip.
   restart_swing()
   if @survey.stage() != :walking { settle() }
+}
+
+pub fn make_camp() {
+  @survey.make_camp()
+  restart_swing()
+  settle()
 }
 
 fn begin_next_day() {

@@ -61,3 +61,7 @@ pub fn number(text: Str) -> F64 {
 }
 
 pub fn distance(from: (F64, F64), to: (F64, F64)) -> F64 { (to.0 - from.0).hypot(to.1 - from.1) }
+
+pub fn length_of(line: [(F64, F64)]) -> F64 {
+  List.filled_by(line.size - 1, i => distance(line[i], line[i + 1])).sum()
+}

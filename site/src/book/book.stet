@@ -7,7 +7,12 @@ pub view FieldBook() {
   <div class="field-book">
     match game.scene {
       :briefing => <Briefing/>
-      :walking => <Today survey={game.survey} verdict={game.verdict}/>
+      :walking => <Today
+        survey={game.survey}
+        verdict={game.verdict}
+        outlook={game.outlook}
+        on.make_camp={game.make_camp()}
+      />
       :evening | :final_chart => <Evening survey={game.survey}/>
     }
     if game.scene != :final_chart { <MainButton/> }

@@ -1,6 +1,7 @@
-import test_tabs { css, open_tab, role, wait }
+import test_tabs { BrowserTab, css, open_tab, role, wait }
 import ../playing {
-  corners, distance, is_walking, number, set_out, sleep_on_it, slip, step, wait_for, walk_lap,
+  corners, distance, is_walking, length_of, number, set_out, sleep_on_it, slip, step, wait_for,
+  walk_lap,
 }
 
 with test_tabs
@@ -15,8 +16,7 @@ test "nothing is planted until the survey has begun" {
 
 test "the yellow stretch is as long as the book says that a step may skip" {
   tab = set_out(3)
-  shore = corners(tab, ".allowed")
-  drawn = List.filled_by(shore.size - 1, i => distance(shore[i], shore[i + 1])).sum()
+  drawn = length_of(corners(tab, ".allowed"))
   expect tab.texts(css("dd"))[1] == "{drawn.to_fixed(0)} miles"
 }
 
@@ -28,7 +28,7 @@ test "a step and a slip each use a step's light, but waiting uses none" {
   expect tab.is_visible("Light for 6 more steps") and tab.texts(css("dd"))[2] == "32 miles"
   slip(tab)
   expect tab.is_visible("Light for 5 more steps") and tab.texts(css("dd"))[2] == "32 miles"
-  expect tab.is_visible("That's back the way you came. The slip cost you a step's light.")
+  expect tab.is_visible("A slip! That's back the way you came.")
 }
 
 test "Space presses the button once, though it has the focus" {
@@ -77,4 +77,36 @@ test "a lap that's open at sunset is walked again" {
   expect tab.texts(css("h2")) == ["Day 2 of 5 Lap 1 of 4"]
   expect tab.texts(css("dd")) == ["32 miles", "270 miles", "0 miles"]
   expect tab.count(css(".slip")) == 0 and corners(tab, ".steps").size == 1
+}
+
+test "the sun and the surveyor each go as far across the sky as they should" {
+  tab = set_out(3)
+  wait_for(tab, ".rest")
+  passed = length_of(corners(tab, ".passed"))
+  share = passed / length_of(corners(tab, ".land"))
+  tab.press("space")
+  slip(tab)
+  expect tab.is_visible("{(share * 100.0).floor().to_fixed(0)}% round")
+  expect position(tab, ".surveyor").is_near(share, 0.001)
+  expect position(tab, ".sun").is_near(2.0 / 7.0, 0.001)
+}
+
+// How far something in the sky is from the start of its track to the end, which are at 24 and 316.
+fn position(tab: BrowserTab, selector: Str) -> F64 {
+  transform = tab.attribute(css(selector), "transform") else panic("{selector} has no transform")
+  (number(transform.replace("translate(", "").cut(' ').0) - 24.0) / 292.0
+}
+
+test "a surveyor who heeds the advice gets home, and one who can't may make camp" {
+  tab = set_out(3)
+  expect tab.is_visible("There's light to spare for the long way.")
+  for _ in 0..2 { slip(tab) }
+  expect tab.has_text(role(:status), "It'll be close.") and not tab.is_visible("Make camp")
+  _ = walk_lap(tab, "short_cut")
+  expect tab.is_visible("Home on the last ray")
+
+  sleep_on_it(tab)
+  while not tab.is_visible("Make camp") { slip(tab) }
+  tab.click("Make camp")
+  expect tab.is_visible("Caught by the dark") and tab.count(css(".dividers")) == 0
 }

@@ -1,9 +1,10 @@
 // What the field book says before the survey, during each day and at the end of one.
 import ../chart/step { Mark }
 import ../rules/lap { Lap, Verdict }
-import ../rules/survey { Survey, day_count, lap_count, ruler_after }
+import ../rules/survey { Outlook, Survey, day_count, lap_count, ruler_after }
 import ../rules/swing { Kind }
 import ../words { miles, pounds, whole_miles }
+import ./sky { Sky }
 
 pub view Briefing() {
   <section>
@@ -23,7 +24,7 @@ pub view Briefing() {
   </section>
 }
 
-pub view Today(survey: Survey, verdict: Verdict?) {
+pub view Today(survey: Survey, verdict: Verdict?, outlook: Outlook, on.make_camp) {
   live lap = survey.lap
 
   <section class="today">
@@ -31,23 +32,35 @@ pub view Today(survey: Survey, verdict: Verdict?) {
       "Day {survey.day} of {day_count}"
       <small class="lap-{survey.lap_number()}">"Lap {survey.lap_number()} of {lap_count}"</small>
     </h2>
+    <Sky survey={survey}/>
     <dl>
       <div><dt>"Ruler"</dt><dd>{whole_miles(@lap.reach.ruler)}</dd></div>
       <div><dt>"May skip"</dt><dd>{whole_miles(@lap.reach.stretch)}</dd></div>
       <div><dt>"Measured"</dt><dd>{whole_miles(@lap.length())}</dd></div>
     </dl>
-    <p class="light">"Light for {survey.light_left().with_noun("more step", "more steps")}"</p>
-    <p role="status" class="remark" class.slip={verdict is some(it) and it != :accepted}>
-      {verdict.map(it => remark_on(it)) else ""}
+    <p role="status" class="remark {outlook.name}">
+      if verdict is some(slip) and slip != :accepted {
+        <span class="slip">"{reason_for(slip)} "</span>
+      }
+      {advice(outlook)}
+      if outlook == :too_late {
+        " " <button class="link" on.click={on.make_camp()}>"Make camp"</button>
+      }
     </p>
   </section>
 }
 
-table remark_on(verdict: Verdict) -> Str {
+table advice(outlook: Outlook) -> Str {
+  :ample    => "There's light to spare for the long way."
+  :tight    => "It'll be close. Take the short cuts."
+  :too_late => "Even the short cuts are too long now."
+}
+
+table reason_for(verdict: Verdict) -> Str {
   :accepted      => ""
-  :behind        => "That's back the way you came. The slip cost you a step's light."
-  :too_far       => "That skips too much shore. The slip cost you a step's light."
-  :off_the_ruler => "That isn't one ruler away. The slip cost you a step's light."
+  :behind        => "A slip! That's back the way you came."
+  :too_far       => "A slip! That skips too much shore."
+  :off_the_ruler => "A slip! That isn't one ruler away."
 }
 
 pub view Evening(survey: Survey) {

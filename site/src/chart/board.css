@@ -31,3 +31,11 @@ svg {
 }
 
 .faint { opacity: 0.22 }
+
+.dusk {
+  position: absolute;
+  inset: 0;
+  background: radial-gradient(circle, #ff9a3c26 25%, #b8485a55 65%, #251a4d99);
+  transition: opacity 0.7s;
+  will-change: opacity;
+}

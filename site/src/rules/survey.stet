@@ -1,7 +1,7 @@
 // The whole commission: four laps of one coast, with a day for each and one day to spare.
 import ./coast { Coast, mile }
 import ./lap { Lap, Verdict }
-import ./terms { Terms }
+import ./terms { Habit, Terms }
 
 pub const lap_count = 4
 pub const day_count = 5
@@ -9,6 +9,9 @@ pub const first_ruler = 32 * mile
 
 // A day ends with its lap on the chart, or with the surveyor caught out in the dark.
 pub type Stage = walking | home | benighted
+
+// How the light that's left compares with the way home by every short cut.
+pub type Outlook = ample | tight | too_late
 
 pub type Survey {
   pub readonly coast: Frozen<Coast>,
@@ -59,6 +62,14 @@ pub fn Survey.lap_number(self) -> Int {
 
 pub fn Survey.light_left(self) -> Int { @daylight - @presses }
 
+pub fn Survey.share_of_day(self) -> F64 { F64(@presses) / F64(@daylight) }
+
+pub fn Survey.outlook(self) -> Outlook {
+  spare = @light_left() - (Habit.hasty.finish(@lap).steps() - @lap.steps())
+  if spare < 0 { return :too_late }
+  if spare < 2 { :tight } else { :ample }
+}
+
 pub fn Survey.stage(self) -> Stage {
   if @lap.is_closed() { return :home }
   if @presses < @daylight { :walking } else { :benighted }
@@ -93,6 +104,14 @@ pub fn Survey.plant(edit self, place: Int) -> Verdict? {
   verdict = @lap.step_to(place)
   if @lap.is_closed() { @charted.push(@lap) }
   verdict
+}
+
+// Lets the rest of the day's light go, for a lap that can't be saved.
+pub fn Survey.make_camp(edit self) {
+  claim @stage() != :walking
+  claim identical(self, Survey { ..old self, presses: @presses })
+
+  if @stage() == :walking { @presses = @daylight }
 }
 
 // Starts the next lap from the flag. One that the dark cut short is walked again.

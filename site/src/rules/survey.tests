@@ -54,9 +54,24 @@ test "the survey ends on the fifth evening, however little is charted" {
   expect survey.is_over() and survey.day == 5 and survey.charted.is_empty()
 }
 
-test "the day can't be given up halfway" {
+test "the next day can't begin halfway through this one" {
   var survey = Survey(wide_square())
   _ = survey.plant(3200)
   survey.begin_next_day()
   expect survey.day == 1 and survey.lap.steps() == 1
+}
+
+test "the outlook worsens as the spare light goes" {
+  // The lap takes 11 steps, and there's light for 13.
+  var survey = Survey(wide_square())
+  _ = survey.plant(3200)
+  var outlooks = List<Outlook>()
+  for _ in 0..4 {
+    outlooks.push(survey.outlook())
+    _ = survey.plant(0)
+  }
+
+  expect outlooks == [:ample, :tight, :tight, :too_late]
+  survey.make_camp()
+  expect survey.stage() == :benighted
 }

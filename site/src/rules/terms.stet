@@ -6,7 +6,7 @@ import ./lap { Lap, Reach }
 const least_stretch_in_rulers = 5
 
 // The quickest way round always leaves at least this much daylight, for slips.
-pub const least_spare_light = 2
+const least_spare_light = 2
 
 // `daylight` is counted in presses, each of which is a step or a slip.
 pub data Terms { reach: Reach, daylight: Int } where daylight > 0
@@ -21,8 +21,8 @@ pub fn Terms.new(coast: Frozen<Coast>, ruler: Int) -> Terms {
 
   stretch = max(longest_forced_skip(coast.value, ruler), least_stretch_in_rulers * ruler)
   reach = Reach { ruler, stretch: stretch.ceil_div(mile) * mile }
-  fewest = walk(coast, reach, :hasty).steps()
-  most = walk(coast, reach, :greedy).steps()
+  fewest = Habit.hasty.finish(Lap(coast, reach)).steps()
+  most = Habit.greedy.finish(Lap(coast, reach)).steps()
   Terms { reach, daylight: fewest + max(least_spare_light, (most - fewest) * 2 / 3) }
 }
 
@@ -50,11 +50,10 @@ pub fn Habit.choice(self, lap: Lap) -> Int? {
   if self == :greedy { open.min() } else { open.max() }
 }
 
-// A lap that's walked with no thought for the daylight.
-pub fn walk(coast: Frozen<Coast>, reach: Reach, habit: Habit) -> Lap {
-  var lap = Lap(coast, reach)
+// Walks the rest of a lap, with no thought for the daylight.
+pub fn Habit.finish(self, take lap: Lap) -> Lap {
   while not lap.is_closed() {
-    place = habit.choice(lap) else break
+    place = @choice(lap) else break
     _ = lap.step_to(place)
   }
 

@@ -1,9 +1,9 @@
 import ./shapes { coast_through, inlet, square }
 
 test "a greedy walk goes into an inlet that a hasty one steps across" {
-  reach = Reach { ruler: 300, stretch: 1500 }
-  expect walk(Frozen.of(inlet()), reach, :greedy).stops[..4] == [0, 300, 600, 900]
-  expect walk(Frozen.of(inlet()), reach, :hasty).stops[..3] == [0, 300, 1800]
+  lap = Lap(Frozen.of(inlet()), Reach { ruler: 300, stretch: 1500 })
+  expect Habit.greedy.finish(lap).stops[..4] == [0, 300, 600, 900]
+  expect Habit.hasty.finish(lap).stops[..3] == [0, 300, 1800]
 }
 
 test "a smooth coast gets the least stretch, and light for two slips" {
