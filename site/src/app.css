@@ -1,6 +1,6 @@
 main {
   display: grid;
-  grid-template: "frame header" auto "frame book" minmax(0, 1fr) / minmax(0, 1fr) 23rem;
+  grid-template: "frame header" auto "frame book" minmax(0, 1fr) "frame footer" auto / minmax(0, 1fr) 23rem;
   gap: 1rem 1.75rem;
   height: 100dvh;
   padding: 1.25rem 1.75rem 1.25rem 1.25rem;
@@ -9,6 +9,7 @@ main {
 }
 
 header { grid-area: header }
+footer { grid-area: footer }
 header p { margin: 0; color: var(--faded); font-style: italic }
 
 h1 {

@@ -1,14 +1,16 @@
 // A game about measuring a coast with dividers. This file lays out the page.
 import widgets/shortcuts { Command }
 import ./book/book { FieldBook }
+import ./book/options { Options }
 import ./chart/board { Board }
 import ./game
 import ./island/names
 
-type Key = press
+type Key = press | move_on
 
 const commands: List<Command<Key>> = [
   Command { id: :press, label: "Plant the point", keys: "space" },
+  Command { id: :move_on, label: "Next crossing", keys: "right" },
 ]
 
 var listener = shortcuts.Listener()
@@ -18,6 +20,7 @@ fn press_key(event: KeyEvent) {
   if event.repeat { return }
   match key {
     :press => game.press()
+    :move_on => game.move_on()
   }
 }
 
@@ -29,5 +32,6 @@ view Page() {
     </header>
     <div class="frame"><Board/></div>
     <div class="book"><FieldBook/></div>
+    <footer><Options/></footer>
   </main>
 }

@@ -4,18 +4,20 @@ import ./island/island { IslandNumber, island_count }
 import ./rules/lap { Verdict }
 import ./rules/survey { Survey }
 import ./rules/swing { Swing }
+import ./settings
 
 pub type Scene = briefing | walking | evening | final_chart
 
 pub var number = number_in_address() else any_island()
 pub var survey = Survey(island.coast_of(@number))
-pub var swing = Swing.of(@survey.lap)
+pub var swing = Swing.of(@survey.lap, settings.pace)
 var has_begun = false
 
 // What came of the latest press today.
 pub var verdict: Verdict? = none
 
 pub live scene = scene_of(@survey, @has_begun)
+pub live can_move_on = settings.pace == :by_hand and @crossings.any(it => it.kind == :short_cut)
 pub live is_settling = settle.running
 
 // A view that reads these is drawn again only when they change, and not at each step or frame.
@@ -44,8 +46,14 @@ task keep_address {
   router.replace("?island={@number}")
 }
 
+task follow_pace {
+  restart on settings.pace
+
+  restart_swing()
+}
+
 task keep_swinging {
-  run while @swing is not none
+  run while @swing?.is_waiting() == false
 
   var last_frame = await Window.next_frame()
   loop {
@@ -81,6 +89,10 @@ fn plant() {
   if @survey.stage() != :walking { settle() }
 }
 
+pub fn move_on() {
+  if @can_move_on and edit @swing is some(waiting) { waiting.move_on() }
+}
+
 pub fn make_camp() {
   @survey.make_camp()
   restart_swing()
@@ -94,7 +106,7 @@ fn begin_next_day() {
 }
 
 fn restart_swing() {
-  @swing = if @survey.stage() == :walking { Swing.of(@survey.lap) } else { none }
+  @swing = if @survey.stage() == :walking { Swing.of(@survey.lap, settings.pace) } else { none }
 }
 
 // A player who has found a rhythm will press once more after the day has ended. While this runs,

@@ -1,16 +1,10 @@
 .field-book { display: flex; flex-direction: column; gap: 0.9rem }
 
-#main-button {
-  flex: none;
-  gap: 0.75rem;
-  min-height: 3rem;
-  font-size: 1.15rem;
-  font-weight: 700;
-  touch-action: manipulation;
-}
-
-#main-button :global(kbd kbd) { border-color: #0004; background: none; color: inherit; font-weight: 400 }
+.buttons { display: flex; gap: 0.5rem }
+.buttons button { gap: 0.6rem; min-height: 3rem; font-size: 1.1rem; touch-action: manipulation }
+.buttons .primary { flex: 1; font-weight: 700 }
+.buttons :global(kbd kbd) { border-color: #8886; background: none; color: inherit; font-weight: 400 }
 
 @media (hover: none) {
-  #main-button :global(kbd) { display: none }
+  .buttons :global(kbd) { display: none }
 }

@@ -1,6 +1,7 @@
 // The surveyor's field book, beside the chart. It says what's happening and what to do next.
 import widgets/shortcuts { KeyCaps }
 import ../game
+import ../settings
 import ./pages { Briefing, Evening, Legend, Today }
 
 pub view FieldBook() {
@@ -15,7 +16,12 @@ pub view FieldBook() {
       />
       :evening | :final_chart => <Evening survey={game.survey}/>
     }
-    if game.scene != :final_chart { <MainButton/> }
+    if game.scene != :final_chart {
+      <div class="buttons">
+        if game.scene == :walking and settings.pace == :by_hand { <NextButton/> }
+        <MainButton/>
+      </div>
+    }
     if game.scene is :briefing | :walking { <Legend/> }
   </div>
 }
@@ -37,5 +43,12 @@ view MainButton() {
   >
     <span>{@label}</span>
     <KeyCaps keys="space"/>
+  </button>
+}
+
+view NextButton() {
+  <button aria-label="Next crossing" aria-disabled={not game.can_move_on} on.click={game.move_on()}>
+    <span>"Next"</span>
+    <KeyCaps keys="right"/>
   </button>
 }

@@ -1,14 +1,24 @@
 // The free point of the dividers, which swings clockwise and rests at each crossing that's open.
+import json { Json }
 import math { pi, tau }
 import ./lap { Lap, Verdict }
 import ./point { Point }
 
-// These are in seconds.
+// By hand, the point stays at each crossing until it's moved on, so there's no timing to get right.
+pub table Pace | label: Str | speed: F64 {
+  steady       | "Steady"   | 0.85
+  brisk        | "Brisk"    | 1.3
+  by_hand      | "By hand"  | 1.8
+}
+
+pub Pace is Json
+
+// These are in seconds, at a speed of 1.
 const full_turn = 1.1
 const least_travel = 0.14
 const rest = 0.6
 
-// The point takes a moment to lift, so that a double click doesn't plant it twice.
+// At any speed the point takes this long to lift, so that a double click doesn't plant it twice.
 const lift = 0.18
 
 // Where there's a choice, the open crossing that's nearest along the shore is the long way round.
@@ -19,6 +29,7 @@ pub data Crossing { key place: Int, point: Point, angle: F64, kind: Kind }
 pub type Swing {
   pub readonly pivot: Point,
   pub readonly crossings: List<Crossing>,
+  pace: Pace,
   // The point is on its way from the angle `start` to `target`, or is resting there.
   start: F64,
   target: Crossing,
@@ -28,13 +39,13 @@ pub type Swing {
 
 // The point starts from the last stop, as it does when real dividers are walked. There's no swing
 // if no crossing is open, which the terms of a lap rule out until it has closed.
-pub fn Swing.of(lap: Lap) -> Swing? {
+pub fn Swing.of(lap: Lap, pace: Pace) -> Swing? {
   pivot = lap.coast.point_at(lap.pivot())
   crossings = crossings_of(lap)
   last_stop = lap.stops.get(lap.steps() - 1)
   start = last_stop.map(place => pivot.angle_to(lap.coast.point_at(place))) else pi
   target = try next_open(crossings, start)
-  Swing { pivot, crossings, start, target }
+  Swing { pivot, crossings, pace, start, target }
 }
 
 fn crossings_of(lap: Lap) -> List<Crossing> {
@@ -72,23 +83,31 @@ pub fn Swing.angle(self) -> F64 {
 // This falls from 1 to 0 while the point rests, and is none while it's moving.
 pub fn Swing.rest_left(self) -> F64? {
   rested = @seconds - @travel_time()
-  if rested >= 0.0 { 1.0 - rested / rest } else { none }
+  if rested < 0.0 { return none }
+  if @pace == :by_hand { 1.0 } else { 1.0 - rested / rest }
 }
 
 // Where a press would plant the point: at the crossing that's nearest to it, open or not.
 pub fn Swing.current(self) -> Crossing? {
   if @age < lift { return none }
-  if @rest_left() is not none { return @target }
+  if @pace == :by_hand or @rest_left() is not none { return @target }
   angle = @angle()
   @crossings.min_by(it => min(clockwise(angle, it.angle), clockwise(it.angle, angle)))
 }
 
+pub fn Swing.is_waiting(self) -> Bool {
+  @pace == :by_hand and @age >= lift and @rest_left() is not none
+}
+
 pub fn Swing.advance(edit self, seconds: F64) {
   @age += seconds
-  @seconds += seconds
-  if @seconds >= @travel_time() + rest {
-    @start = @target.angle
-    @target = next_open(@crossings, @start) else panic("the target was open a moment ago")
-    @seconds = 0.0
-  }
+  @seconds += seconds * @pace.speed
+  if @pace != :by_hand and @seconds >= @travel_time() + rest { @move_on() }
+}
+
+// Sets off for the next open crossing.
+pub fn Swing.move_on(edit self) {
+  @start = @target.angle
+  @target = next_open(@crossings, @start) else panic("the target was open a moment ago")
+  @seconds = 0.0
 }

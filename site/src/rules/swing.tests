@@ -3,10 +3,10 @@ import ./shapes { inlet, square }
 
 // The dividers stand at the mouth of the inlet, and have come from the west. Their circle grazes
 // the west shore, and first rounds to one ruler at 5183, just short of the flag.
-fn at_the_inlet(stretch: Int) -> Swing {
+fn at_the_inlet(stretch: Int, pace: Pace = :steady) -> Swing {
   var lap = Lap(Frozen.of(inlet()), Reach { ruler: 300, stretch })
   _ = lap.step_to(300)
-  Swing.of(lap) else panic("no crossing is open")
+  Swing.of(lap, pace) else panic("no crossing is open")
 }
 
 // The places that `observe` gives over some seconds, without the repeats.
@@ -34,7 +34,7 @@ test "the nearest open crossing is the long way, and the others are short cuts" 
 
 test "the point rests at each open crossing in clockwise order, and comes round again" {
   expect watch(at_the_inlet(1500), 5, resting_place)[..4] == [1800, 1476, 600, 1800]
-  expect watch(at_the_inlet(400), 5, resting_place) == [600, 600, 600]
+  expect watch(at_the_inlet(400), 6, resting_place) == [600, 600, 600]
 }
 
 test "a refused crossing is current while the point passes it" {
@@ -52,9 +52,18 @@ test "nothing is current until the point has lifted from the last stop" {
 
 test "a resting point is on its crossing" {
   var swing = at_the_inlet(1500)
-  swing.advance(0.8)
+  swing.advance(1.0)
   tip = swing.pivot + Point.polar(300.0, swing.angle())
   expect tip.distance_to(Point { x: 600.0 }) < 0.01
 }
 
-expect Swing.of(Lap(Frozen.of(square()), Reach { ruler: 1500, stretch: 4000 })) is none
+expect Swing.of(Lap(Frozen.of(square()), Reach { ruler: 1500, stretch: 4000 }), :steady) is none
+
+test "by hand, the point waits to be moved on, and a refused crossing is never current" {
+  var swing = at_the_inlet(1500, pace: :by_hand)
+  expect watch(swing, 9, it => it.current()) == [1800]
+  swing.advance(9.0)
+  expect swing.is_waiting()
+  swing.move_on()
+  expect swing.current()?.place == 1476 and not swing.is_waiting()
+}

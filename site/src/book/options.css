@@ -1,0 +1,1 @@
+.options { display: flex; flex-wrap: wrap; align-items: center; gap: 0.4rem }

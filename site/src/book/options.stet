@@ -1,0 +1,26 @@
+// The controls that aren't moves in the game.
+import ../rules/swing { Pace }
+import ../settings
+
+pub view Options() {
+  // Space works these as usual for someone who has tabbed to them. A click hands the focus back, so
+  // that for everyone else Space goes on planting the point.
+  <div
+    class="options"
+    role="presentation"
+    on.keydown={if event.key == " " { event.stop_propagation() }}
+    on.click={if event.click_count > 0 { Window.focus("main-button") }}
+  >
+    <div class="segmented" role="group" aria-label="Pace of the swing">
+      for pace in Pace.all {
+        <button
+          class="small"
+          aria-pressed={pace == settings.pace}
+          on.click={settings.set_pace(pace)}
+        >
+          {pace.label}
+        </button>
+      }
+    </div>
+  </div>
+}

@@ -1,0 +1,47 @@
+import test_tabs { BrowserTab, css, open_blank_tab, wait }
+import ../playing { corners, set_out, step, wait_for }
+
+with test_tabs
+
+fn is_chosen(tab: BrowserTab, pace: Str) -> Bool { tab.attribute(pace, "aria-pressed") == "true" }
+
+test "by hand, the point waits until it's moved on by the button or the key" {
+  tab = set_out(3)
+  for _ in 0..2 { step(tab, "long_way") }
+  tab.click("By hand")
+  wait(10s)
+  expect tab.count(css(".current.long_way")) == 1
+  tab.click("Next crossing")
+  expect tab.count(css(".current.short_cut")) == 1
+  tab.press("right")
+  expect tab.count(css(".current.long_way")) == 1
+}
+
+test "the arrow key does nothing while the point swings by itself" {
+  tab = set_out(3)
+  for _ in 0..2 { step(tab, "long_way") }
+  wait_for(tab, "svg:has(.rest) .current.long_way")
+  tab.press("right")
+  expect tab.count(css(".rest")) == 1 and not tab.is_visible("Next crossing")
+}
+
+test "Space plants the point after a click on an option, and works one that was tabbed to" {
+  tab = set_out(3)
+  tab.click("Brisk")
+  step(tab, "long_way")
+  expect corners(tab, ".steps").size == 2
+
+  wait_for(tab, ".rest")
+  tab.press_in("By hand", "space")
+  expect is_chosen(tab, "By hand") and corners(tab, ".steps").size == 2
+}
+
+test "a device that asks for less motion starts by hand, and a choice is remembered" {
+  tab = open_blank_tab()
+  tab.set_reduced_motion(true)
+  tab.visit("/?island=3")
+  expect is_chosen(tab, "By hand")
+  tab.click("Brisk")
+  tab.reload()
+  expect is_chosen(tab, "Brisk") and not is_chosen(tab, "By hand")
+}
