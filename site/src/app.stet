@@ -3,6 +3,7 @@ import widgets/shortcuts { Command }
 import ./book/book { FieldBook }
 import ./book/options { Options }
 import ./chart/board { Board }
+import ./chart/final_chart { FinalChart }
 import ./game
 import ./island/names
 
@@ -16,6 +17,8 @@ const commands: List<Command<Key>> = [
 var listener = shortcuts.Listener()
 
 fn press_key(event: KeyEvent) {
+  // The finished chart has its own uses for these keys.
+  if game.scene == :final_chart { return }
   key = @listener.press(event, commands) else return
   if event.repeat { return }
   match key {
@@ -30,7 +33,13 @@ view Page() {
       <h1>"Paid by the Mile"</h1>
       <p>"Chart No. {game.number} · {names.of_island(game.number)}"</p>
     </header>
-    <div class="frame"><Board/></div>
+    <div class="frame">
+      if game.scene == :final_chart {
+        <FinalChart coast={game.coast} laps={game.charted}/>
+      } else {
+        <Board/>
+      }
+    </div>
     <div class="book"><FieldBook/></div>
     <footer><Options/></footer>
   </main>

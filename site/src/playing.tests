@@ -42,6 +42,17 @@ pub fn walk_lap(tab: BrowserTab, kind: Str) -> Int {
   steps
 }
 
+// The same by hand, which takes far fewer frames.
+pub fn walk_lap_by_hand(tab: BrowserTab, kind: Str) {
+  tab.click("By hand")
+  tab.set_frame_rate(10)
+  while is_walking(tab) {
+    wait_for(tab, ".current")
+    while tab.count(css(".current:is(.{kind}, .only_way)")) == 0 { tab.press("right") }
+    tab.press("space")
+  }
+}
+
 pub fn sleep_on_it(tab: BrowserTab) {
   wait(2s)
   tab.press("space")

@@ -2,7 +2,9 @@
 import widgets/shortcuts { KeyCaps }
 import ../game
 import ../settings
+import ./ledger { Ledger }
 import ./pages { Briefing, Evening, Legend, Today }
+import ./report { Report }
 
 pub view FieldBook() {
   <div class="field-book">
@@ -14,7 +16,8 @@ pub view FieldBook() {
         outlook={game.outlook}
         on.make_camp={game.make_camp()}
       />
-      :evening | :final_chart => <Evening survey={game.survey}/>
+      :evening => <Evening survey={game.survey}/>
+      :final_chart => <Report survey={game.survey}/>
     }
     if game.scene != :final_chart {
       <div class="buttons">
@@ -23,6 +26,7 @@ pub view FieldBook() {
       </div>
     }
     if game.scene is :briefing | :walking { <Legend/> }
+    if game.scene == :evening { <Ledger laps={game.charted} pay={game.survey.pay()}/> }
   </div>
 }
 

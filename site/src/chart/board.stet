@@ -1,5 +1,5 @@
 // The chart in its frame, which follows the dividers around the island.
-import ../game { Scene }
+import ../game
 import ../rules/survey { Survey }
 import ../rules/lap { Lap }
 import ../rules/point { Point }
@@ -46,14 +46,13 @@ pub view Board() {
         if game.survey.stage() == :walking { <Step unit={@unit}/> }
       </svg>
     </div>
-    <div class="dusk" style.opacity={dusk(game.survey, game.scene)}></div>
+    <div class="dusk" style.opacity={dusk(game.survey)}></div>
   </div>
 }
 
 // The light reddens through the last part of a day, and stays so for a surveyor who's caught out.
-fn dusk(survey: Survey, scene: Scene) -> F64 {
-  if scene == :final_chart or survey.stage() == :home { return 0.0 }
-  survey.share_of_day().powi(4)
+fn dusk(survey: Survey) -> F64 {
+  if survey.stage() == :home { 0.0 } else { survey.share_of_day().powi(4) }
 }
 
 // How far to move the sheet, as a percentage of its size, to bring a coordinate to the middle.

@@ -1,0 +1,7 @@
+section { display: grid; gap: 0.7rem }
+h2, p { margin: 0 }
+h2 { font-size: 1.7rem; font-weight: 400; line-height: 1.15 }
+p { line-height: 1.4 }
+.kicker { color: var(--faded); font-variant-caps: small-caps; letter-spacing: 0.04em }
+.moral { color: var(--faded) }
+.moral strong { color: var(--chalk); font-weight: 400 }

@@ -1,0 +1,34 @@
+// The last page of the field book, with the Admiralty's view of the survey.
+import ../rules/review
+import ../rules/survey { Survey, lap_count }
+import ../words { pounds }
+import ./ledger { Ledger }
+
+pub view Report(survey: Survey) {
+  live rank = review.rank(survey)
+  live extra = survey.pay() - review.hasty_pay(survey)
+
+  <section>
+    <div role="status">
+      <p class="kicker">"The Admiralty's verdict"</p>
+      <h2>{@rank.title}</h2>
+    </div>
+    <Ledger laps={survey.charted} pay={survey.pay()}/>
+    if @rank == :unfinished {
+      <p>"You closed {survey.charted.size} of the {lap_count} laps."</p>
+    }
+    if @extra > 0 {
+      <p>"That's {pounds(@extra)} more than the short cuts would have paid."</p>
+    }
+    if review.growth(survey.charted) is some(growth) {
+      <p class="moral">
+        "The coast never changed, yet it grew about {((growth.factor - 1.0) * 100.0).to_fixed(0)}% "
+        "each time that the ruler was halved. That's a fractal dimension of "
+        <strong>{growth.dimension().to_fixed(2)}</strong>
+        ". At that rate, a yardstick would make it "
+        <strong>"{growth.miles_by_the_yard.round().to_int_clamped().with_commas()} miles"</strong>
+        " long."
+      </p>
+    }
+  </section>
+}

@@ -1,0 +1,49 @@
+// The finished chart, with every lap's outline laid over the island and a key to their lengths.
+import extra/zoomable { Zoomable }
+import ../rules/coast { Coast }
+import ../rules/lap { Lap }
+import ../words { miles, whole_miles }
+import ./drawing { sheet_size }
+import ./outline { Flag, Outline }
+import ./terrain { Terrain }
+
+const unit = sheet_size / 720.0
+
+pub view FinalChart(coast: Frozen<Coast>, laps: List<Lap>) {
+  // The index of a lap that's been picked out from the others.
+  var chosen: Int? = none
+
+  <div class="final-chart light">
+    <Zoomable label="The finished chart" fills={true} most={6.0}>
+      <svg viewBox={drawing.view_box()} role="img" aria-label="The island, with each lap's outline">
+        <g class="backdrop"><Terrain coast={coast}/></g>
+        for i, lap in laps key i {
+          <g class="inked order-{i}" class.faint={@chosen is some(other) and other != i}>
+            <Outline lap={lap} number={i + 1} unit={unit}/>
+          </g>
+        }
+        <Flag at={coast.point_at(0)} unit={unit}/>
+      </svg>
+    </Zoomable>
+    if not laps.is_empty() { <Key laps={laps} chosen={edit @chosen}/> }
+  </div>
+}
+
+view Key(laps: List<Lap>, edit chosen: Int?) {
+  live longest = laps.map(lap => lap.length()).max() else 1
+
+  <div class="key" role="group" aria-label="Pick out a lap">
+    <p>"Length of the coast"</p>
+    for i, lap in laps key i {
+      <button
+        class="plain inked order-{i} lap-{i + 1}"
+        aria-pressed={@chosen == i}
+        on.click={@chosen = if @chosen == i { none } else { i }}
+      >
+        <span>"by {whole_miles(lap.reach.ruler)} "</span>
+        <strong>{miles(lap.length())}</strong>
+        <span class="bar" style.width="{100.0 * F64(lap.length()) / F64(@longest)}%"></span>
+      </button>
+    }
+  </div>
+}

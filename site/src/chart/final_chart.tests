@@ -1,0 +1,79 @@
+import test_tabs { BrowserTab, css }
+import ../playing {
+  corners, distance, is_walking, length_of, set_out, sleep_on_it, slip, walk_lap_by_hand,
+}
+
+with test_tabs
+
+// A lap's steps, gap and length, measured from its outline on the chart.
+fn measure(tab: BrowserTab, lap: Int, ruler: Int) -> (Int, F64, F64) {
+  stops = corners(tab, ".lap-{lap} .steps")
+  for i in 1..stops.size {
+    expect distance(stops[i - 1], stops[i]).is_near(F64(ruler), 0.01)
+  }
+
+  gap = length_of(corners(tab, ".lap-{lap} .gap")).round_to(2)
+  (stops.size - 1, gap, F64((stops.size - 1) * ruler) + gap)
+}
+
+test "the key, the ledger and the pay all agree with the four outlines" {
+  set_time_limit(3m)
+  tab = set_out(3)
+  shore = tab.attribute(css(".land"), "points")
+  for kind in ["long_way", "short_cut", "short_cut", "short_cut"] {
+    walk_lap_by_hand(tab, kind)
+    sleep_on_it(tab)
+  }
+
+  expect tab.attribute(css(".land"), "points") == shore
+  var lengths = List<F64>()
+  for i, ruler in [32, 16, 8, 4] {
+    (steps, gap, length) = measure(tab, i + 1, ruler)
+    expect tab.texts(css(".ledger tr:has(.lap-{i + 1}) td"))
+      == ["{i + 1}", "{steps}", "{ruler}", gap.to_fixed(2), length.to_fixed(2)]
+    expect tab.texts(css(".key button"))[i] == "by {ruler} miles {length.to_fixed(2)}"
+    lengths.push(length)
+  }
+
+  expect lengths == lengths.sorted()
+  expect tab.texts(css(".pay strong"))[0].replace(",", "") == "£{lengths.sum().to_fixed(2)}"
+  factor = (lengths[3] / lengths[0]).cbrt()
+  expect tab.has_text(css(".moral"), "grew about {(factor * 100.0 - 100.0).to_fixed(0)}% each")
+  expect tab.texts(css(".moral strong"))[0] == (1.0 + factor.log2()).to_fixed(2)
+  expect tab.is_visible("Honest to a fault")
+}
+
+fn lose_days(tab: BrowserTab, count: Int) {
+  tab.click("Brisk")
+  for _ in 0..count {
+    while is_walking(tab) {
+      if tab.is_visible("Make camp") { tab.click("Make camp") } else { slip(tab) }
+    }
+
+    sleep_on_it(tab)
+  }
+}
+
+test "the key picks out one lap of those that closed, and lets it go again" {
+  set_time_limit(2m)
+  tab = set_out(3)
+  for _ in 0..2 {
+    walk_lap_by_hand(tab, "short_cut")
+    sleep_on_it(tab)
+  }
+
+  lose_days(tab, 3)
+  expect tab.is_visible("You closed 2 of the 4 laps.") and tab.count(css(".outline")) == 2
+  tab.click(css(".key .lap-2"))
+  expect tab.count(css(".faint .lap-1")) == 1 and tab.count(css(".faint")) == 1
+  tab.click(css(".key .lap-2"))
+  expect tab.count(css(".faint")) == 0
+}
+
+test "five lost days leave an empty chart and no pay" {
+  tab = set_out(3)
+  lose_days(tab, 5)
+  expect tab.is_visible("Out of days") and tab.is_visible("No lap has closed.")
+  expect tab.texts(css(".pay strong")) == ["£0.00"]
+    and tab.count(css(".outline, .key, .moral")) == 0
+}

@@ -1,0 +1,57 @@
+// What the Admiralty makes of a finished survey.
+import ./coast { mile }
+import ./lap { Lap }
+import ./survey { Survey, lap_count }
+import ./terms { Habit, Terms }
+
+pub table Rank | title: Str {
+  unfinished   | "Out of days"
+  honest       | "Honest to a fault"
+  thorough     | "A thorough surveyor"
+  creative     | "Master of the long way"
+  ruinous      | "Terror of the Treasury"
+}
+
+// What the charted laps would have paid by every short cut.
+pub fn hasty_pay(survey: Survey) -> Int {
+  survey.charted.sum(lap => Habit.hasty.finish(Lap(lap.coast, lap.reach)).length())
+}
+
+// About what they'd have paid with a step for every bit of the light that could be used.
+fn greedy_pay(survey: Survey) -> Int {
+  survey.charted.sum(lap => {
+    daylight = Terms(lap.coast, lap.reach.ruler).daylight
+    min(Habit.greedy.finish(Lap(lap.coast, lap.reach)).length(), daylight * lap.reach.ruler)
+  })
+}
+
+pub fn rank(survey: Survey) -> Rank {
+  if survey.charted.size < lap_count { return :unfinished }
+  rank_between(survey.pay(), hasty_pay(survey), greedy_pay(survey))
+}
+
+fn rank_between(pay: Int, least: Int, most: Int) -> Rank {
+  percent = (pay - least) * 100 / max(most - least, 1)
+  if percent >= 95 { return :ruinous }
+  if percent >= 70 { return :creative }
+  if percent >= 30 { :thorough } else { :honest }
+}
+
+// Lewis Fry Richardson found that a coast's length grows by about the same factor each time that
+// the ruler is halved.
+pub data Growth { factor: F64, miles_by_the_yard: F64 }
+
+// There's none unless at least two laps have closed, and the last was longer than the first.
+pub fn growth(laps: [Lap]) -> Growth? {
+  (first, last) = (try laps.first(), try laps.last())
+  if last.length() <= first.length() { return none }
+  factor = (F64(last.length()) / F64(first.length())).pow(1.0 / F64(laps.size - 1))
+  halvings_to_a_yard = (1760.0 * F64(last.reach.ruler) / F64(mile)).log2()
+  Growth {
+    factor,
+    miles_by_the_yard: F64(last.length()) / F64(mile) * factor.pow(halvings_to_a_yard),
+  }
+}
+
+// A smooth line has a dimension of 1, and one that fills the plane has 2.
+pub fn Growth.dimension(self) -> F64 { 1.0 + @factor.log2() }

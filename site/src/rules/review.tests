@@ -1,0 +1,49 @@
+import ../island/island
+import ./lap { Reach }
+import ./shapes { coast_through, wide_square }
+import ./survey { Outlook }
+
+test "the rank rises with the share of the extra pay that was won" {
+  ranks = [900, 1029, 1030, 1069, 1070, 1094, 1095, 1200].map(pay => rank_between(pay, 1000, 1100))
+  expect ranks == [:honest, :honest, :thorough, :thorough, :creative, :creative, :ruinous, :ruinous]
+}
+
+// Plays a survey, taking the long way for as long as the outlook is `bold_while`.
+fn play(bold_while: Outlook?) -> Survey {
+  var survey = Survey(island.coast_of(3))
+  while not survey.is_over() {
+    survey.begin_next_day()
+    habit = if survey.outlook() == bold_while { Habit.greedy } else { Habit.hasty }
+    _ = survey.plant(habit.choice(survey.lap) else panic("the dividers are stranded"))
+  }
+
+  survey
+}
+
+test "short cuts alone are honest, and using the spare light does much better" {
+  expect rank(play(none)) == :honest and play(none).pay() == hasty_pay(play(:ample))
+  expect rank(play(:ample)) is :creative | :ruinous
+}
+
+expect rank(Survey(wide_square())) == :unfinished
+
+fn walked(ruler: Int, steps: Int) -> Lap {
+  var lap =
+    Lap(Frozen.of(coast_through([(0, 0), (90000, 0), (0, 90000)])), Reach { ruler, stretch: ruler })
+  for step in 1..=steps {
+    if not lap.is_closed() { _ = lap.step_to(step * ruler) }
+  }
+
+  lap
+}
+
+test "a coast that's half as long again at each halving has the dimension of Sierpinski's triangle" {
+  found = growth([walked(3200, 2), walked(1600, 6), walked(800, 18)]) else panic("it grew")
+  expect found.factor.is_near(1.5, 1e-9) and found.dimension().is_near(1.585, 0.001)
+
+  // Eight miles is 14,080 yards, and 144 × 14,080 ^ 0.585 is about 38,470.
+  expect found.miles_by_the_yard.is_near(38470.0, 20.0)
+}
+
+expect growth([]) is none and growth([walked(3200, 2)]) is none
+expect growth([walked(3200, 2), walked(1600, 3)]) is none
