@@ -94,15 +94,16 @@ view Sum(lap: Lap) {
 }
 
 table meaning(kind: Kind) -> (Str, Str) {
-  :long_way  => ("The long way", "hugs the shore, for more miles.")
-  :short_cut => ("A short cut", "skips some, and saves daylight.")
-  :only_way  => ("The only way on", "leaves you no choice.")
-  :refused   => ("Refused", "is behind, or past the yellow stretch.")
+  :long_way   => ("The long way", "hugs the shore, for more miles.")
+  :short_cut  => ("The short cut", "skips the most, and saves light.")
+  :middle_way => ("A middle way", "does a little of each.")
+  :only_way   => ("The only way on", "leaves you no choice.")
+  :refused    => ("Refused", "is behind, or past the yellow stretch.")
 }
 
 pub view Legend() {
   <ul class="legend" aria-label="Kinds of crossing">
-    for kind in [Kind.long_way, :short_cut, :only_way, :refused] {
+    for kind in [Kind.long_way, :short_cut, :middle_way, :only_way, :refused] {
       (name, note) = meaning(kind)
       <li>
         <svg viewBox="-13 -13 26 26" aria-hidden="true"><Mark kind={kind}/></svg>

@@ -41,6 +41,12 @@ test "the key, the ledger and the pay all agree with the four outlines" {
   expect tab.has_text(css(".moral"), "grew about {(factor * 100.0 - 100.0).to_fixed(0)}% each")
   expect tab.texts(css(".moral strong"))[0] == (1.0 + factor.log2()).to_fixed(2)
   expect tab.is_visible("Honest to a fault")
+
+  // Only the first lap took the long way, so it alone can beat the short cuts.
+  rival = set_out(3)
+  walk_lap_by_hand(rival, "short_cut")
+  extra = lengths[0] - measure(rival, 1, 32).2
+  expect tab.is_visible("That's £{extra.to_fixed(2)} more than the short cuts would have paid.")
 }
 
 fn lose_days(tab: BrowserTab, count: Int) {

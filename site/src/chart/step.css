@@ -2,6 +2,7 @@ polyline { fill: none; stroke-linecap: round; stroke-linejoin: round }
 
 .only_way { --tint: #3a2f24 }
 .long_way { --tint: #c98200 }
+.middle_way { --tint: #5f9ea8 }
 .short_cut { --tint: #1c6aa8 }
 
 .allowed { stroke: #ffd23f; opacity: 0.38 }

@@ -62,6 +62,7 @@ pub view Mark(kind: Kind) {
       <circle class="mark long_way" r="9"/>
       <text class="pound" y="4.2">"£"</text>
     }
+    :middle_way => <path class="mark middle_way" d="M 0 -7.5 L 7.5 0 L 0 7.5 L -7.5 0 Z"/>
     :short_cut => {
       <path class="mark short_cut" d="M 0 -10.5 L 10.5 0 L 0 10.5 L -10.5 0 Z"/>
       <path class="chevrons" d="M -4 -3 l 3 3 l -3 3 M 1 -3 l 3 3 l -3 3"/>

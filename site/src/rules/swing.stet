@@ -21,8 +21,9 @@ const rest = 0.6
 // At any speed the point takes this long to lift, so that a double click doesn't plant it twice.
 const lift = 0.18
 
-// Where there's a choice, the open crossing that's nearest along the shore is the long way round.
-pub type Kind = only_way | long_way | short_cut | refused
+// Where there's a choice, the open crossing that's nearest along the shore is the long way round,
+// and the farthest is the short cut.
+pub type Kind = only_way | long_way | middle_way | short_cut | refused
 
 pub data Crossing { key place: Int, point: Point, angle: F64, kind: Kind }
 
@@ -61,7 +62,8 @@ fn crossings_of(lap: Lap) -> List<Crossing> {
 fn kind_of(place: Int, open: [Int]) -> Kind {
   if not open.has(place) { return :refused }
   if open.size == 1 { return :only_way }
-  if open.min() == place { :long_way } else { :short_cut }
+  if open.min() == place { return :long_way }
+  if open.max() == place { :short_cut } else { :middle_way }
 }
 
 fn next_open(crossings: [Crossing], angle: F64) -> Crossing? {

@@ -26,9 +26,9 @@ fn resting_place(swing: Swing) -> Crossing? {
   if swing.rest_left() is none { none } else { swing.current() }
 }
 
-test "the nearest open crossing is the long way, and the others are short cuts" {
+test "the nearest open crossing is the long way, and the farthest is the short cut" {
   expect at_the_inlet(1500).crossings.map(it => (it.place, it.kind))
-    == [(600, :long_way), (1476, :short_cut), (1800, :short_cut), (5183, :refused)]
+    == [(600, :long_way), (1476, :middle_way), (1800, :short_cut), (5183, :refused)]
   expect at_the_inlet(400).crossings.map(it => it.kind) == [:only_way, :refused, :refused, :refused]
 }
 
