@@ -1,5 +1,6 @@
 // A game about measuring a coast with dividers. This file lays out the page.
 import widgets/shortcuts { Command }
+import widgets/toasts
 import ./book/book { FieldBook }
 import ./book/options { Options }
 import ./chart/board { Board }
@@ -42,5 +43,6 @@ view Page() {
     </div>
     <div class="book"><FieldBook/></div>
     <footer><Options/></footer>
+    <toasts.ToastList/>
   </main>
 }

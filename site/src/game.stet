@@ -1,5 +1,7 @@
 // What the page knows, and the things that a player can do to it.
-import router
+import ./address
+import ./records
+import ./rules/journal { Journal, Move }
 import ./island/island { IslandNumber, island_count }
 import ./rules/lap { Verdict }
 import ./rules/survey { Survey }
@@ -8,14 +10,16 @@ import ./settings
 
 pub type Scene = briefing | walking | evening | final_chart
 
-pub var number = number_in_address() else any_island()
-pub var survey = Survey(island.coast_of(@number))
+var journal = records.journal_for(address.island_number() else Random.below(island_count) + 1)
+pub var survey = @journal.replay()
 pub var swing = Swing.of(@survey.lap, settings.pace)
-var has_begun = false
+var has_begun = not @journal.moves.is_empty()
 
 // What came of the latest press today.
 pub var verdict: Verdict? = none
 
+pub live number = @journal.island
+pub live has_work_to_lose = not @journal.moves.is_empty() and not @survey.is_over()
 pub live scene = scene_of(@survey, @has_begun)
 pub live can_move_on = settings.pace == :by_hand and @crossings.any(it => it.kind == :short_cut)
 pub live is_settling = settle.running
@@ -33,17 +37,10 @@ fn scene_of(survey: Survey, has_begun: Bool) -> Scene {
   if survey.stage() == :walking { :walking } else { :evening }
 }
 
-fn number_in_address() -> IslandNumber? {
-  IslandNumber.of(try (try router.query("island")).to_int())
-}
-
-fn any_island() -> IslandNumber { Random.below(island_count) + 1 }
-
-// The address names the island, so that it can be sent to a friend.
 task keep_address {
   restart on @number
 
-  router.replace("?island={@number}")
+  address.show(@number)
 }
 
 task follow_pace {
@@ -83,10 +80,7 @@ fn begin() {
 fn plant() {
   crossing = @current else return
   @verdict = @survey.plant(crossing.place)
-
-  // After a slip the point starts over too, so that one fumbled double click is only one slip.
-  restart_swing()
-  if @survey.stage() != :walking { settle() }
+  follow(:plant(crossing.place))
 }
 
 pub fn move_on() {
@@ -95,13 +89,39 @@ pub fn move_on() {
 
 pub fn make_camp() {
   @survey.make_camp()
-  restart_swing()
-  settle()
+  follow(:make_camp)
 }
 
 fn begin_next_day() {
   @survey.begin_next_day()
   @verdict = none
+  follow(:begin_next_day)
+}
+
+// Does all that comes after a move.
+fn follow(move: Move) {
+  @journal.moves.push(move)
+  records.save(@journal)
+  if @survey.is_over() { records.note_pay(@number, @survey.pay()) }
+  if @survey.stage() != :walking { settle() }
+
+  // After a slip the point starts over too, so that one fumbled double click is only one slip.
+  restart_swing()
+}
+
+pub fn start_over() { sail_to(@number) }
+
+pub fn sail_elsewhere() {
+  sail_to((@number + Random.below(island_count - 1)) % island_count + 1)
+}
+
+fn sail_to(island: IslandNumber) {
+  @journal = Journal { island }
+  records.save(@journal)
+  @survey = @journal.replay()
+  @has_begun = false
+  @verdict = none
+  settle.stop()
   restart_swing()
 }
 

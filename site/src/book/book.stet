@@ -2,7 +2,7 @@
 import widgets/shortcuts { KeyCaps }
 import ../game
 import ../settings
-import ./ledger { Ledger }
+import ./ledger { BestPay, Ledger }
 import ./pages { Briefing, Evening, Legend, Today }
 import ./report { Report }
 
@@ -26,6 +26,7 @@ pub view FieldBook() {
       </div>
     }
     if game.scene is :briefing | :walking { <Legend/> }
+    if game.scene == :briefing { <BestPay/> }
     if game.scene == :evening { <Ledger laps={game.charted} pay={game.survey.pay()}/> }
   </div>
 }

@@ -23,3 +23,4 @@
 }
 
 .pay strong { color: var(--brass); font-size: 1.6rem; font-weight: 400 }
+.best { margin: 0; color: var(--faded); font-style: italic }

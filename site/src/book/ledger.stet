@@ -1,6 +1,8 @@
 // The account of the laps that have closed, and what they've earned.
 import fields
 import extra/data_table
+import ../game
+import ../records
 import ../rules/coast { mile }
 import ../rules/lap { Lap }
 import ../words { miles, pounds }
@@ -40,4 +42,10 @@ pub view Ledger(laps: List<Lap>, pay: Int) {
     </data_table.Table>
     <p class="pay"><span>"Pay, at £1 a mile "</span><strong>{pounds(pay)}</strong></p>
   </div>
+}
+
+pub view BestPay() {
+  if records.best_pay(game.number) is some(best) {
+    <p class="best">"Your best on this island is {pounds(best)}."</p>
+  }
 }

@@ -1,6 +1,26 @@
 // The controls that aren't moves in the game.
+import icons { Icon }
+import widgets/dialog
+import ../game
 import ../rules/swing { Pace }
 import ../settings
+
+action leave_island() {
+  skip if running
+
+  detail = "The laps that you've walked here will go unpaid."
+  if game.has_work_to_lose
+      and not await dialog.confirm(
+        "Abandon this survey?",
+        detail: detail,
+        accept: "Abandon it",
+        decline: "Carry on",
+      ) {
+    return
+  }
+
+  game.sail_elsewhere()
+}
 
 pub view Options() {
   // Space works these as usual for someone who has tabbed to them. A click hands the focus back, so
@@ -22,5 +42,9 @@ pub view Options() {
         </button>
       }
     </div>
+    <button class="small ghost end" on.click={leave_island()}>
+      <Icon name={icons.sailboat}/>"New island"
+    </button>
   </div>
+  <dialog.ConfirmDialog/>
 }

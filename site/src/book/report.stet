@@ -1,8 +1,21 @@
 // The last page of the field book, with the Admiralty's view of the survey.
+import widgets/toasts
+import ../address
+import ../game
 import ../rules/review
 import ../rules/survey { Survey, lap_count }
 import ../words { pounds }
-import ./ledger { Ledger }
+import ./ledger { BestPay, Ledger }
+
+action copy_challenge(pay: Int) {
+  skip if running
+
+  if await Clipboard.write("I made {pounds(pay)} from this coast. Can you? {address.in_full()}") {
+    toasts.show("Copied, with a link to this island.")
+  } else {
+    toasts.show("That couldn't be copied. The page's address leads to this island.", kind: :error)
+  }
+}
 
 pub view Report(survey: Survey) {
   live rank = review.rank(survey)
@@ -30,5 +43,10 @@ pub view Report(survey: Survey) {
         " long."
       </p>
     }
+    <BestPay/>
+    <div class="row">
+      <button class="primary" on.click={game.start_over()}>"Survey it again"</button>
+      <button on.click={copy_challenge(survey.pay())}>"Challenge a friend"</button>
+    </div>
   </section>
 }

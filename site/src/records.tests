@@ -1,0 +1,79 @@
+import json
+import test_tabs { BrowserTab, css, open_tab }
+import ./playing { corners, set_out, slip, step, walk_lap_by_hand }
+
+with test_tabs
+
+test "a reload carries on from the same step, with the same light" {
+  tab = set_out(3)
+  step(tab, "long_way")
+  slip(tab)
+  stops = corners(tab, ".steps")
+  tab.reload()
+  expect corners(tab, ".steps") == stops and tab.is_visible("Light for 5 more steps")
+  tab.visit("/?island=4")
+  expect tab.is_visible("Begin the survey") and corners(tab, ".steps").size == 1
+}
+
+test "a survey is abandoned only if the player says so" {
+  tab = set_out(3)
+  step(tab, "long_way")
+  tab.click("New island")
+  tab.click("Carry on")
+  step(tab, "long_way")
+  expect tab.address() == "/?island=3" and corners(tab, ".steps").size == 3
+
+  tab.click("New island")
+  tab.click("Abandon it")
+  expect tab.address() != "/?island=3" and tab.is_visible("Begin the survey")
+
+  // There's nothing to lose here, so there's no question.
+  second = tab.address()
+  tab.click("New island")
+  expect tab.address() != second
+}
+
+// Opens island 3 on the last morning of a survey in which nothing has been charted.
+fn open_on_last_day() -> BrowserTab {
+  var journal = Journal { island: 3 }
+  for _ in 0..4 { journal.moves.extend([:make_camp, :begin_next_day]) }
+  tab = open_tab("/?island=3")
+  tab.store(:tab, "paid-by-the-mile.journal", json.encode(journal))
+  tab.reload()
+  tab
+}
+
+fn earn(kind: Str) -> (BrowserTab, Text) {
+  tab = open_on_last_day()
+  walk_lap_by_hand(tab, kind)
+  (tab, tab.texts(css(".pay strong"))[0])
+}
+
+test "only a better survey replaces an island's best" {
+  (first, less) = earn("short_cut")
+  expect first.is_visible("Your best on this island is {less}.")
+  (_, more) = earn("long_way")
+  (third, _) = earn("short_cut")
+  expect less != more and third.is_visible("Your best on this island is {more}.")
+
+  third.click("Survey it again")
+  expect third.is_visible("Begin the survey") and third.address() == "/?island=3"
+  expect third.is_visible("Your best on this island is {more}.")
+  expect open_tab("/?island=4").count(css(".best")) == 0
+}
+
+test "a challenge has the pay and a link to the island" {
+  (tab, pay) = earn("long_way")
+  tab.click("Challenge a friend")
+  copied = tab.copied() else ""
+  expect copied.starts_with("I made {pay} from this coast. Can you? http")
+    and copied.ends_with("/?island=3")
+}
+
+test "storage that can't be read is ignored" {
+  tab = open_tab("/?island=3")
+  tab.store(:tab, "paid-by-the-mile.journal", `{"island": 0}`)
+  tab.store(:local, "paid-by-the-mile.bests", "[")
+  tab.reload()
+  expect tab.is_visible("Begin the survey")
+}
