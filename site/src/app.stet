@@ -36,7 +36,7 @@ view Page() {
     </header>
     <div class="frame">
       if game.scene == :final_chart {
-        <FinalChart coast={game.coast} laps={game.charted}/>
+        <FinalChart number={game.number} coast={game.coast} laps={game.charted}/>
       } else {
         <Board/>
       }

@@ -33,7 +33,7 @@ pub view Board() {
       style.translate="{shift(@camera.focus.x)}% {shift(@camera.focus.y)}%"
     >
       <svg viewBox={drawing.view_box()} role="img" aria-label="The island">
-        <Terrain coast={game.coast}/>
+        <Terrain number={game.number} coast={game.coast}/>
       </svg>
       <svg viewBox={drawing.view_box()} aria-hidden="true">
         <g class.faint={game.scene == :walking}>

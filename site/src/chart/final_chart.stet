@@ -1,5 +1,6 @@
 // The finished chart, with every lap's outline laid over the island and a key to their lengths.
 import extra/zoomable { Zoomable }
+import ../island/island { IslandNumber }
 import ../rules/coast { Coast }
 import ../rules/lap { Lap }
 import ../words { miles, whole_miles }
@@ -9,14 +10,14 @@ import ./terrain { Terrain }
 
 const unit = sheet_size / 720.0
 
-pub view FinalChart(coast: Frozen<Coast>, laps: List<Lap>) {
+pub view FinalChart(number: IslandNumber, coast: Frozen<Coast>, laps: List<Lap>) {
   // The index of a lap that's been picked out from the others.
   var chosen: Int? = none
 
   <div class="final-chart light">
     <Zoomable label="The finished chart" fills={true} most={6.0}>
       <svg viewBox={drawing.view_box()} role="img" aria-label="The island, with each lap's outline">
-        <g class="backdrop"><Terrain coast={coast}/></g>
+        <g class="backdrop"><Terrain number={number} coast={coast}/></g>
         for i, lap in laps key i {
           <g class="inked order-{i}" class.faint={@chosen is some(other) and other != i}>
             <Outline lap={lap} number={i + 1} unit={unit}/>

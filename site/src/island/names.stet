@@ -12,6 +12,12 @@ const ends: List<Text> = [
   "ay", "holm", "ow", "ey", "ness", "more", "wick", "en", "ock", "isk", "ister",
 ]
 
+pub const waters: List<Text> = [
+  "Overtime Bay", "Padding Sound", "Invoice Roads", "The Small Print", "Expenses Reach",
+  "Auditor's Rest", "Long Division", "The Remainder", "Roundabout Bay", "Firth of Fractions",
+  "Dawdler's Deep", "Richardson Sound", "Mandelbrot Bank", "Gulf of Accounts",
+]
+
 // The three lists' sizes have no common factor, so no two islands share a name.
 pub fn of_island(number: IslandNumber) -> Text {
   "{styles[number % styles.size]} {starts[number % starts.size]}{ends[number % ends.size]}"
