@@ -5,8 +5,9 @@ import ./rules/journal { Journal, Move }
 import ./island/island { IslandNumber, island_count }
 import ./rules/lap { Verdict }
 import ./rules/survey { Survey }
-import ./rules/swing { Swing }
+import ./rules/swing { Crossing, Swing }
 import ./settings
+import ./sound
 
 pub type Scene = briefing | walking | evening | final_chart
 
@@ -81,6 +82,16 @@ fn plant() {
   crossing = @current else return
   @verdict = @survey.plant(crossing.place)
   follow(:plant(crossing.place))
+  play_sound(crossing)
+}
+
+fn play_sound(crossing: Crossing) {
+  match @survey.stage() {
+    :home => sound.home()
+    :benighted => sound.nightfall()
+    :walking if crossing.kind == :refused => sound.slip()
+    :walking => sound.step(crossing.kind == :long_way, @survey.lap.steps())
+  }
 }
 
 pub fn move_on() {

@@ -1,10 +1,18 @@
 // Ways for a page test to play, using only what the page shows.
 import test_tabs { BrowserTab, css, open_tab, wait }
 
-// Opens an island and begins its first day.
-pub fn set_out(island: Int) -> BrowserTab {
+// The simulated browser has no sound, so a test that makes any has to move to Chromium, which is
+// many times slower.
+pub fn open_muted(island: Int) -> BrowserTab {
   tab = open_tab("/?island={island}")
   tab.set_frame_rate(20)
+  if tab.attribute("Mute", "aria-pressed") != "true" { tab.click("Mute") }
+  tab
+}
+
+// Opens an island and begins its first day.
+pub fn set_out(island: Int) -> BrowserTab {
+  tab = open_muted(island)
   tab.click("Begin the survey")
   tab
 }

@@ -42,6 +42,14 @@ pub view Options() {
         </button>
       }
     </div>
+    <button
+      class="small ghost icon"
+      aria-label="Mute"
+      aria-pressed={settings.is_muted}
+      on.click={settings.toggle_sound()}
+    >
+      <Icon name={if settings.is_muted { icons.volume_x } else { icons.volume_2 }}/>
+    </button>
     <button class="small ghost end" on.click={leave_island()}>
       <Icon name={icons.sailboat}/>"New island"
     </button>

@@ -1,5 +1,5 @@
 import test_tabs { BrowserTab, css, open_blank_tab, wait }
-import ../playing { corners, set_out, step, wait_for }
+import ../playing { corners, set_out, slip, step, wait_for, walk_lap_by_hand }
 
 with test_tabs
 
@@ -44,4 +44,17 @@ test "a device that asks for less motion starts by hand, and a choice is remembe
   tab.click("Brisk")
   tab.reload()
   expect is_chosen(tab, "Brisk") and not is_chosen(tab, "By hand")
+}
+
+test "muting is remembered, and a lap plays through with the sound on" {
+  set_time_limit(5m)
+  tab = set_out(3)
+  tab.reload()
+  expect is_chosen(tab, "Mute")
+  tab.click("Mute")
+  expect not is_chosen(tab, "Mute")
+  tab.click("Begin the survey")
+  slip(tab)
+  walk_lap_by_hand(tab, "long_way")
+  expect tab.is_visible("Home before dark")
 }

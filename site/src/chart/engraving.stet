@@ -33,8 +33,14 @@ pub view CompassRose() {
 pub view Ship() {
   <g class="ship" transform="translate({pair(ship)}) scale(6)">
     <path d="M -14 0 V -78 M 18 0 V -62 M 38 -8 L 62 -20"/>
-    <path class="lit" d="M -32 -16 q 10 -14 2 -28 h 30 q 10 14 2 28 Z M -26 -48 q 7 -10 1 -21 h 20 q 8 10 2 21 Z"/>
-    <path class="lit" d="M 8 -16 q 8 -18 1 -38 h 18 q 10 18 3 38 Z M 22 -58 L 58 -20 Q 44 -18 37 -15 Q 38 -40 22 -58"/>
+    <path
+      class="lit"
+      d="M -32 -16 q 10 -14 2 -28 h 30 q 10 14 2 28 Z M -26 -48 q 7 -10 1 -21 h 20 q 8 10 2 21 Z"
+    />
+    <path
+      class="lit"
+      d="M 8 -16 q 8 -18 1 -38 h 18 q 10 18 3 38 Z M 22 -58 L 58 -20 Q 44 -18 37 -15 Q 38 -40 22 -58"
+    />
     <path class="shaded north" d="M -14 -78 l 16 3 l -16 4"/>
     <path class="shaded" d="M -46 -16 h 14 l 2 7 H 42 Q 36 6 24 8 H -32 Q -42 0 -46 -16"/>
     <path class="wave" d="M -64 12 q 8 -8 16 0 t 16 0 t 16 0 t 16 0 t 16 0 t 16 0 t 16 0 t 16 0"/>
