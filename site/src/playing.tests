@@ -28,7 +28,7 @@ pub fn wait_for(tab: BrowserTab, selector: Str) {
 
 // Waits until the point rests on a crossing of this kind, or on the only one that's open.
 pub fn step(tab: BrowserTab, kind: Str) {
-  wait_for(tab, "svg:has(.rest) .current:is(.{kind}, .only_way)")
+  wait_for(tab, ".current.resting:is(.{kind}, .only_way)")
   tab.press("space")
 }
 
@@ -37,7 +37,7 @@ pub fn slip(tab: BrowserTab) {
   tab.press("space")
 }
 
-pub fn is_walking(tab: BrowserTab) -> Bool { tab.is_visible("Plant the point") }
+pub fn is_walking(tab: BrowserTab) -> Bool { tab.count(css(".today")) == 1 }
 
 // Steps until the day ends, and returns how many steps that took.
 pub fn walk_lap(tab: BrowserTab, kind: Str) -> Int {

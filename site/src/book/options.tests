@@ -20,7 +20,7 @@ test "by hand, the point waits until it's moved on by the button or the key" {
 test "the arrow key does nothing while the point swings by itself" {
   tab = set_out(3)
   for _ in 0..2 { step(tab, "long_way") }
-  wait_for(tab, "svg:has(.rest) .current.long_way")
+  wait_for(tab, ".current.resting.long_way")
   tab.press("right")
   expect tab.count(css(".rest")) == 1 and not tab.is_visible("Next crossing")
 }

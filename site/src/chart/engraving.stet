@@ -9,10 +9,9 @@ const ship = Point { x: -4200.0, y: 4000.0 }
 
 // The lines of constant bearing that run out from the compass rose.
 pub view RhumbLines() {
-  for i in 0..32 {
-    end = rose + Point.polar(15000.0, tau * F64(i) / 32.0)
-    <path class="rhumb" d="M {pair(rose)} L {pair(end)}"/>
-  }
+  live ends = List.filled_by(32, i => rose + Point.polar(15000.0, tau * F64(i) / 32.0))
+
+  <path class="rhumb" d={@ends.map(end => "M {pair(rose)} L {pair(end)}").join(" ")}/>
 }
 
 pub view CompassRose() {
@@ -47,22 +46,33 @@ pub view Ship() {
   </g>
 }
 
+const tree = "m 0 52 v -34 c -58 4 -40 -70 0 -70 c 40 0 58 74 0 70"
+const wave = "m -120 0 q 40 0 60 -34 q 20 34 60 34 t 60 -34 q 20 34 60 34"
+
 pub view Landmarks(landmarks: List<Landmark>) {
-  for i, landmark in landmarks key i {
-    if min(landmark.at.distance_to(rose), landmark.at.distance_to(ship)) < 750.0 { continue }
-    <g transform="translate({pair(landmark.at)})"><Symbol feature={landmark.feature}/></g>
+  live shown = landmarks.filter(it => min(it.at.distance_to(rose), it.at.distance_to(ship)) > 750.0)
+
+  <path class="trees" d={stamped(@shown, :tree, tree)}/>
+  <path class="swell" d={stamped(@shown, :wave, wave)}/>
+  for i, landmark in @shown key i {
+    at = landmark.at
+    match landmark.feature {
+      :hill(size) => <Hill at={at} size={size}/>
+      :sounding(fathoms) => <text class="sounding" x={at.x} y={at.y}>"{fathoms}"</text>
+      :water(name) => <text class="water-name" x={at.x} y={at.y + 40.0}>"{name}"</text>
+      :tree | :wave => continue
+    }
   }
 }
 
-view Symbol(feature: Feature) {
-  match feature {
-    :hill(size) => <g transform="scale({size.round_to(2)})">
-      <path class="hill" d="M -170 60 Q -90 10 -10 -110 Q 70 0 170 60"/>
-      <path class="hill-shade" d="M -10 -110 Q 70 0 170 60 H 50 L 5 5 L 15 -35 Z"/>
-    </g>
-    :tree => <path class="tree" d="M 0 52 V 18 C -58 22 -40 -52 0 -52 C 40 -52 58 22 0 18"/>
-    :sounding(fathoms) => <text class="sounding">"{fathoms}"</text>
-    :wave => <path class="swell" d="M -120 0 q 40 0 60 -34 q 20 34 60 34 t 60 -34 q 20 34 60 34"/>
-    :water(name) => <text class="water-name" y="40">"{name}"</text>
-  }
+// One path with a copy of `shape` at each such feature, which spares the page hundreds of elements.
+fn stamped(landmarks: [Landmark], feature: Feature, shape: Str) -> Text {
+  landmarks.filter(it => it.feature == feature).map(it => "M {pair(it.at)} {shape}").join(" ")
+}
+
+view Hill(at: Point, size: F64) {
+  <g transform="translate({pair(at)}) scale({size.round_to(2)})">
+    <path class="hill" d="M -170 60 Q -90 10 -10 -110 Q 70 0 170 60"/>
+    <path class="hill-shade" d="M -10 -110 Q 70 0 170 60 H 50 L 5 5 L 15 -35 Z"/>
+  </g>
 }

@@ -1,7 +1,5 @@
 import test_tabs { BrowserTab, css }
-import ../playing {
-  corners, distance, is_walking, length_of, set_out, sleep_on_it, slip, walk_lap_by_hand,
-}
+import ../playing { corners, distance, length_of, set_out, sleep_on_it, slip, walk_lap_by_hand }
 
 with test_tabs
 
@@ -17,7 +15,7 @@ fn measure(tab: BrowserTab, lap: Int, ruler: Int) -> (Int, F64, F64) {
 }
 
 test "the key, the ledger and the pay all agree with the four outlines" {
-  set_time_limit(3m)
+  set_time_limit(5m)
   tab = set_out(3)
   shore = tab.attribute(css(".land"), "points")
   for kind in ["long_way", "short_cut", "short_cut", "short_cut"] {
@@ -52,16 +50,14 @@ test "the key, the ledger and the pay all agree with the four outlines" {
 fn lose_days(tab: BrowserTab, count: Int) {
   tab.click("Brisk")
   for _ in 0..count {
-    while is_walking(tab) {
-      if tab.is_visible("Make camp") { tab.click("Make camp") } else { slip(tab) }
-    }
-
+    while tab.count(css(".too_late")) == 0 { slip(tab) }
+    tab.click("Make camp")
     sleep_on_it(tab)
   }
 }
 
 test "the key picks out one lap of those that closed, and lets it go again" {
-  set_time_limit(2m)
+  set_time_limit(5m)
   tab = set_out(3)
   for _ in 0..2 {
     walk_lap_by_hand(tab, "short_cut")

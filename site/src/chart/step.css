@@ -11,7 +11,8 @@ polyline { fill: none; stroke-linecap: round; stroke-linejoin: round }
 .rest { fill: none; stroke: var(--ink); stroke-width: 2.5 }
 
 .crossing { transition: scale 90ms }
-.crossing.current { scale: 1.45 }
+.current { scale: 1.25 }
+.current.resting { scale: 1.5 }
 
 .mark { fill: var(--tint); stroke: #fffaf0; stroke-width: 1.5 }
 .mark.only_way { fill: #fffaf0; stroke: var(--tint); stroke-width: 2.5 }

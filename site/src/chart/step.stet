@@ -12,6 +12,7 @@ pub view Step(unit: F64) {
   live lap = game.survey.lap
   live pivot = @lap.coast.point_at(@lap.pivot())
   live ruler = F64(@lap.reach.ruler)
+  live is_resting = game.swing?.rest_left() is not none
   live allowed = shore_until(@lap, min(@lap.pivot() + @lap.reach.stretch, @lap.coast.length))
   live passed =
     game.current.map(it => if it.kind == :refused { "" } else { shore_until(@lap, it.place) })
@@ -34,6 +35,7 @@ pub view Step(unit: F64) {
     <g transform="translate({pair(crossing.point)}) scale({unit})">
       <g
         class="crossing {crossing.kind.name}"
+        class.resting={@is_resting}
         class.current={game.current?.place == crossing.place}
       >
         <Mark kind={crossing.kind}/>
