@@ -5,6 +5,7 @@ import ../rules/lap { Lap }
 import ../rules/point { Point }
 import ./drawing { sheet_size }
 import ./outline { Flag, Outline }
+import ./overlays { Inset, Warnings }
 import ./step { Step }
 import ./terrain { Terrain }
 
@@ -42,11 +43,17 @@ pub view Board() {
         if not game.survey.lap.is_closed() {
           <Outline lap={game.survey.lap} number={game.survey.lap_number()} unit={@unit}/>
         }
-        <Flag at={game.coast.point_at(0)} unit={@unit}/>
         if game.survey.stage() == :walking { <Step unit={@unit}/> }
+        <Flag at={game.coast.point_at(0)} unit={@unit}/>
       </svg>
     </div>
     <div class="dusk" style.opacity={dusk(game.survey)}></div>
+    if game.scene == :walking {
+      if game.survey.lap_number() > 1 {
+        <Inset lap={game.survey.lap} number={game.survey.lap_number()}/>
+      }
+      <Warnings verdict={game.verdict} outlook={game.outlook} presses={game.survey.presses}/>
+    }
   </div>
 }
 

@@ -1,5 +1,7 @@
 import test_tabs { BrowserTab, css }
-import ../playing { corners, distance, set_out, step, wait_for }
+import ../playing {
+  corners, distance, set_out, sleep_on_it, slip, step, wait_for, walk_lap_by_hand,
+}
 
 with test_tabs
 
@@ -41,4 +43,26 @@ test "a lap closes with a gap back to the flag, and the dividers are put away" {
   while tab.count(css(".dividers")) == 1 { step(tab, "short_cut") }
   stops = corners(tab, ".steps")
   expect corners(tab, ".gap") == [stops[stops.size - 1], stops[0]]
+}
+
+test "the chart itself warns of a slip and of the failing light" {
+  tab = set_out(3)
+  expect tab.count(css(".flash, .warning")) == 0
+  for _ in 0..2 { slip(tab) }
+  expect tab.texts(css(".flash, .warning"))
+    == ["The sun is gaining. Take the short cuts.", "Slipped!"]
+  step(tab, "short_cut")
+  expect tab.count(css(".flash")) == 0
+  slip(tab)
+  expect tab.texts(css(".warning")) == ["You won't be home by dark."]
+}
+
+test "from the second lap, an inset shows the steps on the whole island" {
+  tab = set_out(3)
+  expect tab.count(css(".inset")) == 0
+  walk_lap_by_hand(tab, "short_cut")
+  sleep_on_it(tab)
+  tab.click("Steady")
+  step(tab, "short_cut")
+  expect corners(tab, ".inset polyline") == corners(tab, ".lap-2 .steps")
 }
