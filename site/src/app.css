@@ -42,3 +42,27 @@ h1 {
   box-shadow: inset 0 0 90px #7a5a2038;
   pointer-events: none;
 }
+
+@media (max-width: 1000px) {
+  main { grid-template-columns: minmax(0, 1fr) 21rem; column-gap: 1rem; padding: 0.75rem }
+}
+
+@media (max-height: 600px) {
+  main { row-gap: 0.5rem; padding-block: 0.5rem }
+  h1 { font-size: 1.4rem }
+}
+
+@media (max-width: 760px) {
+  main {
+    grid-template: "header" auto "frame" min(100vw, 58svh) "book" 1fr "footer" auto / minmax(0, 1fr);
+    gap: 0.7rem;
+    height: auto;
+    min-height: 100dvh;
+  }
+
+  header { display: flex; flex-wrap: wrap; align-items: baseline; justify-content: space-between }
+  header p { font-size: 0.8rem }
+  h1 { font-size: 1.25rem }
+  .frame { margin-inline: -0.75rem; border-width: 5px; box-shadow: none }
+  .frame::after { box-shadow: inset 0 0 40px #7a5a2038 }
+}

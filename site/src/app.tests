@@ -1,4 +1,5 @@
-import test_tabs { css, open_tab }
+import test_tabs { css, open_blank_tab, open_tab }
+import ./playing { wait_for }
 
 with test_tabs
 
@@ -16,4 +17,22 @@ test "an address that names no island is given one" {
   expect tab.address() != address
   (_, some(number)) = tab.address().cut('=') else panic("the address has no island")
   expect tab.has_text(css("header p"), "Chart No. {number} ·")
+}
+
+test "on a phone, the chart and the button are both in sight, and only a whole tap plants the point" {
+  set_time_limit(2m)
+  tab = open_blank_tab()
+  tab.add_touch_screen()
+  tab.resize(360, 640)
+  tab.set_frame_rate(10)
+  tab.visit("/?island=3")
+  tab.tap("Begin the survey")
+  wait_for(tab, ".rest")
+  tab.finger_down(css(".board"), 100.0, 100.0)
+  tab.cancel_touch()
+  expect tab.is_visible("Light for 7 more steps")
+  tab.tap(css(".board"))
+  expect tab.is_visible("Light for 6 more steps")
+  button = tab.bounding_box("Plant the point")
+  expect button.y + button.height < 640.0 and not tab.overflows_horizontally(css("html"))
 }

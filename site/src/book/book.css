@@ -5,6 +5,11 @@
 .buttons .primary { flex: 1; font-weight: 700 }
 .buttons :global(kbd kbd) { border-color: #8886; background: none; color: inherit; font-weight: 400 }
 
-@media (hover: none) {
+@media (pointer: coarse) {
   .buttons :global(kbd) { display: none }
+}
+
+/* Where there's little room, the button comes first, so that it's always in sight. */
+@media (max-width: 760px), (max-height: 600px) {
+  .buttons { order: -1 }
 }

@@ -1,5 +1,5 @@
 figure { margin: 0 }
-svg { display: block; width: 100%; border-radius: var(--radius) }
+svg { display: block; width: 100%; max-width: 26rem; margin-inline: auto; border-radius: var(--radius) }
 
 figcaption {
   display: flex;

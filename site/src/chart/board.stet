@@ -6,6 +6,7 @@ import ../rules/point { Point }
 import ./drawing { sheet_size }
 import ./outline { Flag, Outline }
 import ./overlays { Inset, Warnings }
+import ./screen
 import ./step { Step }
 import ./terrain { Terrain }
 
@@ -21,17 +22,28 @@ fn camera_over(lap: Lap) -> Camera {
   Camera { focus: lap.coast.point_at(lap.pivot()) * (1.0 - ruler / 9000.0), size }
 }
 
+fn press_mouse(event: PointerEvent) {
+  if event.button == 0 and not event.touch { game.press() }
+}
+
+// A finger counts only as it lifts, since it may have come down to scroll the page.
+fn lift_finger(event: PointerEvent) {
+  if event.touch { game.press() }
+}
+
 pub view Board() {
   live camera = if game.scene == :walking { camera_over(game.survey.lap) } else { Camera {} }
 
-  live unit = @camera.size / 720.0
+  live offset = (@camera.focus + Point { x: sheet_size, y: sheet_size } / 2.0) * (-100.0 / @camera.size)
+  live unit = screen.unit_for(@camera.size)
 
-  // The browser slides the whole sheet, so the terrain isn't drawn again as the view moves.
-  <div class="board" on.pointerdown={if event.button == 0 { game.press() }}>
+  // The browser slides the whole sheet, so the terrain isn't drawn again as the view moves. It
+  // stops on a whole pixel, where it's sharp.
+  <div class="board" on.pointerdown={press_mouse(event)} on.pointerup={lift_finger(event)}>
     <div
       class="sheet"
       style.width="{100.0 * sheet_size / @camera.size}cqmin"
-      style.translate="{shift(@camera.focus.x)}% {shift(@camera.focus.y)}%"
+      style.translate="round({@offset.x}cqmin, 1px) round({@offset.y}cqmin, 1px)"
     >
       <svg viewBox={drawing.view_box()} role="img" aria-label="The island">
         <Terrain number={game.number} coast={game.coast}/>
@@ -61,6 +73,3 @@ pub view Board() {
 fn dusk(survey: Survey) -> F64 {
   if survey.stage() == :home { 0.0 } else { survey.share_of_day().powi(4) }
 }
-
-// How far to move the sheet, as a percentage of its size, to bring a coordinate to the middle.
-fn shift(coordinate: F64) -> F64 { -50.0 - 100.0 * coordinate / sheet_size }

@@ -11,9 +11,9 @@ text { font-style: italic; text-anchor: middle }
 .north { fill: #b0503f }
 .wave { stroke: var(--sea-ink) }
 
-.hill { fill: var(--paper); stroke: #b09a6d; stroke-width: 9 }
+.hill { fill: var(--paper); stroke: #ab9466; stroke-width: 1px; vector-effect: non-scaling-stroke }
 .hill-shade { fill: #b09a6d; opacity: 0.38 }
-.trees { fill: #d9dcae; stroke: #a3aa78; stroke-width: 8 }
+.trees { fill: #d9dcae; stroke: #a3aa78; stroke-width: 1px; vector-effect: non-scaling-stroke }
 .swell { stroke: var(--sea-ink); stroke-width: 10; opacity: 0.4 }
 .sounding { fill: var(--sea-ink); font-size: 105px; opacity: 0.7 }
 .water-name { fill: #35626a; font-size: 150px; letter-spacing: 8px }

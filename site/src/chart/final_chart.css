@@ -46,3 +46,11 @@ svg { display: block; width: 100cqw; height: 100cqh }
 .key button span:first-child { flex: 1 0 50%; font-style: italic; text-align: start }
 .key strong { flex: 1 0 50%; text-align: end }
 .bar { height: 0.35em; background: var(--lap) }
+
+/* A small chart has no corner to spare, so the key runs along its top. */
+@container (max-width: 560px) {
+  svg { padding-top: 44px }
+  .key { inset: 6px 6px auto; display: flex; width: auto; padding: 0.1em; border-width: 1px; border-style: solid }
+  .key p { display: none }
+  .key button span:first-child, .key strong { flex-basis: 100%; text-align: start }
+}

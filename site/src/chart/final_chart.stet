@@ -6,13 +6,13 @@ import ../rules/lap { Lap }
 import ../words { miles, whole_miles }
 import ./drawing { sheet_size }
 import ./outline { Flag, Outline }
+import ./screen
 import ./terrain { Terrain }
-
-const unit = sheet_size / 720.0
 
 pub view FinalChart(number: IslandNumber, coast: Frozen<Coast>, laps: List<Lap>) {
   // The index of a lap that's been picked out from the others.
   var chosen: Int? = none
+  live unit = 0.9 * screen.unit_for(sheet_size)
 
   <div class="final-chart light">
     <Zoomable label="The finished chart" fills={true} most={6.0}>
@@ -20,10 +20,10 @@ pub view FinalChart(number: IslandNumber, coast: Frozen<Coast>, laps: List<Lap>)
         <g class="backdrop"><Terrain number={number} coast={coast}/></g>
         for i, lap in laps key i {
           <g class="inked order-{i}" class.faint={@chosen is some(other) and other != i}>
-            <Outline lap={lap} number={i + 1} unit={unit}/>
+            <Outline lap={lap} number={i + 1} unit={@unit}/>
           </g>
         }
-        <Flag at={coast.point_at(0)} unit={unit}/>
+        <Flag at={coast.point_at(0)} unit={@unit}/>
       </svg>
     </Zoomable>
     if not laps.is_empty() { <Key laps={laps} chosen={edit @chosen}/> }

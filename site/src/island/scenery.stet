@@ -30,7 +30,7 @@ pub fn of_island(number: IslandNumber, shore: [Point]) -> List<Landmark> {
     }
   }
 
-  found + waters
+  (found + waters).sorted_by(landmark => landmark.at.y.to_int_clamped())
 }
 
 // `relief` runs from about -1 in the lowlands to 1 in the hills, and `luck` from 0 to 1.
@@ -50,6 +50,9 @@ fn named_waters(shore: [Point], edit rng: Rng) -> List<Landmark> {
   var unused = rng.sample(names.waters, 6), found = List<Landmark>()
   for _ in 0..400 {
     at = Point { x: rng.float() - 0.5, y: rng.float() - 0.5 } * (2.0 * island.radius)
+
+    // The northwest corner is kept for the final chart's key.
+    if at.x < -1000.0 and at.y < -2100.0 { continue }
     if found.any(other => is_beside(other.at, at, 2400.0, 1900.0)) { continue }
     clearance = [-560.0, -280.0, 0.0, 280.0, 560.0].map(x => -inland(shore, at + Point { x })).min()
     if clearance is some(room) and 200.0 < room < 420.0 {
