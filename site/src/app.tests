@@ -1,5 +1,5 @@
 import test_tabs { css, open_blank_tab, open_tab }
-import ./playing { wait_for }
+import ./playing { open_muted, wait_for }
 
 with test_tabs
 
@@ -35,4 +35,10 @@ test "on a phone, the chart and the button are both in sight, and only a whole t
   expect tab.is_visible("Light for 6 more steps")
   button = tab.bounding_box("Plant the point")
   expect button.y + button.height < 640.0 and not tab.overflows_horizontally(css("html"))
+}
+
+test "random clicks, keys and reloads break nothing" {
+  set_time_limit(5m)
+  tab = open_muted(3)
+  tab.run_random_steps(40)
 }

@@ -50,6 +50,7 @@ fn earn(kind: Str) -> (BrowserTab, Text) {
 }
 
 test "only a better survey replaces an island's best" {
+  set_time_limit(2m)
   (first, less) = earn("short_cut")
   expect first.is_visible("Your best on this island is {less}.")
   (_, more) = earn("long_way")

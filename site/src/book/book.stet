@@ -2,8 +2,9 @@
 import widgets/shortcuts { KeyCaps }
 import ../game
 import ../settings
+import ../words { whole_miles }
 import ./ledger { BestPay, Ledger }
-import ./pages { Briefing, Evening, Legend, Today }
+import ./pages { Briefing, Evening, Legend, Today, meaning }
 import ./report { Report }
 
 pub view FieldBook() {
@@ -44,6 +45,7 @@ view MainButton() {
     class="primary"
     aria-label={@label}
     aria-disabled={game.is_settling}
+    on.keydown={if event.key == "Enter" and event.repeat { event.prevent_default() }}
     on.click={game.press()}
   >
     <span>{@label}</span>
@@ -51,9 +53,16 @@ view MainButton() {
   </button>
 }
 
+// With this and its announcement, the game can be played without seeing the chart.
 view NextButton() {
   <button aria-label="Next crossing" aria-disabled={not game.can_move_on} on.click={game.move_on()}>
     <span>"Next"</span>
     <KeyCaps keys="right"/>
   </button>
+  <p class="sr-only" aria-live="polite">
+    if game.current is some(crossing) {
+      ahead = crossing.place - game.survey.lap.pivot()
+      "{meaning(crossing.kind).0}, {whole_miles(ahead)} along the shore"
+    }
+  </p>
 }

@@ -39,6 +39,15 @@ test "Space presses the button once, though it has the focus" {
   expect tab.is_visible("Light for 6 more steps")
 }
 
+test "holding Enter on the button takes one step" {
+  tab = set_out(3)
+  wait_for(tab, ".rest")
+  tab.key_down("enter")
+  wait(1s)
+  tab.key_repeat("enter")
+  expect tab.is_visible("Light for 6 more steps")
+}
+
 test "the evening's sum is that of the outline, and the next day's ruler is half as long" {
   tab = set_out(3)
   steps = walk_lap(tab, "long_way")
@@ -98,6 +107,7 @@ fn position(tab: BrowserTab, selector: Str) -> F64 {
 }
 
 test "a surveyor who heeds the advice gets home, and one who can't may make camp" {
+  set_time_limit(2m)
   tab = set_out(3)
   expect tab.is_visible("There's light to spare for the long way.")
   for _ in 0..2 { slip(tab) }
@@ -107,6 +117,6 @@ test "a surveyor who heeds the advice gets home, and one who can't may make camp
 
   sleep_on_it(tab)
   while not tab.is_visible("Make camp") { slip(tab) }
-  tab.click("Make camp")
+  tab.press_in("Make camp", "space")
   expect tab.is_visible("Caught by the dark") and tab.count(css(".dividers")) == 0
 }

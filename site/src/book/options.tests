@@ -1,5 +1,5 @@
 import test_tabs { BrowserTab, css, open_blank_tab, wait }
-import ../playing { corners, set_out, slip, step, wait_for, walk_lap_by_hand }
+import ../playing { corners, length_of, set_out, slip, step, wait_for, walk_lap_by_hand }
 
 with test_tabs
 
@@ -15,6 +15,8 @@ test "by hand, the point waits until it's moved on by the button or the key" {
   expect tab.count(css(".current.short_cut")) == 1
   tab.press("right")
   expect tab.count(css(".current.long_way")) == 1
+  ahead = length_of(corners(tab, ".passed")).to_fixed(0)
+  expect tab.texts(css(".buttons [aria-live]")) == ["The long way, {ahead} miles along the shore"]
 }
 
 test "the arrow key does nothing while the point swings by itself" {

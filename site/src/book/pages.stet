@@ -44,7 +44,14 @@ pub view Today(survey: Survey, verdict: Verdict?, outlook: Outlook, on.make_camp
       }
       {advice(outlook)}
       if outlook == :too_late {
-        " " <button class="link" on.click={on.make_camp()}>"Make camp"</button>
+        " "
+        <button
+          class="link"
+          on.keydown={if event.key == " " { event.stop_propagation() }}
+          on.click={on.make_camp()}
+        >
+          "Make camp"
+        </button>
       }
     </p>
   </section>
@@ -93,7 +100,7 @@ view Sum(lap: Lap) {
   </p>
 }
 
-table meaning(kind: Kind) -> (Str, Str) {
+pub table meaning(kind: Kind) -> (Str, Str) {
   :long_way   => ("The long way", "hugs the shore, for more miles.")
   :short_cut  => ("The short cut", "skips the most, and saves light.")
   :middle_way => ("A middle way", "does a little of each.")

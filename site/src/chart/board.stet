@@ -34,7 +34,8 @@ fn lift_finger(event: PointerEvent) {
 pub view Board() {
   live camera = if game.scene == :walking { camera_over(game.survey.lap) } else { Camera {} }
 
-  live offset = (@camera.focus + Point { x: sheet_size, y: sheet_size } / 2.0) * (-100.0 / @camera.size)
+  live offset =
+    (@camera.focus + Point { x: sheet_size, y: sheet_size } / 2.0) * (-100.0 / @camera.size)
   live unit = screen.unit_for(@camera.size)
 
   // The browser slides the whole sheet, so the terrain isn't drawn again as the view moves. It

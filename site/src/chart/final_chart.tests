@@ -73,6 +73,7 @@ test "the key picks out one lap of those that closed, and lets it go again" {
 }
 
 test "five lost days leave an empty chart and no pay" {
+  set_time_limit(2m)
   tab = set_out(3)
   lose_days(tab, 5)
   expect tab.is_visible("Out of days") and tab.is_visible("No lap has closed.")

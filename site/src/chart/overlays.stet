@@ -21,7 +21,7 @@ pub view Warnings(verdict: Verdict?, outlook: Outlook, presses: Int) {
       if outlook == :tight {
         <p class="hurry">"The sun is gaining. Take the short cuts."</p>
       } else {
-        <p>"You won't be home by dark."</p>
+        <p>"Too late, even by the short cuts."</p>
       }
     </div>
   }
