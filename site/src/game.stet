@@ -1,8 +1,8 @@
 // What the page knows, and the things that a player can do to it.
 import ./address
+import ./island/island { IslandNumber, island_count }
 import ./records
 import ./rules/journal { Journal, Move }
-import ./island/island { IslandNumber, island_count }
 import ./rules/lap { Verdict }
 import ./rules/survey { Survey }
 import ./rules/swing { Crossing, Swing }

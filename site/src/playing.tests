@@ -1,5 +1,7 @@
 // Ways for a page test to play, using only what the page shows.
+import json
 import test_tabs { BrowserTab, css, open_tab, wait }
+import ./rules/journal { Journal }
 
 // The simulated browser has no sound, so a test that makes any has to move to Chromium, which is
 // many times slower.
@@ -7,6 +9,14 @@ pub fn open_muted(island: Int) -> BrowserTab {
   tab = open_tab("/?island={island}")
   tab.set_frame_rate(20)
   if tab.attribute("Mute", "aria-pressed") != "true" { tab.click("Mute") }
+  tab
+}
+
+// Opens a survey that the tab had saved.
+pub fn open_saved(journal: Journal) -> BrowserTab {
+  tab = open_muted(journal.island)
+  tab.store(:tab, "paid-by-the-mile.journal", json.encode(journal))
+  tab.reload()
   tab
 }
 

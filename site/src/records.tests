@@ -1,6 +1,5 @@
-import json
 import test_tabs { BrowserTab, css, open_tab }
-import ./playing { corners, open_muted, set_out, slip, step, walk_lap_by_hand }
+import ./playing { corners, open_saved, set_out, slip, step, walk_lap_by_hand }
 
 with test_tabs
 
@@ -37,10 +36,7 @@ test "a survey is abandoned only if the player says so" {
 fn open_on_last_day() -> BrowserTab {
   var journal = Journal { island: 3 }
   for _ in 0..4 { journal.moves.extend([:make_camp, :begin_next_day]) }
-  tab = open_muted(3)
-  tab.store(:tab, "paid-by-the-mile.journal", json.encode(journal))
-  tab.reload()
-  tab
+  open_saved(journal)
 }
 
 fn earn(kind: Str) -> (BrowserTab, Text) {

@@ -40,7 +40,12 @@ test "Space presses the button once, though it has the focus" {
 }
 
 test "holding Enter on the button takes one step" {
-  tab = set_out(3)
+  set_time_limit(2m)
+
+  // Only a real browser clicks again for a repeated key, and leaving the sound on calls for one.
+  tab = open_tab("/?island=3")
+  tab.set_frame_rate(10)
+  tab.click("Begin the survey")
   wait_for(tab, ".rest")
   tab.key_down("enter")
   wait(1s)
@@ -114,9 +119,11 @@ test "a surveyor who heeds the advice gets home, and one who can't may make camp
   expect tab.has_text(role(:status), "It'll be close.") and not tab.is_visible("Make camp")
   _ = walk_lap(tab, "short_cut")
   expect tab.is_visible("Home on the last ray")
+  earned = tab.texts(css(".sum strong"))[0].replace(" miles", "")
 
   sleep_on_it(tab)
   while not tab.is_visible("Make camp") { slip(tab) }
   tab.press_in("Make camp", "space")
   expect tab.is_visible("Caught by the dark") and tab.count(css(".dividers")) == 0
+  expect tab.texts(css(".pay strong")) == ["£{earned}"]
 }

@@ -1,4 +1,4 @@
-import test_tabs { BrowserTab, css }
+import test_tabs { BrowserTab, css, open_blank_tab, wait }
 import ../playing {
   corners, distance, set_out, sleep_on_it, slip, step, wait_for, walk_lap_by_hand,
 }
@@ -65,4 +65,29 @@ test "from the second lap, an inset shows the steps on the whole island" {
   tab.click("Steady")
   step(tab, "short_cut")
   expect corners(tab, ".inset polyline") == corners(tab, ".lap-2 .steps")
+}
+
+test "the dividers stand on the last stop and on the crossing where they rest" {
+  tab = set_out(3)
+  step(tab, "long_way")
+  wait_for(tab, ".rest")
+  shore = corners(tab, ".passed")
+  feet = [1, 2].map(leg => corners(tab, ".shadow polygon:nth-child({leg})")[0])
+  expect feet[0] == corners(tab, ".steps")[1]
+  expect distance(feet[1], shore[shore.size - 1]) < 0.01
+}
+
+test "the view keeps the whole of the dividers' circle in the middle of the frame" {
+  set_time_limit(5m)
+  tab = open_blank_tab()
+  tab.set_reduced_motion(true)
+  tab.resize(900, 500)
+  tab.visit("/?island=3")
+  tab.press("space")
+  walk_lap_by_hand(tab, "short_cut")
+  sleep_on_it(tab)
+  wait(200ms)
+  (frame, circle) = (tab.bounding_box(css(".board")), tab.bounding_box(css(".sweep")))
+  expect (circle.y + circle.height / 2.0).is_near(frame.y + frame.height / 2.0, 5.0)
+  expect frame.x < circle.x and circle.x + circle.width < frame.x + frame.width
 }

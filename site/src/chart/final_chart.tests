@@ -1,5 +1,9 @@
 import test_tabs { BrowserTab, css }
-import ../playing { corners, distance, length_of, set_out, sleep_on_it, slip, walk_lap_by_hand }
+import ../playing {
+  corners, distance, length_of, number, open_saved, set_out, sleep_on_it, slip, walk_lap_by_hand,
+}
+import ../rules/journal { Journal }
+import ../rules/terms { Habit }
 
 with test_tabs
 
@@ -79,4 +83,23 @@ test "five lost days leave an empty chart and no pay" {
   expect tab.is_visible("Out of days") and tab.is_visible("No lap has closed.")
   expect tab.texts(css(".pay strong")) == ["£0.00"]
     and tab.count(css(".outline, .key, .moral")) == 0
+}
+
+test "each bar in the key is as long as its lap, in proportion" {
+  set_time_limit(2m)
+  var journal = Journal { island: 3 }
+  var survey = journal.replay()
+  while not survey.is_over() {
+    place = Habit.hasty.choice(survey.lap) else panic("the dividers are stranded")
+    _ = survey.plant(place)
+    survey.begin_next_day()
+    journal.moves.extend([:plant(place), :begin_next_day])
+  }
+
+  tab = open_saved(journal)
+  bars = tab.bounding_boxes(css(".bar")).map(bar => bar.width)
+  lengths = tab.texts(css(".key strong")).map(text => number(text))
+  for i in 0..4 {
+    expect (bars[i] / bars[3]).is_near(lengths[i] / lengths[3], 0.01)
+  }
 }
