@@ -1,5 +1,5 @@
 .ledger :global(:is(div, table, thead, tr, th, td)) { background: none }
-.ledger :global(div) { margin-inline: 0; border: 0; border-radius: 0 }
+.ledger :global(div) { margin-inline: 0; padding-inline: 0; border: 0; border-radius: 0 }
 .ledger :global(:is(th, td)) { height: auto; padding: 0.2rem 0.3rem; border-color: var(--rule); font-size: 0.95rem }
 .ledger :global(th) { color: var(--faded); font-style: italic; font-weight: 400 }
 

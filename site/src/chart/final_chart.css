@@ -52,5 +52,6 @@ svg { display: block; width: 100cqw; height: 100cqh }
   svg { padding-top: 44px }
   .key { inset: 6px 6px auto; display: flex; width: auto; padding: 0.1em; border-width: 1px; border-style: solid }
   .key p { display: none }
+  .key button { flex: 1 }
   .key button span:first-child, .key strong { flex-basis: 100%; text-align: start }
 }
