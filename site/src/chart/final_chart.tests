@@ -85,7 +85,7 @@ test "five lost days leave an empty chart and no pay" {
     and tab.count(css(".outline, .key, .moral")) == 0
 }
 
-test "each bar in the key is as long as its lap, in proportion" {
+test "each bar in the key is as long as its lap, in proportion, and all four fit a phone" {
   set_time_limit(2m)
   var journal = Journal { island: 3 }
   var survey = journal.replay()
@@ -102,4 +102,7 @@ test "each bar in the key is as long as its lap, in proportion" {
   for i in 0..4 {
     expect (bars[i] / bars[3]).is_near(lengths[i] / lengths[3], 0.01)
   }
+
+  tab.resize(360, 640)
+  expect tab.bounding_boxes(css(".key button")).all(entry => entry.x + entry.width < 360.0)
 }
