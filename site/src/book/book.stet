@@ -45,7 +45,6 @@ view MainButton() {
     class="primary"
     aria-label={@label}
     aria-disabled={game.is_settling}
-    on.keydown={if event.key == "Enter" and event.repeat { event.prevent_default() }}
     on.click={game.press()}
   >
     <span>{@label}</span>

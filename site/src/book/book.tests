@@ -42,7 +42,7 @@ test "Space presses the button once, though it has the focus" {
 test "holding Enter on the button takes one step" {
   set_time_limit(2m)
 
-  // Only a real browser clicks again for a repeated key, and leaving the sound on calls for one.
+  // The sound is left on, so that this runs in a real browser.
   tab = open_tab("/?island=3")
   tab.set_frame_rate(10)
   tab.click("Begin the survey")
