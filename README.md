@@ -39,7 +39,7 @@ Distances are whole hundredths of a mile. These are **proved**, in `lap.stet` an
   also the sum of the sides of its outline.
 - Every lap of a survey is of the same coast, and each closed lap halves the ruler.
 - Every step or slip uses daylight, and none is made after dark. There are at most five days.
-- The pay rises by a lap's length on the step that closes it. No other press changes it, and nothing
+- The pay rises by a lap's length on the step that closes it. No other press changes it, and no move
   takes a lap off the chart.
 
 The proofs take the distance between two places from `Coast.span`, and say nothing about a call that
