@@ -64,11 +64,13 @@ pub fn walk_lap(tab: BrowserTab, kind: Str) -> Int {
 pub fn walk_lap_by_hand(tab: BrowserTab, kind: Str) {
   tab.click("By hand")
   tab.set_frame_rate(10)
-  while is_walking(tab) {
-    wait_for(tab, ".current")
-    while tab.count(css(".current:is(.{kind}, .only_way)")) == 0 { tab.press("right") }
-    tab.press("space")
-  }
+  while is_walking(tab) { step_by_hand(tab, kind) }
+}
+
+pub fn step_by_hand(tab: BrowserTab, kind: Str) {
+  wait_for(tab, ".current")
+  while tab.count(css(".current:is(.{kind}, .only_way)")) == 0 { tab.press("right") }
+  tab.press("space")
 }
 
 pub fn sleep_on_it(tab: BrowserTab) {

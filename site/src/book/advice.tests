@@ -1,0 +1,49 @@
+// What the book and the chart say of the light, on laps where it's a near thing.
+import test_tabs { BrowserTab, css }
+import ../playing { set_out, sleep_on_it, step_by_hand, walk_lap_by_hand }
+
+with test_tabs
+
+data Advice { book: Text, chart: List<Text> }
+
+const to_spare = Advice { book: "There's light to spare for the long way.", chart: [] }
+
+const close = Advice {
+  book: "It'll be close. Take the short cuts.",
+  chart: ["The sun is gaining. Take the short cuts."],
+}
+
+// The steps of light that the page shows, and its advice.
+fn reading(tab: BrowserTab) -> (Int, Advice) {
+  caption = tab.texts(css("figcaption span"))[0]
+  light = caption.words().list()[2].to_int() else panic("{caption} has no number")
+  (light, Advice { book: tab.texts(css(".remark"))[0], chart: tab.texts(css(".warning")) })
+}
+
+// Begins the second lap, and takes some steps that leave no choice.
+fn second_lap(island: Int, forced_steps: Int) -> BrowserTab {
+  tab = set_out(island)
+  walk_lap_by_hand(tab, "short_cut")
+  sleep_on_it(tab)
+  for _ in 0..forced_steps { step_by_hand(tab, "only_way") }
+  tab
+}
+
+test "there's no light to spare for a long way that costs more than is spare" {
+  tab = second_lap(122, 3)
+  expect reading(tab) == (14, close)
+  step_by_hand(tab, "short_cut")
+  expect reading(tab) == (13, to_spare)
+  walk_lap_by_hand(tab, "short_cut")
+  expect tab.texts(css(".sum")) == ["15 steps × 16 miles + a gap of 2.53 = 242.53 miles"]
+}
+
+test "there's light to spare for a long way that gets home on the last ray" {
+  tab = second_lap(27, 0)
+  expect reading(tab) == (15, to_spare)
+  step_by_hand(tab, "long_way")
+  expect reading(tab) == (14, close)
+  walk_lap_by_hand(tab, "short_cut")
+  expect tab.is_visible("Home on the last ray")
+  expect tab.texts(css(".sum")) == ["15 steps × 16 miles + a gap of 4.64 = 244.64 miles"]
+}
