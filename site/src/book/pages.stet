@@ -1,7 +1,8 @@
 // What the field book says before the survey, during each day and at the end of one.
 import ../chart/step { Mark }
 import ../rules/lap { Lap, Verdict }
-import ../rules/survey { Outlook, Survey, day_count, lap_count, ruler_after }
+import ../rules/outlook { Outlook }
+import ../rules/survey { Survey, day_count, lap_count, ruler_after }
 import ../rules/swing { Kind }
 import ../words { miles, pounds, whole_miles }
 import ./sky { Sky }

@@ -1,6 +1,6 @@
 // What's laid over the chart during a lap, since that's where a player's eyes are.
 import ../rules/lap { Lap, Verdict }
-import ../rules/survey { Outlook }
+import ../rules/outlook { Outlook }
 import ./drawing { pairs, thinned }
 
 // The whole island in small, for when the view has closed in.

@@ -62,9 +62,14 @@ pub fn Coast.first_crossing(self, pivot: Int, ruler: Int, start: Int, end: Int) 
 // Where a ruler that swings around `pivot` crosses the shore, in the order that a walker would meet
 // them. Crossings that are too close together to aim at count as one.
 pub fn Coast.crossings(self, pivot: Int, ruler: Int) -> List<Int> {
+  @crossings_before(pivot, ruler, pivot + @length).map(place => place % @length)
+}
+
+// Those that the walker would meet before reaching `end`.
+pub fn Coast.crossings_before(self, pivot: Int, ruler: Int, end: Int) -> List<Int> {
   var found = List<Int>(), start = pivot
-  while @first_crossing(pivot, ruler, start, pivot + @length) is some(place) {
-    found.push(place % @length)
+  while @first_crossing(pivot, ruler, start, end) is some(place) {
+    found.push(place)
     start = place + ruler / 3 + 1
   }
 

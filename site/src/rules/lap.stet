@@ -4,6 +4,16 @@ import ./coast { Coast }
 // `stretch` is the most shore that one step may pass over.
 pub data Reach { ruler: Int, stretch: Int } where ruler > 0 and stretch > 0
 
+// The crossings where a step from `pivot` is accepted.
+pub fn Reach.open_crossings(self, coast: Coast, pivot: Int) -> List<Int> {
+  coast.crossings_before(pivot, @ruler, min(pivot + @stretch + 1, coast.length))
+}
+
+// Whether a step to `place` closes the lap. No step leads to 0, where a lap begins.
+pub fn Reach.closes_at(self, coast: Coast, place: Int) -> Bool {
+  place > 0 and coast.length - place <= @stretch and coast.span(place, 0) <= @ruler
+}
+
 pub type Verdict = accepted | behind | too_far | off_the_ruler
 
 pub type Lap {
@@ -54,6 +64,8 @@ pub fn Lap.length(self) -> Int {
 
 pub fn Lap.crossings(self) -> List<Int> { @coast.crossings(@pivot(), @reach.ruler) }
 
+pub fn Lap.open_crossings(self) -> List<Int> { @reach.open_crossings(@coast.value, @pivot()) }
+
 pub fn Lap.judge(self, place: Int) -> Verdict {
   claim (result == :accepted)
     == (@pivot() < place < @coast.length
@@ -83,10 +95,8 @@ pub fn Lap.step_to(edit self, place: Int) -> Verdict {
   verdict = @judge(place)
   if verdict != :accepted { return verdict }
 
-  gap = @coast.span(place, 0)
-  is_home = gap <= @reach.ruler and @coast.length - place <= @reach.stretch
   @stops.push(place)
-  if is_home { @gap = gap }
+  if @reach.closes_at(@coast.value, place) { @gap = @coast.span(place, 0) }
   verdict
 }
 

@@ -7,6 +7,7 @@ import ./swing { Swing }
 // The open crossings that the page offers, from the long way to the short cut.
 fn offered(lap: Lap) -> List<Int> {
   swing = Swing.of(lap, :by_hand) else panic("the dividers are stranded")
+  expect swing.crossings.all(it => (it.kind != :refused) == (lap.judge(it.place) == :accepted))
   swing.crossings.filter(it => it.kind != :refused).map(it => it.place).sorted()
 }
 

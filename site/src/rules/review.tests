@@ -1,7 +1,7 @@
 import ../island/island
 import ./lap { Reach }
+import ./outlook { Outlook }
 import ./shapes { coast_through, wide_square }
-import ./survey { Outlook }
 
 test "the rank rises with the share of the extra pay that was won" {
   ranks = [900, 1029, 1030, 1069, 1070, 1094, 1095, 1200].map(pay => rank_between(pay, 1000, 1100))

@@ -1,7 +1,8 @@
 // The whole commission: four laps of one coast, with a day for each and one day to spare.
 import ./coast { Coast, mile }
 import ./lap { Lap, Verdict }
-import ./terms { Habit, Terms }
+import ./outlook { Outlook }
+import ./terms { Terms }
 
 pub const lap_count = 4
 pub const day_count = 5
@@ -9,9 +10,6 @@ pub const first_ruler = 32 * mile
 
 // A day ends with its lap on the chart, or with the surveyor caught out in the dark.
 pub type Stage = walking | home | benighted
-
-// How the light that's left compares with the way home by every short cut.
-pub type Outlook = ample | tight | too_late
 
 pub type Survey {
   pub readonly coast: Frozen<Coast>,
@@ -65,9 +63,7 @@ pub fn Survey.light_left(self) -> Int { @daylight - @presses }
 pub fn Survey.share_of_day(self) -> F64 { F64(@presses) / F64(@daylight) }
 
 pub fn Survey.outlook(self) -> Outlook {
-  spare = @light_left() - (Habit.hasty.finish(@lap).steps() - @lap.steps())
-  if spare < 0 { return :too_late }
-  if spare < 2 { :tight } else { :ample }
+  Outlook.of(@coast.value, @lap.reach, @lap.pivot(), @light_left())
 }
 
 pub fn Survey.stage(self) -> Stage {

@@ -51,9 +51,8 @@ pub fn Swing.of(lap: Lap, pace: Pace) -> Swing? {
 
 fn crossings_of(lap: Lap) -> List<Crossing> {
   pivot = lap.coast.point_at(lap.pivot())
-  places = lap.crossings()
-  open = places.filter(place => lap.judge(place) == :accepted)
-  places.map(place => {
+  open = lap.open_crossings()
+  lap.crossings().map(place => {
     point = lap.coast.point_at(place)
     Crossing { place, point, angle: pivot.angle_to(point), kind: kind_of(place, open) }
   })

@@ -46,7 +46,7 @@ fn longest_forced_skip(coast: Coast, ruler: Int) -> Int {
 
 // The crossing that a habit picks, if any is open.
 pub fn Habit.choice(self, lap: Lap) -> Int? {
-  open = lap.crossings().filter(place => lap.judge(place) == :accepted)
+  open = lap.open_crossings()
   if self == :greedy { open.min() } else { open.max() }
 }
 
