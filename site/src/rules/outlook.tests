@@ -39,3 +39,52 @@ test "any open crossing is safe while there's light to spare" (number: IslandNum
   survey = heed_the_book(number, count => rng.below(count))
   expect (survey.day, survey.charted.size) == (4, 4)
 }
+
+fn after_step(take lap: Lap, place: Int) -> Lap {
+  if lap.is_closed() { panic("the lap has closed") }
+  expect lap.step_to(place) == :accepted
+  lap
+}
+
+// Walks the lap home by every way that's offered. `known` has the answer for each stop so far.
+fn fewest_steps(lap: Lap, edit known: Map<Int, Int>) -> Int {
+  if lap.is_closed() { return 0 }
+  if known.get(lap.pivot()) is some(steps) { return steps }
+  var fewest = Int.max_value()
+  for place in offered(lap) {
+    fewest = min(fewest, 1 + fewest_steps(after_step(lap, place), edit known))
+  }
+
+  known[lap.pivot()] = fewest
+  fewest
+}
+
+// Closes up to three laps by the short cuts, and then wanders part of the way round the next.
+fn somewhere_on(number: IslandNumber, seed: u32) -> Survey {
+  var rng = random.stream(seed, number), survey = Survey(island.coast_of(number))
+  (laps, goal) = (rng.below(4), rng.below(survey.coast.length))
+  loop {
+    open = offered(survey.lap)
+    is_wandering = survey.charted.size == laps
+    var next = survey
+    _ = next.plant(open[if is_wandering { rng.below(open.size) } else { open.size - 1 }])
+    if is_wandering and (next.stage() != :walking or next.lap.pivot() > goal) { return survey }
+    next.begin_next_day()
+    survey = next
+  }
+}
+
+test "the outlook agrees with walking every way home, after any number of slips" (
+  number: IslandNumber,
+  seed: u32,
+) {
+  set_time_limit(2m)
+  var survey = somewhere_on(number, seed), known = Map<Int, Int>()
+  fewest = fewest_steps(survey.lap, edit known)
+  while survey.stage() == :walking {
+    light = survey.light_left()
+    expect (survey.outlook() == :too_late) == (fewest > light)
+    if fewest > light { break }
+    expect survey.plant(0) == :behind
+  }
+}
