@@ -20,7 +20,7 @@ dd { font-size: 1.2rem; line-height: 1.2 }
 /* It has room for two lines, so that the button below doesn't move. */
 .remark { min-height: 2.8em; font-style: italic }
 .slip { display: block }
-.slip, .too_late { color: #ffab9c }
+.slip, .another_way, .too_late { color: #ffab9c }
 .tight { color: var(--brass) }
 
 .sum { padding: 0.6rem 0; border-block: 1px solid var(--rule) }

@@ -44,7 +44,7 @@ pub view Today(survey: Survey, verdict: Verdict?, outlook: Outlook, on.make_camp
         <span class="slip">"{reason_for(slip)} "</span>
       }
       {advice(outlook)}
-      if outlook == :too_late {
+      if outlook is :another_way | :too_late {
         " "
         <button
           class="link"
@@ -59,9 +59,10 @@ pub view Today(survey: Survey, verdict: Verdict?, outlook: Outlook, on.make_camp
 }
 
 table advice(outlook: Outlook) -> Str {
-  :ample    => "There's light to spare for the long way."
-  :tight    => "It'll be close. Take the short cuts."
-  :too_late => "Even the short cuts are too long now."
+  :ample       => "There's light to spare for the long way."
+  :tight       => "It'll be close. Take the short cuts."
+  :another_way => "The short cuts won't get you home, but another way will."
+  :too_late    => "No way gets you home before dark."
 }
 
 table reason_for(verdict: Verdict) -> Str {

@@ -54,7 +54,7 @@ test "the chart itself warns of a slip and of the failing light" {
   step(tab, "short_cut")
   expect tab.count(css(".flash")) == 0
   slip(tab)
-  expect tab.texts(css(".warning")) == ["Too late, even by the short cuts."]
+  expect tab.texts(css(".warning")) == ["Too late to get home."]
 }
 
 test "from the second lap, an inset shows the steps on the whole island" {

@@ -16,16 +16,17 @@ pub view Inset(lap: Lap, number: Int) {
 
 // The field book says the same at more length, so a screen reader is spared these.
 pub view Warnings(verdict: Verdict?, outlook: Outlook, presses: Int) {
-  if outlook != :ample {
-    <div class="warning" aria-hidden="true">
-      if outlook == :tight {
-        <p class="hurry">"The sun is gaining. Take the short cuts."</p>
-      } else {
-        <p>"Too late, even by the short cuts."</p>
-      }
-    </div>
+  if warning_for(outlook) is some(warning) {
+    <div class="warning" aria-hidden="true"><p class.hurry={outlook == :tight}>{warning}</p></div>
   }
   if verdict is some(it) and it != :accepted {
     <div key={presses} class="flash" aria-hidden="true"><p>"Slipped!"</p></div>
   }
+}
+
+table warning_for(outlook: Outlook) -> Str? {
+  :ample       => none
+  :tight       => "The sun is gaining. Take the short cuts."
+  :another_way => "The short cuts won't do. Find another way."
+  :too_late    => "Too late to get home."
 }

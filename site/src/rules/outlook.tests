@@ -59,6 +59,24 @@ fn fewest_steps(lap: Lap, edit known: Map<Int, Int>) -> Int {
   fewest
 }
 
+fn steps_by_short_cuts(lap: Lap) -> Int {
+  if lap.is_closed() { return 0 }
+  open = offered(lap)
+  1 + steps_by_short_cuts(after_step(lap, open[open.size - 1]))
+}
+
+// The advice is the first of these that's true.
+fn modeled_outlook(lap: Lap, light: Int, edit known: Map<Int, Int>) -> Outlook {
+  if fewest_steps(lap, edit known) > light { return :too_late }
+  if steps_by_short_cuts(lap) > light { return :another_way }
+  if light - steps_by_short_cuts(lap) >= 2
+      and offered(lap).all(place => 1 + steps_by_short_cuts(after_step(lap, place)) <= light) {
+    return :ample
+  }
+
+  :tight
+}
+
 // Closes up to three laps by the short cuts, and then wanders part of the way round the next.
 fn somewhere_on(number: IslandNumber, seed: u32) -> Survey {
   var rng = random.stream(seed, number), survey = Survey(island.coast_of(number))
@@ -80,11 +98,10 @@ test "the outlook agrees with walking every way home, after any number of slips"
 ) {
   set_time_limit(2m)
   var survey = somewhere_on(number, seed), known = Map<Int, Int>()
-  fewest = fewest_steps(survey.lap, edit known)
   while survey.stage() == :walking {
-    light = survey.light_left()
-    expect (survey.outlook() == :too_late) == (fewest > light)
-    if fewest > light { break }
+    outlook = survey.outlook()
+    expect outlook == modeled_outlook(survey.lap, survey.light_left(), edit known)
+    if outlook == :too_late { break }
     expect survey.plant(0) == :behind
   }
 }
