@@ -11,6 +11,9 @@ pub type Coast {
   pub readonly corners: List<Point>,
   // How far along the shore each corner is.
   places: List<F64>,
+  // For each place, the corner that its side starts from. The search for a way home looks up so
+  // many places that finding each in `places` would make the page pause.
+  sides: List<Int>,
   pub readonly length: Int,
 }
   claim @length > 0 and @places.size == @corners.size
@@ -18,22 +21,23 @@ pub type Coast {
 pub fn Coast.new(take corners: List<Point>) -> Coast {
   require corners.size >= 3
 
-  var places = List<F64>(), walked = 0.0
+  var places = List<F64>(), sides = List<Int>(), walked = 0.0
   for i, corner in corners {
     places.push(walked)
     walked += corner.distance_to(corners[(i + 1) % corners.size])
+    while F64(sides.size) < walked { sides.push(i) }
   }
 
   // Rounding up means that going one unit along the shore never moves a point by more than one.
-  Coast { corners, places, length: walked.ceil().to_int_clamped(low: 1) }
+  Coast { corners, places, sides, length: walked.ceil().to_int_clamped(low: 1) }
 }
 
 // A place past the end of the shore is on the next time round.
 pub fn Coast.point_at(self, place: Int) -> Point {
-  along = F64(place.floor_mod(@length))
-  side = @places.partition_point(start => start <= along) - 1
+  along = place.floor_mod(@length)
+  side = @sides[along]
   (start, end) = (@places[side], @places.get(side + 1) else F64(@length))
-  share = (along - start) / (end - start)
+  share = (F64(along) - start) / (end - start)
   @corners[side].toward(@corners[(side + 1) % @corners.size], share)
 }
 
@@ -41,17 +45,22 @@ pub fn Coast.point_at(self, place: Int) -> Point {
 pub fn Coast.span(self, from: Int, to: Int) -> Int {
   claim result >= 0
 
-  @point_at(from).distance_to(@point_at(to)).round().to_int_clamped(low: 0)
+  @span_from(@point_at(from), to)
+}
+
+fn Coast.span_from(self, from: Point, to: Int) -> Int {
+  from.distance_to(@point_at(to)).round().to_int_clamped(low: 0)
 }
 
 // The first place in `start..end` that's exactly one ruler from `pivot`.
 pub fn Coast.first_crossing(self, pivot: Int, ruler: Int, start: Int, end: Int) -> Int? {
   claim if result is some(place) { start <= place < end and @span(pivot, place) == ruler }
 
+  center = @point_at(pivot)
   var place = start
   while place < end {
     // The shore can't reach the circle in less than its distance from it, so that much is skipped.
-    miss = (@span(pivot, place) - ruler).abs()
+    miss = (@span_from(center, place) - ruler).abs()
     if miss == 0 { return place }
     place += miss
   }

@@ -92,16 +92,33 @@ fn somewhere_on(number: IslandNumber, seed: u32) -> Survey {
   }
 }
 
-test "the outlook agrees with walking every way home, after any number of slips" (
-  number: IslandNumber,
-  seed: u32,
-) {
-  set_time_limit(2m)
-  var survey = somewhere_on(number, seed), known = Map<Int, Int>()
+fn compare_after_each_slip(take survey: Survey) {
+  var known = Map<Int, Int>()
   while survey.stage() == :walking {
     outlook = survey.outlook()
     expect outlook == modeled_outlook(survey.lap, survey.light_left(), edit known)
     if outlook == :too_late { break }
     expect survey.plant(0) == :behind
   }
+}
+
+test "the outlook agrees with walking every way home, after any number of slips" (
+  number: IslandNumber,
+  seed: u32,
+) {
+  set_time_limit(2m)
+  compare_after_each_slip(somewhere_on(number, seed))
+}
+
+// Over 35,000 places can be reached on this lap, which is more than on any other.
+test "it agrees at the start of lap 4 on island 952 too" {
+  set_time_limit(2m)
+  var survey = Survey(island.coast_of(952))
+  while survey.charted.size < 3 {
+    open = offered(survey.lap)
+    _ = survey.plant(open[open.size - 1])
+    survey.begin_next_day()
+  }
+
+  compare_after_each_slip(survey)
 }
