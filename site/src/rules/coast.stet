@@ -76,7 +76,11 @@ pub fn Coast.crossings(self, pivot: Int, ruler: Int) -> List<Int> {
 
 // Those that the walker would meet before reaching `end`.
 pub fn Coast.crossings_before(self, pivot: Int, ruler: Int, end: Int) -> List<Int> {
-  var found = List<Int>(), start = pivot
+  claim if ruler > 0 {
+    every place in result { pivot < place < end and @span(pivot, place) == ruler }
+  }
+
+  var found = List<Int>(), start = pivot + ruler
   while @first_crossing(pivot, ruler, start, end) is some(place) {
     found.push(place)
     start = place + ruler / 3 + 1

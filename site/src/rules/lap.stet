@@ -64,7 +64,11 @@ pub fn Lap.length(self) -> Int {
 
 pub fn Lap.crossings(self) -> List<Int> { @coast.crossings(@pivot(), @reach.ruler) }
 
-pub fn Lap.open_crossings(self) -> List<Int> { @reach.open_crossings(@coast.value, @pivot()) }
+pub fn Lap.open_crossings(self) -> List<Int> {
+  claim every place in result { @judge(place) == :accepted }
+
+  @reach.open_crossings(@coast.value, @pivot())
+}
 
 pub fn Lap.judge(self, place: Int) -> Verdict {
   claim (result == :accepted)

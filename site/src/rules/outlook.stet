@@ -10,6 +10,8 @@ pub type Outlook = ample | tight | another_way | too_late
 
 // The outlook for a surveyor who stands at `from`, with light for that many more steps.
 pub fn Outlook.of(coast: Coast, reach: Reach, from: Int, light: Int) -> Outlook {
+  claim (result == :too_late) == not has_way_home(coast, reach, from, light)
+
   if not short_cuts_fit(coast, reach, from, light) {
     return if any_way_fits(coast, reach, from, light) { :another_way } else { :too_late }
   }
@@ -25,6 +27,8 @@ pub fn Outlook.of(coast: Coast, reach: Reach, from: Int, light: Int) -> Outlook 
 
 // Whether taking every short cut gets home in `light` steps or fewer.
 fn short_cuts_fit(coast: Coast, reach: Reach, from: Int, light: Int) -> Bool {
+  claim if result { has_way_home(coast, reach, from, light) }
+
   if light < 0 { return false }
   if reach.closes_at(coast, from) { return true }
   short_cut = reach.open_crossings(coast, from).max() else return false
@@ -34,12 +38,48 @@ fn short_cuts_fit(coast: Coast, reach: Reach, from: Int, light: Int) -> Bool {
 // Whether any run of open crossings does. The ways part and meet again many times, so each place is
 // tried just once, in the round for the fewest steps that reach it.
 fn any_way_fits(coast: Coast, reach: Reach, from: Int, light: Int) -> Bool {
+  claim result == has_way_home(coast, reach, from, light)
+
   var reached = Set.of([from]), latest: List<Int> = [from]
-  for _ in 0..=light {
+  for steps in 0..=light {
+    invariant every place in latest {
+      if has_way_home(coast, reach, place, light - steps) {
+        has_way_home(coast, reach, from, light)
+      }
+    }
+
+    invariant if has_way_home(coast, reach, from, light) {
+      any place in reached { has_way_home(coast, reach, place, light - steps) }
+    }
+
+    invariant every place in reached { latest.has(place) or is_tried(coast, reach, place, reached) }
+
+    spec earlier = reached
     var onward = List<Int>()
-    for place in latest {
+    for at, place in latest {
+      invariant every other in onward {
+        if has_way_home(coast, reach, other, light - steps - 1) {
+          has_way_home(coast, reach, from, light)
+        }
+      }
+
+      invariant every other in earlier { reached.has(other) }
+      invariant every other in reached { earlier.has(other) or onward.has(other) }
+      invariant every other in latest[..at] { is_tried(coast, reach, other, reached) }
+
       if reach.closes_at(coast, place) { return true }
-      for next in reach.open_crossings(coast, place) {
+      open = reach.open_crossings(coast, place)
+      spec before = reached
+      for i, next in open {
+        invariant every other in open[..i] { reached.has(other) }
+        invariant every other in onward {
+          if has_way_home(coast, reach, other, light - steps - 1) {
+            has_way_home(coast, reach, from, light)
+          }
+        }
+
+        invariant every other in before { reached.has(other) }
+
         if reached.has(next) { continue }
         reached.add(next)
         onward.push(next)
@@ -50,4 +90,26 @@ fn any_way_fits(coast: Coast, reach: Reach, from: Int, light: Int) -> Bool {
   }
 
   false
+}
+
+// A way home is a run of steps on open crossings. It may close the lap on the last of the light.
+spec fn has_way_home(coast: Coast, reach: Reach, from: Int, light: Int) -> Bool {
+  if light < 0 { return false }
+  (is_home, open) = look_around(coast, reach, from) else return false
+  is_home or any next in open { has_way_home(coast, reach, next, light - 1) }
+}
+
+// The search has nothing more to learn from such a place.
+spec fn is_tried(coast: Coast, reach: Reach, place: Int, reached: Set<Int>) -> Bool {
+  (is_home, open) = look_around(coast, reach, place) else return true
+  not is_home and every next in open { reached.has(next) }
+}
+
+// The geometry isn't proved never to panic. To a proof, this is none if it does.
+fn look_around(coast: Coast, reach: Reach, place: Int) -> (Bool, List<Int>)? {
+  if reach.closes_at(coast, place) {
+    (true, [])
+  } else {
+    (false, reach.open_crossings(coast, place))
+  }
 }
