@@ -25,6 +25,19 @@ pub fn Outlook.of(coast: Coast, reach: Reach, from: Int, light: Int) -> Outlook 
   }
 }
 
+// A surveyor who does as the book says always has light for the step, and is never told afterward
+// that the short cuts won't do. So that goes on until the lap closes.
+pub proof fn heeding_is_safe(coast: Coast, reach: Reach, from: Int, light: Int, next: Int) {
+  require not reach.closes_at(coast, from)
+  claim if Outlook.of(coast, reach, from, light) returns advice {
+    if advice == :ample and reach.open_crossings(coast, from).has(next)
+        or advice == :tight and reach.open_crossings(coast, from).max() == next {
+      light > 0
+        and if Outlook.of(coast, reach, next, light - 1) returns after { after is :ample | :tight }
+    }
+  }
+}
+
 // Whether taking every short cut gets home in `light` steps or fewer.
 fn short_cuts_fit(coast: Coast, reach: Reach, from: Int, light: Int) -> Bool {
   claim if result { has_way_home(coast, reach, from, light) }
