@@ -55,6 +55,7 @@ fn any_way_fits(coast: Coast, reach: Reach, from: Int, light: Int) -> Bool {
 
   var reached = Set.of([from]), latest: List<Int> = [from]
   for steps in 0..=light {
+    // No way home has been made up, and none has been lost.
     invariant every place in latest {
       if has_way_home(coast, reach, place, light - steps) {
         has_way_home(coast, reach, from, light)
