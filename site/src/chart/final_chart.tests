@@ -1,4 +1,5 @@
-import test_tabs { BrowserTab, css }
+import test_tabs { BoundingBox, BrowserTab, css }
+import ../island/island { IslandNumber }
 import ../playing {
   corners, distance, length_of, number, open_saved, set_out, sleep_on_it, slip, walk_lap_by_hand,
 }
@@ -85,9 +86,8 @@ test "five lost days leave an empty chart and no pay" {
     and tab.count(css(".outline, .key, .moral")) == 0
 }
 
-test "each bar in the key is as long as its lap, in proportion, and all four fit a phone" {
-  set_time_limit(2m)
-  var journal = Journal { island: 3 }
+fn finished(island: IslandNumber) -> Journal {
+  var journal = Journal { island }
   var survey = journal.replay()
   while not survey.is_over() {
     place = Habit.hasty.choice(survey.lap) else panic("the dividers are stranded")
@@ -96,7 +96,12 @@ test "each bar in the key is as long as its lap, in proportion, and all four fit
     journal.moves.extend([:plant(place), :begin_next_day])
   }
 
-  tab = open_saved(journal)
+  journal
+}
+
+test "each bar in the key is as long as its lap, in proportion, and all four fit a phone" {
+  set_time_limit(2m)
+  tab = open_saved(finished(3))
   bars = tab.bounding_boxes(css(".bar")).map(bar => bar.width)
   lengths = tab.texts(css(".key strong")).map(text => number(text))
   for i in 0..4 {
@@ -105,4 +110,36 @@ test "each bar in the key is as long as its lap, in proportion, and all four fit
 
   tab.resize(360, 640)
   expect tab.bounding_boxes(css(".key button")).all(entry => entry.x + entry.width < 360.0)
+}
+
+fn is_within(inner: BoundingBox, outer: BoundingBox) -> Bool {
+  outer.x <= inner.x
+    and inner.x + inner.width <= outer.x + outer.width
+    and outer.y <= inner.y
+    and inner.y + inner.height <= outer.y + outer.height
+}
+
+fn expect_in_view(tab: BrowserTab, part: BoundingBox) {
+  expect is_within(part, tab.bounding_box(css(".zoomable")))
+  expect not part.overlaps(tab.bounding_box(css(".key")))
+  expect not part.overlaps(tab.bounding_box(css(".zoomable-buttons")))
+}
+
+fn expect_four_lengths(tab: BrowserTab) {
+  lengths = tab.bounding_boxes(css(".key strong"))
+  expect lengths.size == 4 and not tab.overflows_horizontally(css(".key"))
+  expect lengths.all(length => is_within(length, tab.bounding_box(css(".final-chart"))))
+}
+
+test "the key and the zoom buttons cover no shore and no outline, on a desktop or a phone" {
+  set_time_limit(2m)
+  tab = open_saved(finished(each(122, 27)))
+  for width in [1280, 390] {
+    tab.resize(width, 800)
+    tab.reload()
+    parts = tab.bounding_boxes(css(".land, .outline"))
+    expect parts.size == 5
+    for part in parts { expect_in_view(tab, part) }
+    expect_four_lengths(tab)
+  }
 }
