@@ -15,9 +15,13 @@ pub fn open_muted(island: Int) -> BrowserTab {
 // Opens a survey that the tab had saved.
 pub fn open_saved(journal: Journal) -> BrowserTab {
   tab = open_muted(journal.island)
+  restore(tab, journal)
+  tab
+}
+
+pub fn restore(tab: BrowserTab, journal: Journal) {
   tab.store(:tab, "paid-by-the-mile.journal", json.encode(journal))
   tab.reload()
-  tab
 }
 
 // Opens an island and begins its first day.

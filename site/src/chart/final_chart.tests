@@ -1,7 +1,8 @@
-import test_tabs { BoundingBox, BrowserTab, css }
+import test_tabs { BoundingBox, BrowserTab, css, open_blank_tab }
 import ../island/island { IslandNumber }
 import ../playing {
-  corners, distance, length_of, number, open_saved, set_out, sleep_on_it, slip, walk_lap_by_hand,
+  corners, distance, length_of, number, open_saved, restore, set_out, sleep_on_it, slip,
+  walk_lap_by_hand,
 }
 import ../rules/journal { Journal }
 import ../rules/terms { Habit }
@@ -141,5 +142,33 @@ test "the key and the zoom buttons cover no shore and no outline, on a desktop o
     expect parts.size == 5
     for part in parts { expect_in_view(tab, part) }
     expect_four_lengths(tab)
+  }
+}
+
+// Every island is scaled to fit the same square, and its outlines lie within that too. The few
+// pixels more are for the dots at their corners.
+fn room_for_any_island(tab: BrowserTab) -> BoundingBox {
+  land = tab.bounding_box(css(".land"))
+  size = max(land.width, land.height) + 12.0
+  BoundingBox {
+    x: land.x + (land.width - size) / 2.0,
+    y: land.y + (land.height - size) / 2.0,
+    width: size,
+    height: size,
+  }
+}
+
+test "in a window of any shape, all that an island could fill is in view" {
+  set_time_limit(5m)
+  tab = open_blank_tab()
+  if each(false, true) { tab.add_touch_screen() }
+  tab.visit("/?island=122")
+  restore(tab, finished(122))
+  for width in [320, 390, 600, 667, 760, 761, 844, 1024, 1280, 1920, 2560] {
+    for height in [320, 390, 568, 650, 800, 1080, 1440] {
+      tab.resize(width, height)
+      expect_in_view(tab, room_for_any_island(tab))
+      expect_four_lengths(tab)
+    }
   }
 }
