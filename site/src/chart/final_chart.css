@@ -1,5 +1,28 @@
-.final-chart { position: absolute; inset: 0; container-type: size; overflow: clip; background: none; color: var(--ink) }
-svg { display: block; width: 100cqw; height: 100cqh }
+/* An island may reach into any corner, so the key has a band of its own along the top. */
+.final-chart {
+  position: absolute;
+  inset: 0;
+  display: flex;
+  flex-direction: column-reverse;
+  container-type: size;
+  overflow: clip;
+  background: none;
+  color: var(--ink);
+}
+
+.picture { flex: 1; container-type: size }
+
+/* A small sheet shrinks until the zoom buttons fit below the island, where a twelfth of the sheet
+   is always sea, or until they fit beside the sheet. */
+svg {
+  --to-fit-below: calc(3.3rem - 9cqh);
+  --to-fit-beside: calc(100cqh + 15rem - 100cqw);
+  display: block;
+  width: 100cqw;
+  height: 100cqh;
+  padding-bottom: max(0px, min(var(--to-fit-below), var(--to-fit-beside)));
+  overflow: visible;
+}
 
 .backdrop { opacity: 0.7 }
 .inked { transition: opacity 0.25s }
@@ -16,12 +39,14 @@ svg { display: block; width: 100cqw; height: 100cqh }
 @keyframes ink-in { from { opacity: 0 } }
 
 .key {
-  position: absolute;
-  top: 1.2em;
-  left: 1.2em;
-  width: 12em;
-  padding: 0.4em;
-  border: 3px double var(--ink);
+  display: grid;
+  grid-auto-flow: column;
+  grid-auto-columns: minmax(0, 12em);
+  align-items: center;
+  justify-content: center;
+  column-gap: 0.6em;
+  padding: calc(4px + 0.2em) 0.8em 0.2em;
+  border-bottom: 1px solid var(--ink);
   background: var(--paper);
   font-size: clamp(10px, 2cqmin, 17px);
 }
@@ -29,29 +54,24 @@ svg { display: block; width: 100cqw; height: 100cqh }
 .key p { margin: 0; font-variant-caps: small-caps; text-align: center }
 
 .key button {
-  display: flex;
-  flex-wrap: wrap;
-  justify-content: space-between;
-  gap: 0;
+  display: grid;
+  grid-template-columns: auto 1fr;
+  gap: 0 0.5em;
   width: 100%;
   min-height: 0;
   padding: 0.2em 0.4em 0.35em;
   color: var(--ink);
   font-size: 1em;
   line-height: 1.3;
+  text-align: start;
 }
 
 .key button:hover { background: #3a2f2412 }
 .key button[aria-pressed="true"] { background: #3a2f2426 }
-.key button span:first-child { flex: 1 0 50%; font-style: italic; text-align: start }
-.key strong { flex: 1 0 50%; text-align: end }
-.bar { height: 0.35em; background: var(--lap) }
+.key button span:first-child { font-style: italic }
+.bar { grid-column: 1 / -1; height: 0.35em; background: var(--lap) }
 
-/* A small chart has no corner to spare, so the key runs along its top. */
 @container (max-width: 560px) {
-  svg { padding-top: 44px }
-  .key { inset: 6px 6px auto; display: flex; width: auto; padding: 0.1em; border-width: 1px; border-style: solid }
   .key p { display: none }
-  .key button { flex: 1 }
-  .key button span:first-child, .key strong { flex-basis: 100%; text-align: start }
+  .key button { grid-template-columns: 1fr }
 }

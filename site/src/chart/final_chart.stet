@@ -15,17 +15,23 @@ pub view FinalChart(number: IslandNumber, coast: Frozen<Coast>, laps: List<Lap>)
   live unit = 0.9 * screen.unit_for(sheet_size)
 
   <div class="final-chart light">
-    <Zoomable label="The finished chart" fills={true} most={6.0}>
-      <svg viewBox={drawing.view_box()} role="img" aria-label="The island, with each lap's outline">
-        <g class="backdrop"><Terrain number={number} coast={coast}/></g>
-        for i, lap in laps key i {
-          <g class="inked order-{i}" class.faint={@chosen is some(other) and other != i}>
-            <Outline lap={lap} number={i + 1} unit={@unit}/>
-          </g>
-        }
-        <Flag at={coast.point_at(0)} unit={@unit}/>
-      </svg>
-    </Zoomable>
+    <div class="picture">
+      <Zoomable label="The finished chart" fills={true} most={6.0}>
+        <svg
+          viewBox={drawing.view_box()}
+          role="img"
+          aria-label="The island, with each lap's outline"
+        >
+          <g class="backdrop"><Terrain number={number} coast={coast}/></g>
+          for i, lap in laps key i {
+            <g class="inked order-{i}" class.faint={@chosen is some(other) and other != i}>
+              <Outline lap={lap} number={i + 1} unit={@unit}/>
+            </g>
+          }
+          <Flag at={coast.point_at(0)} unit={@unit}/>
+        </svg>
+      </Zoomable>
+    </div>
     if not laps.is_empty() { <Key laps={laps} chosen={edit @chosen}/> }
   </div>
 }
