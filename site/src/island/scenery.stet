@@ -26,6 +26,7 @@ pub fn of_island(number: IslandNumber, shore: [Point]) -> List<Landmark> {
       if waters.any(name => is_beside(name.at, at, 750.0, 220.0)) { continue }
       feature =
         feature_for(inland(shore, at), relief.layered(at / 1100.0, 2, 0.5), luck) else continue
+      if feature is :sounding(_) and crowds_a_sounding(found, at) { continue }
       found.push(Landmark { at, feature })
     }
   }
@@ -62,6 +63,11 @@ fn named_waters(shore: [Point], edit rng: Rng) -> List<Landmark> {
   }
 
   found
+}
+
+// Figures that are side by side need a space between them too, or they'd read as one number.
+fn crowds_a_sounding(landmarks: [Landmark], at: Point) -> Bool {
+  landmarks.any(other => other.feature is :sounding(_) and is_beside(other.at, at, 220.0, 160.0))
 }
 
 fn is_beside(a: Point, b: Point, across: F64, down: F64) -> Bool {
