@@ -172,3 +172,18 @@ test "in a window of any shape, all that an island could fill is in view" {
     }
   }
 }
+
+test "the chart opens in view on a phone that was scrolled down to make camp" {
+  set_time_limit(2m)
+  var journal = finished(122)
+  journal.moves.truncate(journal.moves.size - 2)
+  journal.moves.extend([:make_camp, :begin_next_day])
+  journal.moves.grow_by(60, :plant(0))
+  tab = open_saved(journal)
+  tab.resize(360, 640)
+  tab.hover("New island")
+  expect tab.bounding_box(css(".frame")).y < -100.0
+  tab.click("Make camp")
+  land = tab.bounding_box(css(".final-chart .land"))
+  expect is_within(land, BoundingBox { x: 0.0, y: 0.0, width: 360.0, height: 640.0 })
+}
