@@ -14,7 +14,10 @@ pub view FinalChart(number: IslandNumber, coast: Frozen<Coast>, laps: List<Lap>)
   var chosen: Int? = none
   live unit = 0.9 * screen.unit_for(sheet_size)
 
-  <div class="final-chart light">
+  // On a phone, the page may have been scrolled down to the field book.
+  task come_into_view { Window.scroll_into_view("final-chart") }
+
+  <div id="final-chart" class="final-chart light">
     <div class="picture">
       <Zoomable label="The finished chart" fills={true} most={6.0}>
         <svg
