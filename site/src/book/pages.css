@@ -17,8 +17,8 @@ dl { display: grid; grid-template-columns: repeat(3, 1fr); gap: 0.5rem }
 dt { color: var(--faded); font-size: 0.9rem; font-style: italic }
 dd { font-size: 1.2rem; line-height: 1.2 }
 
-/* It has room for two lines, so that the button below doesn't move. */
-.remark { min-height: 2.8em; font-style: italic }
+/* It has room for a slip and two lines of advice, so that the button below doesn't move. */
+.remark { min-height: 4.2em; font-style: italic }
 .slip { display: block }
 .slip, .another_way, .too_late { color: #ffab9c }
 .tight { color: var(--brass) }
