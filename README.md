@@ -21,6 +21,18 @@ You have five days for four laps, with rulers of 32, 16, 8 and 4 miles. Every st
 same amount of daylight, and waiting uses none. A lap that's still open at sunset pays nothing, and
 is walked again if there's a day left. The final chart lays all the outlines over the island.
 
+The field book's advice on the light is the first of these that's true. A way home is a run of steps
+on open crossings, and may close the lap on the last of the light.
+
+| When | The book says |
+|-|-|
+| No way home fits in the light | No way gets you home before dark. |
+| Taking every short cut doesn't fit | The short cuts won't get you home, but another way will. |
+| The short cuts leave two steps of light, and would still fit after any open crossing | There's light to spare for the long way. |
+| Otherwise | It'll be close. Take the short cuts. |
+
+With the first two, **Make camp** gives up the day. The chart warns of all but the third.
+
 With the pace set to **By hand**, the point waits until you move it on with → or Next. That's the
 default on a device that asks for less motion.
 
@@ -29,7 +41,7 @@ settings and your best pay on each island, and a tab keeps its survey through a 
 
 ## The rules that it keeps
 
-Distances are whole hundredths of a mile. These are **proved**, in `lap.stet` and `survey.stet`:
+Distances are whole hundredths of a mile. These are **proved**, in `rules/`:
 
 - A step is accepted exactly when it's one ruler long, lands farther along the shore and short of the
   flag, and passes over no more than the allowed stretch. A refused step leaves the lap as it was.
@@ -41,9 +53,15 @@ Distances are whole hundredths of a mile. These are **proved**, in `lap.stet` an
 - Every step or slip uses daylight, and none is made after dark. There are at most five days.
 - The pay rises by a lap's length on the step that closes it. No other press changes it, and no move
   takes a lap off the chart.
+- A step to an open crossing is accepted.
+- For any place and any light, the advice is that it's too late exactly when no way home is left.
+- If you take any open crossing when there's light to spare, or the short cut when it'll be close,
+  then there's light for that step, and the next advice is one of those two again.
 
-The proofs take the distance between two places from `Coast.span`, and say nothing about a call that
-panics. These are only **tested**:
+The proofs take the distance between two places from `Coast.span` and the open crossings from
+`Reach.open_crossings`, and say nothing about a call that panics.
+
+These are only **tested**:
 
 - The geometry: where a place on the shore is, how far apart two are, and finding the crossings.
   Crossings less than a third of a ruler apart along the shore count as one.
@@ -52,17 +70,25 @@ panics. These are only **tested**:
 - On all 999 islands, taking every short cut closes four laps in four days, with the last longer than
   the first, and taking every long way doesn't close all four. A lap is usually longer than the one
   before it, but that's not a rule: a hasty lap can come out shorter.
-- The swing, the advice on the light, the Admiralty's verdict, and what's saved.
+- A player who follows the advice closes every lap. That also needs the short cuts to fit at dawn,
+  and is played out on all 999 islands.
+- Which of the other three kinds of advice is given, and that it's for the survey's own place and
+  light. Those are compared with a model that walks every way home.
+- The finished chart opens with all of the shore and every outline in view, clear of the key and the
+  zoom buttons. The square that every island fits is measured in 77 sizes of window.
+- No two soundings overlap.
+- The swing, the Admiralty's verdict, and what's saved.
 - What the page shows. Page tests play whole surveys, measure the drawn outlines, and compare them
   with the key, the ledger and the pay.
 
-Nothing tests how the sounds sound.
+Nothing tests how the sounds sound, or how soon the advice comes. Timed by hand on a desktop, its
+largest search takes about 40 ms, at the start of lap 4 on island 952.
 
 ## The code
 
 | In site/src | |
 |-|-|
-| rules/ | The coast, a lap, a survey and the swing, with no vars or views |
+| rules/ | The coast, a lap, a survey, the advice and the swing, with no vars or views |
 | island/ | Makes an island, its name and its scenery from a number |
 | game.stet | The page's state, and what a player can do to it |
 | chart/ | The SVG chart, the dividers and the final overlay |
