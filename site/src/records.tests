@@ -3,6 +3,17 @@ import ./playing { corners, open_saved, set_out, slip, step, walk_lap_by_hand }
 
 with test_tabs
 
+// The released game saved this. It has a slip, a camp, and then four laps played by the book.
+const released_journal: Str = embed "golden/journal.json"
+
+test "a survey that an earlier release saved still opens, with the same laps and pay" {
+  tab = open_tab("/?island=3")
+  tab.store(:tab, "paid-by-the-mile.journal", released_journal)
+  tab.reload()
+  expect tab.texts(css(".ledger tbody td:last-child")) == ["185.26", "255.22", "360.32", "461.45"]
+  expect tab.texts(css(".pay strong")) == ["£1,262.25"]
+}
+
 test "a reload carries on from the same step, with the same light" {
   tab = set_out(3)
   step(tab, "long_way")
