@@ -1,3 +1,4 @@
+import ../rules/shapes { coast_through, inlet }
 import ../rules/survey { Survey, lap_count, ruler_after }
 import ../rules/terms { Habit, Terms }
 
@@ -14,10 +15,14 @@ fn play(coast: Coast, habit: Habit) -> Survey {
 }
 
 // There are few enough islands to try every one.
+fn every_island() -> List<IslandNumber> {
+  List.filled_by(island_count, i => IslandNumber.of(i + 1) else panic("no such island"))
+}
+
 test "every island fits its chart and can be surveyed in time, but not by pure greed" {
   set_time_limit(10m)
-  for count in 1..=island_count {
-    coast = coast_of(IslandNumber.of(count) else panic("no such island"))
+  for number in every_island() {
+    coast = coast_of(number)
     expect coast.corners.all(corner => max(corner.x.abs(), corner.y.abs()) <= radius + 0.01)
     expect area(coast.corners) > 0.0
 
@@ -41,18 +46,82 @@ test "wherever the point is planted, there's a crossing within the allowed stret
   }
 }
 
-fn is_left_of(point: Point, from: Point, to: Point) -> Bool {
-  (to.x - from.x) * (point.y - from.y) < (to.y - from.y) * (point.x - from.x)
+data Side { number: Int, from: Point, to: Point }
+
+fn Side.west(self) -> F64 { min(@from.x, @to.x) }
+
+fn Side.east(self) -> F64 { max(@from.x, @to.x) }
+
+// Its sign says which side of this line the point is on.
+fn Side.turn_to(self, point: Point) -> F64 {
+  (@to.x - @from.x) * (point.y - @from.y) - (@to.y - @from.y) * (point.x - @from.x)
 }
 
-test "a shore doesn't cross itself" {
-  corners = coast_of(1).corners
-  for later in 0..corners.size - 1 {
-    for earlier in 0..later - 1 {
-      (a, b, c, d) = (corners[earlier], corners[earlier + 1], corners[later], corners[later + 1])
-      if a.distance_to(c) > 200.0 { continue }
-      expect is_left_of(a, c, d) == is_left_of(b, c, d)
-        or is_left_of(c, a, b) == is_left_of(d, a, b)
+fn Side.reaches_line_of(self, other: Side) -> Bool {
+  max(@from.y, @to.y) >= min(other.from.y, other.to.y)
+    and other.turn_to(@from) * other.turn_to(@to) <= 0.0
+}
+
+// Whether any two sides cross or touch, apart from neighbors. The side back to the flag counts too.
+fn meets_itself(corners: [Point]) -> Bool {
+  count = corners.size
+  var sides =
+    List.filled_by(count, i => Side { number: i, from: corners[i], to: corners[(i + 1) % count] })
+  sides.sort_with((a, b) => a.west() < b.west())
+  for i, side in sides {
+    for other in sides[i + 1..] {
+      if other.west() > side.east() { break }
+      apart = (side.number - other.number).abs()
+      if apart == 1 or apart == count - 1 { continue }
+      if side.reaches_line_of(other) and other.reaches_line_of(side) { return true }
     }
   }
+
+  false
+}
+
+test "the check finds a crossing on any side, and a touch" {
+  var bow: List<(Int, Int)> = [(0, 0), (90, 90), (90, 0), (0, 90)]
+  for _ in 0..4 {
+    expect meets_itself(coast_through(bow).corners)
+    bow = bow[1..] + bow[..1]
+  }
+
+  expect meets_itself(coast_through([(0, 0), (90, 0), (90, 90), (40, 0), (0, 90)]).corners)
+  expect not meets_itself(inlet().corners)
+}
+
+test "no island's shore crosses or touches itself" {
+  set_time_limit(10m)
+  expect every_island().filter(number => meets_itself(coast_of(number).corners)) == []
+}
+
+// Goes round one unit at a time, with none of the coast's tables, and counts the places that
+// `point_at` puts somewhere else, or more than one unit from the place before.
+fn misplaced(coast: Coast) -> Int {
+  var count = 0, place = 0, walked = 0.0, previous = coast.point_at(-1)
+  for i, corner in coast.corners {
+    next = coast.corners[(i + 1) % coast.corners.size]
+    side = corner.distance_to(next)
+
+    // The last side is stretched, to make the whole length a whole number.
+    is_last = i == coast.corners.size - 1
+    length = if is_last { (walked + side).ceil() - walked } else { side }
+    while F64(place) < walked + length {
+      point = coast.point_at(place)
+      is_right = point.distance_to(corner.toward(next, (F64(place) - walked) / length)) < 1e-9
+        and point.distance_to(previous) < 1.0 + 1e-9
+      if not is_right { count += 1 }
+      (place, previous) = (place + 1, point)
+    }
+
+    walked += side
+  }
+
+  count + (coast.length - place).abs()
+}
+
+test "every place on every island is where a walk along the shore finds it" {
+  set_time_limit(10m)
+  expect every_island().filter(number => misplaced(coast_of(number)) > 0) == []
 }
