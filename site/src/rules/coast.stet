@@ -16,24 +16,61 @@ pub type Coast {
   sides: List<Int>,
   pub readonly length: Int,
 }
-  claim @length > 0 and @places.size == @corners.size
+  claim @length > 0 and @places.size == @corners.size and @sides.size == @length
+  // Each corner is farther along than the one before it by the length of the side between them.
+  claim @places.first() == 0.0
+  claim every i in 1..@places.size { identical(@places[i], end_of_side(@corners, @places, i - 1)) }
+  // The table gives each place the side that it lies on.
+  claim every place, side in @sides { is_on_side(@corners, @places, place, side) }
+
+// How far along the shore a side ends.
+spec fn end_of_side(corners: [Point], places: [F64], side: Int) -> F64 {
+  require 0 <= side < places.size <= corners.size
+
+  places[side] + corners[side].distance_to(corners[(side + 1) % corners.size])
+}
+
+spec fn is_on_side(corners: [Point], places: [F64], place: Int, side: Int) -> Bool {
+  0 <= side < places.size <= corners.size
+    and places[side] <= F64(place) < end_of_side(corners, places, side)
+}
 
 pub fn Coast.new(take corners: List<Point>) -> Coast {
   require corners.size >= 3
+  claim identical(result.corners, old corners)
+
+  // The length isn't short of the last side's end, so no place is left out.
+  claim not (F64(result.length)
+    < end_of_side(result.corners, result.places, result.corners.size - 1))
 
   var places = List<F64>(), sides = List<Int>(), walked = 0.0
   for i, corner in corners {
+    invariant if i == 0 { walked == 0.0 } else { places.first() == 0.0 }
+    invariant places.size == i and not (F64(sides.size) < walked)
+    invariant if i > 0 { identical(walked, end_of_side(corners, places, i - 1)) }
+    invariant every place, side in sides { is_on_side(corners, places, place, side) }
+
     places.push(walked)
     walked += corner.distance_to(corners[(i + 1) % corners.size])
-    while F64(sides.size) < walked { sides.push(i) }
+    while F64(sides.size) < walked {
+      invariant not (F64(sides.size) < places[i])
+      invariant every place, side in sides { is_on_side(corners, places, place, side) }
+
+      sides.push(i)
+    }
   }
 
-  // Rounding up means that going one unit along the shore never moves a point by more than one.
-  Coast { corners, places, sides, length: walked.ceil().to_int_clamped(low: 1) }
+  if sides.is_empty() { panic("a shore needs some length") }
+
+  // This rounds up, so that going one unit along the shore never moves a point by more than one.
+  length = sides.size
+  Coast { corners, places, sides, length }
 }
 
 // A place past the end of the shore is on the next time round.
 pub fn Coast.point_at(self, place: Int) -> Point {
+  claim never panics
+
   along = place.floor_mod(@length)
   side = @sides[along]
   (start, end) = (@places[side], @places.get(side + 1) else F64(@length))
@@ -41,9 +78,33 @@ pub fn Coast.point_at(self, place: Int) -> Point {
   @corners[side].toward(@corners[(side + 1) % @corners.size], share)
 }
 
+// A place is drawn on the side that it lies on, whatever the table that finds it.
+pub proof fn places_are_on_the_shore(coast: Coast, place: Int) {
+  spec along = place.floor_mod(coast.length)
+  claim any side in 0..coast.corners.size {
+    is_on_side(coast.corners, coast.places, along, side)
+      and identical(coast.point_at(place), point_on_side(coast, along, side))
+  }
+
+  prove is_on_side(coast.corners, coast.places, along, coast.sides[along])
+}
+
+// A place is the same share of the way between two corners on the chart as it is along the shore.
+spec fn point_on_side(coast: Coast, place: Int, side: Int) -> Point {
+  require 0 <= side < coast.corners.size
+
+  is_last = side == coast.corners.size - 1
+  start = coast.places[side]
+  end = if is_last { F64(coast.length) } else { coast.places[side + 1] }
+  next = coast.corners[if is_last { 0 } else { side + 1 }]
+  coast.corners[side].toward(next, (F64(place) - start) / (end - start))
+}
+
 // The distance between two places as the crow flies.
 pub fn Coast.span(self, from: Int, to: Int) -> Int {
+  claim never panics
   claim result >= 0
+  claim result == @point_at(from).distance_to(@point_at(to)).round().to_int_clamped(low: 0)
 
   @span_from(@point_at(from), to)
 }

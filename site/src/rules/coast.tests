@@ -47,3 +47,10 @@ test "a piece of shore has its two ends and the corners between them" {
   expect square().between(3000, 4000).map(p => (p.x, p.y)) == [(0.0, 1000.0), (0.0, 0.0)]
   expect square().between(1000, 1000).size == 2
 }
+
+test "a side of no length, or of less than one unit, holds no place of its own" {
+  coast = Coast([Point {}, Point {}, Point { x: 2.25 }, Point { x: 2.75 }, Point { x: 4.0 }])
+  expect coast.length == 8
+  expect List.filled_by(9, place => coast.point_at(place).x.round_to(6))
+    == [0.0, 1.0, 2.0, 3.0, 4.0, 3.0, 2.0, 1.0, 0.0]
+}
