@@ -1,3 +1,4 @@
+import random
 import ../rules/shapes { coast_through, inlet }
 import ../rules/survey { Survey, lap_count, ruler_after }
 import ../rules/terms { Habit, Terms }
@@ -124,4 +125,37 @@ fn misplaced(coast: Coast) -> Int {
 test "every place on every island is where a walk along the shore finds it" {
   set_time_limit(10m)
   expect every_island().filter(number => misplaced(coast_of(number)) > 0) == []
+}
+
+// The crossings that are found by trying every place, with each one's near neighbors left out.
+fn crossings_among(spans: [Int], pivot: Int, ruler: Int) -> List<Int> {
+  var found = List<Int>(), last: Int? = none
+  for ahead, span in spans {
+    if span != ruler or (last is some(earlier) and 3 * (ahead - earlier) <= ruler) { continue }
+    found.push((pivot + ahead) % spans.size)
+    last = ahead
+  }
+
+  found
+}
+
+// This is the condition `has_no_jumps`, on which the proofs about crossings rest.
+test "from a place on every island, no span jumps and no crossing is missed" {
+  set_time_limit(10m)
+  var rng = random.new(1)
+  for number in every_island() {
+    coast = coast_of(number)
+    pivot = rng.below(coast.length)
+    spans = List.filled_by(coast.length, ahead => coast.span(pivot, pivot + ahead))
+    expect spans[0] == 0
+    for ahead, span in spans {
+      expect (span - spans[(ahead + 1) % spans.size]).abs() <= 1
+      expect span == coast.span(pivot + ahead, pivot)
+    }
+
+    for laps in 0..lap_count {
+      ruler = ruler_after(laps)
+      expect coast.crossings(pivot, ruler) == crossings_among(spans, pivot, ruler)
+    }
+  }
 }

@@ -113,16 +113,53 @@ fn Coast.span_from(self, from: Point, to: Int) -> Int {
   from.distance_to(@point_at(to)).round().to_int_clamped(low: 0)
 }
 
+// Going some way along the shore changes a span by no more than that. Exact geometry would always
+// keep to this, but a proof can't rule out that rounding makes a span jump by two. So the claims
+// that no crossing is missed have it as their condition, and the islands are tested for it.
+pub spec fn has_no_jumps(coast: Coast) -> Bool {
+  opaque
+
+  every from: Int {
+    every to: Int {
+      coast.span(from, from) == 0
+        and coast.span(from, to) == coast.span(to, from)
+        and every other: Int {
+          coast.span(from, other) <= coast.span(from, to) + (other - to).abs()
+        }
+    }
+  }
+}
+
+pub proof fn span_changes_slowly(coast: Coast, pivot: Int, place: Int, other: Int) {
+  require has_no_jumps(coast)
+  claim coast.span(pivot, pivot) == 0
+  claim (coast.span(pivot, place) - coast.span(pivot, other)).abs() <= (place - other).abs()
+  claim (coast.span(place, pivot) - coast.span(other, pivot)).abs() <= (place - other).abs()
+}
+
 // The first place in `start..end` that's exactly one ruler from `pivot`.
 pub fn Coast.first_crossing(self, pivot: Int, ruler: Int, start: Int, end: Int) -> Int? {
   claim if result is some(place) { start <= place < end and @span(pivot, place) == ruler }
+  claim if has_no_jumps(self) {
+    every passed in start..(result else end) { @span(pivot, passed) != ruler }
+  }
 
   center = @point_at(pivot)
   var place = start
   while place < end {
+    invariant if has_no_jumps(self) {
+      every passed in start..min(place, end) { @span(pivot, passed) != ruler }
+    }
+
     // The shore can't reach the circle in less than its distance from it, so that much is skipped.
     miss = (@span_from(center, place) - ruler).abs()
     if miss == 0 { return place }
+    prove every passed in place..min(place + miss, end) {
+      if has_no_jumps(self) { @span(pivot, passed) != ruler }
+    } by {
+      span_changes_slowly(self, pivot, place, passed)
+    }
+
     place += miss
   }
 
@@ -141,13 +178,48 @@ pub fn Coast.crossings_before(self, pivot: Int, ruler: Int, end: Int) -> List<In
     every place in result { pivot < place < end and @span(pivot, place) == ruler }
   }
 
+  claim if ruler > 0 { are_apart(result, ruler) }
+  claim if ruler > 0 and has_no_jumps(self) { misses_none(self, pivot, ruler, end, result) }
+
   var found = List<Int>(), start = pivot + ruler
+  prove every near in pivot..start {
+    if has_no_jumps(self) { @span(pivot, near) < ruler }
+  } by {
+    span_changes_slowly(self, pivot, pivot, near)
+  }
+
   while @first_crossing(pivot, ruler, start, end) is some(place) {
+    invariant if ruler > 0 {
+      are_apart(found, ruler) and every earlier in found { earlier + ruler / 3 < start }
+    }
+
+    invariant if ruler > 0 and has_no_jumps(self) {
+      misses_none(self, pivot, ruler, min(start, end), found)
+    }
+
     found.push(place)
     start = place + ruler / 3 + 1
   }
 
   found
+}
+
+// They're in order, and more than a third of a ruler apart along the shore.
+pub spec fn are_apart(crossings: [Int], ruler: Int) -> Bool {
+  every later in 0..crossings.size {
+    every earlier in 0..later { crossings[earlier] + ruler / 3 < crossings[later] }
+  }
+}
+
+// Each place before `end` that's one ruler from the pivot is one of these, or is just after one.
+pub spec fn misses_none(coast: Coast, pivot: Int, ruler: Int, end: Int, crossings: [Int]) -> Bool {
+  every place in pivot..end {
+    if coast.span(pivot, place) == ruler { stands_for(crossings, ruler, place) }
+  }
+}
+
+pub spec fn stands_for(crossings: [Int], ruler: Int, place: Int) -> Bool {
+  any crossing in crossings { crossing <= place <= crossing + ruler / 3 }
 }
 
 // The line of the shore from one place to a later one.

@@ -1,5 +1,5 @@
 // One walk of the dividers around the island: which steps are accepted, and how long it comes to.
-import ./coast { Coast }
+import ./coast { Coast, are_apart, has_no_jumps, stands_for }
 
 // `stretch` is the most shore that one step may pass over.
 pub data Reach { ruler: Int, stretch: Int } where ruler > 0 and stretch > 0
@@ -66,6 +66,14 @@ pub fn Lap.crossings(self) -> List<Int> { @coast.crossings(@pivot(), @reach.rule
 
 pub fn Lap.open_crossings(self) -> List<Int> {
   claim every place in result { @judge(place) == :accepted }
+  claim are_apart(result, @reach.ruler)
+
+  // None is missed. Any step that would be accepted is to one of these, or to just after one.
+  claim if has_no_jumps(@coast.value) {
+    every place: Int {
+      if @judge(place) == :accepted { stands_for(result, @reach.ruler, place) }
+    }
+  }
 
   @reach.open_crossings(@coast.value, @pivot())
 }
