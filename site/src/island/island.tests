@@ -1,5 +1,6 @@
 import random
-import ../rules/shapes { coast_through, inlet }
+import ../rules/lap { Reach }
+import ../rules/shapes { coast_through, inlet, square }
 import ../rules/survey { Survey, lap_count, ruler_after }
 import ../rules/terms { Habit, Terms }
 
@@ -42,7 +43,38 @@ test "wherever the point is planted, there's a crossing within the allowed stret
       for place in 0..coast.length by 7 {
         expect coast.first_crossing(place, reach.ruler, place, place + reach.stretch + 1)
           is not none
+        expect reach.closes_at(coast.value, place)
+          or not reach.open_crossings(coast.value, place).is_empty()
       }
+    }
+  }
+}
+
+// The places that some run of open crossings leads to, where the lap is open and no crossing is.
+fn dead_ends(coast: Coast, reach: Reach) -> List<Int> {
+  var is_reached = List.filled(coast.length, false), found = List<Int>()
+  is_reached[0] = true
+  for place in 0..coast.length {
+    if not is_reached[place] or reach.closes_at(coast, place) { continue }
+    open = reach.open_crossings(coast, place)
+    if open.is_empty() { found.push(place) }
+    for next in open { is_reached[next] = true }
+  }
+
+  found
+}
+
+// With too short a stretch, the dividers get round the square's sides but not its first corner.
+expect dead_ends(square(), Reach { ruler: 600, stretch: 700 }) == [600]
+
+// Unlike the proof of this, it assumes nothing about rounding.
+test "some crossing is open at every place that a player can reach, on every lap of every island" {
+  set_time_limit(15m)
+  for number in every_island() {
+    coast = Frozen.of(coast_of(number))
+    for laps in 0..lap_count {
+      reach = Terms(coast, ruler_after(laps)).reach
+      expect (number, laps, dead_ends(coast.value, reach)) == (number, laps, [])
     }
   }
 }

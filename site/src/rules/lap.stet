@@ -37,6 +37,8 @@ pub type Lap {
       and 0 <= gap <= @reach.ruler
       and @coast.length - @stops[@stops.size - 1] <= @reach.stretch
   }
+  // A lap is never left open once the flag is in reach.
+  claim @is_closed() == @reach.closes_at(@coast.value, @stops[@stops.size - 1])
 
 pub fn Lap.new(take coast: Frozen<Coast>, reach: Reach) -> Lap {
   Lap { coast, reach, stops: [0], gap: none }

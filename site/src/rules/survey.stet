@@ -2,7 +2,7 @@
 import ./coast { Coast, mile }
 import ./lap { Lap, Verdict }
 import ./outlook { Outlook }
-import ./terms { Terms }
+import ./terms { Terms, always_has_a_step, can_be_walked }
 
 pub const lap_count = 4
 pub const day_count = 5
@@ -34,6 +34,16 @@ pub type Survey {
   claim if not @lap.is_closed() { @lap.reach.ruler == ruler_after(@charted.size) }
   // Every step is paid for in daylight, and none is taken after dark.
   claim @lap.steps() <= @presses <= @daylight
+  // The stretch has been fitted to the coast.
+  claim if can_be_walked(@coast.value, @lap.reach.ruler) {
+    always_has_a_step(@coast.value, @lap.reach)
+  }
+
+// Until the lap closes, some crossing is open.
+pub proof fn is_never_stranded(survey: Survey) {
+  require can_be_walked(survey.coast.value, first_ruler) and not survey.lap.is_closed()
+  claim not survey.lap.open_crossings().is_empty()
+}
 
 // The ruler once some number of laps have closed.
 pub fn ruler_after(laps: Int) -> Int {

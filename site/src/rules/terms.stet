@@ -1,5 +1,5 @@
 // What a surveyor is allowed for one lap. It's fitted to the coast, so that every island is fair.
-import ./coast { Coast, mile }
+import ./coast { Coast, has_no_jumps, mile, span_changes_slowly }
 import ./lap { Lap, Reach }
 
 // Even on a smooth coast, a step may pass over this many rulers of shore.
@@ -18,12 +18,35 @@ pub type Habit = greedy | hasty
 pub fn Terms.new(coast: Frozen<Coast>, ruler: Int) -> Terms {
   require ruler > 0
   claim result.reach.ruler == ruler
+  claim if can_be_walked(coast.value, ruler) { always_has_a_step(coast.value, result.reach) }
 
-  stretch = max(longest_forced_skip(coast.value, ruler), least_stretch_in_rulers * ruler)
+  skip = longest_forced_skip(coast.value, ruler)
+  stretch = max(skip, least_stretch_in_rulers * ruler)
   reach = Reach { ruler, stretch: stretch.ceil_div(mile) * mile }
+  proof if can_be_walked(coast.value, ruler) { stretch_is_enough(coast.value, reach, skip) }
   fewest = Habit.hasty.finish(Lap(coast, reach)).steps()
   most = Habit.greedy.finish(Lap(coast, reach)).steps()
   Terms { reach, daylight: fewest + max(least_spare_light, (most - fewest) * 2 / 3) }
+}
+
+// The first step needs some of the shore to be at least one ruler from the flag.
+pub spec fn can_be_walked(coast: Coast, ruler: Int) -> Bool {
+  has_no_jumps(coast) and any place in 0..coast.length { coast.span(0, place) >= ruler }
+}
+
+// Wherever the point is planted, either the lap closes or there's a step that would be accepted.
+pub spec fn always_has_a_step(coast: Coast, reach: Reach) -> Bool {
+  opaque
+
+  every pivot in 0..coast.length {
+    reach.closes_at(coast, pivot) or has_a_step(coast, reach, pivot)
+  }
+}
+
+pub spec fn has_a_step(coast: Coast, reach: Reach, pivot: Int) -> Bool {
+  any place in pivot + 1..coast.length {
+    place - pivot <= reach.stretch and coast.span(pivot, place) == reach.ruler
+  }
 }
 
 // A bound on how much shore can lie between any place and its first crossing. If a step may skip
@@ -32,16 +55,79 @@ pub fn Terms.new(coast: Frozen<Coast>, ruler: Int) -> Terms {
 // Only some places are tried, each with a ruler that's longer by the spacing between them. Where
 // the shore has left that wider circle, it has also left the true circle of each untried neighbor.
 fn longest_forced_skip(coast: Coast, ruler: Int) -> Int {
+  require ruler > 0
+  claim if has_no_jumps(coast) { leaves_each_circle(coast, ruler, result, coast.length) }
+
   spacing = ruler / 8 + 1
   var longest = 0, place = 0
   while place < coast.length {
+    invariant place >= 0
+    invariant if has_no_jumps(coast) {
+      leaves_each_circle(coast, ruler, longest, min(place, coast.length))
+    }
+
     end = place + coast.length
     crossing = coast.first_crossing(place, ruler + spacing + 1, place, end) else end
     longest = max(longest, crossing - place)
+    prove every pivot in place..place + spacing {
+      if has_no_jumps(coast) and crossing < end {
+        pivot < crossing and coast.span(pivot, crossing) >= ruler
+      }
+    } by {
+      span_changes_slowly(coast, crossing, place, pivot)
+      span_changes_slowly(coast, place, place, crossing)
+    }
+
     place += spacing
   }
 
   longest
+}
+
+// From each pivot before `end`, the shore gets a ruler away within `skip`, unless that's all of it.
+spec fn leaves_each_circle(coast: Coast, ruler: Int, skip: Int, end: Int) -> Bool {
+  require end <= coast.length
+
+  skip >= coast.length or every pivot in 0..end {
+    any far: Int {
+      pivot < far <= pivot + skip and coast.span(pivot, far) >= ruler
+    }
+  }
+}
+
+proof fn stretch_is_enough(coast: Coast, reach: Reach, skip: Int) {
+  require can_be_walked(coast, reach.ruler) and skip <= reach.stretch
+  require leaves_each_circle(coast, reach.ruler, skip, coast.length)
+  claim always_has_a_step(coast, reach)
+
+  prove every pivot in 0..coast.length {
+    reach.closes_at(coast, pivot) or has_a_step(coast, reach, pivot)
+  } by {
+    // Near the end of a lap, the flag itself is the place that's outside the circle.
+    prove coast.span(pivot, coast.length) == coast.span(pivot, 0)
+    prove every far in pivot..coast.length + 1 {
+      if coast.span(pivot, far) >= reach.ruler { crosses_by(coast, reach.ruler, pivot, far) }
+    } by {
+      circle_is_crossed(coast, reach.ruler, pivot, far)
+    }
+  }
+}
+
+spec fn crosses_by(coast: Coast, ruler: Int, pivot: Int, far: Int) -> Bool {
+  any place: Int { pivot < place <= far and coast.span(pivot, place) == ruler }
+}
+
+// The shore can't get outside a circle without crossing it.
+proof fn circle_is_crossed(coast: Coast, ruler: Int, pivot: Int, far: Int) {
+  require has_no_jumps(coast) and ruler > 0 and pivot <= far and coast.span(pivot, far) >= ruler
+  claim crosses_by(coast, ruler, pivot, far)
+  decreases far - pivot
+
+  span_changes_slowly(coast, pivot, pivot, far)
+  if coast.span(pivot, far) > ruler {
+    span_changes_slowly(coast, pivot, far - 1, far)
+    circle_is_crossed(coast, ruler, pivot, far - 1)
+  }
 }
 
 // The crossing that a habit picks, if any is open.
