@@ -11,6 +11,7 @@ pub type Outlook = ample | tight | another_way | too_late
 // The outlook for a surveyor who stands at `from`, with light for that many more steps.
 pub fn Outlook.of(coast: Coast, reach: Reach, from: Int, light: Int) -> Outlook {
   claim (result == :too_late) == not has_way_home(coast, reach, from, light)
+  claim if not reach.closes_at(coast, from) { result == true_outlook(coast, reach, from, light) }
 
   if not short_cuts_fit(coast, reach, from, light) {
     return if any_way_fits(coast, reach, from, light) { :another_way } else { :too_late }
@@ -23,6 +24,20 @@ pub fn Outlook.of(coast: Coast, reach: Reach, from: Int, light: Int) -> Outlook 
   } else {
     :tight
   }
+}
+
+// The advice that's owed, which is the first of these that's true.
+pub spec fn true_outlook(coast: Coast, reach: Reach, from: Int, light: Int) -> Outlook {
+  if not has_way_home(coast, reach, from, light) { return :too_late }
+  if not is_home_by_short_cuts(coast, reach, from, light) { return :another_way }
+  if is_home_by_short_cuts(coast, reach, from, light - 2)
+      and every next in open_at(coast, reach, from) {
+        is_home_by_short_cuts(coast, reach, next, light - 1)
+      } {
+    return :ample
+  }
+
+  :tight
 }
 
 // A surveyor who does as the book says always has light for the step, and is never told afterward
@@ -41,6 +56,7 @@ pub proof fn heeding_is_safe(coast: Coast, reach: Reach, from: Int, light: Int, 
 // Whether taking every short cut gets home in `light` steps or fewer.
 fn short_cuts_fit(coast: Coast, reach: Reach, from: Int, light: Int) -> Bool {
   claim if result { has_way_home(coast, reach, from, light) }
+  claim result == is_home_by_short_cuts(coast, reach, from, light)
 
   if light < 0 { return false }
   if reach.closes_at(coast, from) { return true }
@@ -107,10 +123,52 @@ fn any_way_fits(coast: Coast, reach: Reach, from: Int, light: Int) -> Bool {
 }
 
 // A way home is a run of steps on open crossings. It may close the lap on the last of the light.
-spec fn has_way_home(coast: Coast, reach: Reach, from: Int, light: Int) -> Bool {
+pub spec fn has_way_home(coast: Coast, reach: Reach, from: Int, light: Int) -> Bool {
   if light < 0 { return false }
   (is_home, open) = look_around(coast, reach, from) else return false
   is_home or any next in open { has_way_home(coast, reach, next, light - 1) }
+}
+
+pub proof fn more_light_never_hurts(coast: Coast, reach: Reach, from: Int, less: Int, more: Int) {
+  require less <= more
+  claim if has_way_home(coast, reach, from, less) { has_way_home(coast, reach, from, more) }
+  decreases max(less + 1, 0)
+
+  if less >= 0 and look_around(coast, reach, from) is some((_, open)) {
+    prove every next in open {
+      if has_way_home(coast, reach, next, less - 1) { has_way_home(coast, reach, next, more - 1) }
+    } by {
+      more_light_never_hurts(coast, reach, next, less - 1, more - 1)
+    }
+  }
+}
+
+pub proof fn way_home_starts_with_a_step(coast: Coast, reach: Reach, from: Int, light: Int) {
+  require not reach.closes_at(coast, from)
+  claim if reach.open_crossings(coast, from) returns open {
+    has_way_home(coast, reach, from, light)
+      == any next in open { has_way_home(coast, reach, next, light - 1) }
+  }
+}
+
+pub proof fn no_light_is_needed_at_home(coast: Coast, reach: Reach, place: Int, light: Int) {
+  claim if reach.closes_at(coast, place) {
+    has_way_home(coast, reach, place, light) == (light >= 0)
+  } else {
+    not has_way_home(coast, reach, place, 0)
+  }
+}
+
+// The short cut is the open crossing that's farthest along the shore.
+spec fn is_home_by_short_cuts(coast: Coast, reach: Reach, from: Int, light: Int) -> Bool {
+  if light < 0 { return false }
+  (is_home, open) = look_around(coast, reach, from) else return false
+  is_home or (open.max() is some(next) and is_home_by_short_cuts(coast, reach, next, light - 1))
+}
+
+spec fn open_at(coast: Coast, reach: Reach, place: Int) -> [Int] {
+  (_, open) = look_around(coast, reach, place) else return []
+  open
 }
 
 // The search has nothing more to learn from such a place.
@@ -119,7 +177,7 @@ spec fn is_tried(coast: Coast, reach: Reach, place: Int, reached: Set<Int>) -> B
   not is_home and every next in open { reached.has(next) }
 }
 
-// The geometry isn't proved never to panic. To a proof, this is none if it does.
+// Finding the crossings isn't proved never to panic. To a proof, this is none if it does.
 fn look_around(coast: Coast, reach: Reach, place: Int) -> (Bool, List<Int>)? {
   if reach.closes_at(coast, place) {
     (true, [])

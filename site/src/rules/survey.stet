@@ -1,7 +1,7 @@
 // The whole commission: four laps of one coast, with a day for each and one day to spare.
 import ./coast { Coast, mile }
 import ./lap { Lap, Verdict }
-import ./outlook { Outlook }
+import ./outlook { Outlook, true_outlook }
 import ./terms { Terms, always_has_a_step, can_be_walked }
 
 pub const lap_count = 4
@@ -73,10 +73,22 @@ pub fn Survey.light_left(self) -> Int { @daylight - @presses }
 pub fn Survey.share_of_day(self) -> F64 { F64(@presses) / F64(@daylight) }
 
 pub fn Survey.outlook(self) -> Outlook {
+  claim if not @lap.is_closed() {
+    result == true_outlook(
+      @coast.value,
+      @lap.reach,
+      @lap.stops[@lap.stops.size - 1],
+      @daylight - @presses,
+    )
+  }
+
   Outlook.of(@coast.value, @lap.reach, @lap.pivot(), @light_left())
 }
 
 pub fn Survey.stage(self) -> Stage {
+  claim (result == :home) == (@lap.gap is not none)
+  claim (result == :benighted) == (@lap.gap is none and @presses == @daylight)
+
   if @lap.is_closed() { return :home }
   if @presses < @daylight { :walking } else { :benighted }
 }
