@@ -222,6 +222,49 @@ pub spec fn stands_for(crossings: [Int], ruler: Int, place: Int) -> Bool {
   any crossing in crossings { crossing <= place <= crossing + ruler / 3 }
 }
 
+// There's only one way to choose crossings that are apart and miss none. So two searches agree
+// for as far as both go.
+pub proof fn searches_agree(
+  coast: Coast,
+  pivot: Int,
+  ruler: Int,
+  end: Int,
+  first: [Int],
+  second: [Int],
+) {
+  require ruler > 0 and are_apart(first, ruler) and are_apart(second, ruler)
+  require misses_none(coast, pivot, ruler, end, first)
+    and misses_none(coast, pivot, ruler, end, second)
+  require every place in first { place > pivot and coast.span(pivot, place) == ruler }
+  require every place in second { place > pivot and coast.span(pivot, place) == ruler }
+  claim every place in pivot..end { first.has(place) == second.has(place) }
+  decreases max(end - pivot, 0)
+
+  if end > pivot {
+    searches_agree(coast, pivot, ruler, end - 1, first, second)
+    if first.has(end - 1) { is_found_again(pivot, ruler, end - 1, first, second) }
+    if second.has(end - 1) { is_found_again(pivot, ruler, end - 1, second, first) }
+  }
+}
+
+proof fn is_found_again(pivot: Int, ruler: Int, place: Int, first: [Int], second: [Int]) {
+  require ruler > 0
+    and are_apart(first, ruler)
+    and first.has(place)
+    and stands_for(second, ruler, place)
+  require every other in second { other > pivot }
+  require every earlier in pivot..place { first.has(earlier) == second.has(earlier) }
+  claim second.has(place)
+
+  prove every other in second {
+    if other < place { first.has(other) }
+  }
+
+  prove every other in first {
+    if other < place { other + ruler / 3 < place }
+  }
+}
+
 // The line of the shore from one place to a later one.
 pub fn Coast.between(self, from: Int, to: Int) -> List<Point> {
   require 0 <= from <= to <= @length

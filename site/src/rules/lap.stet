@@ -1,5 +1,5 @@
 // One walk of the dividers around the island: which steps are accepted, and how long it comes to.
-import ./coast { Coast, are_apart, has_no_jumps, stands_for }
+import ./coast { Coast, are_apart, has_no_jumps, searches_agree, stands_for }
 
 // `stretch` is the most shore that one step may pass over.
 pub data Reach { ruler: Int, stretch: Int } where ruler > 0 and stretch > 0
@@ -78,6 +78,26 @@ pub fn Lap.open_crossings(self) -> List<Int> {
   }
 
   @reach.open_crossings(@coast.value, @pivot())
+}
+
+// Of all the crossings on the circle, the open ones are just those where a step is accepted.
+pub proof fn open_ones_are_on_the_circle(lap: Lap) {
+  require has_no_jumps(lap.coast.value)
+  claim if lap.crossings() returns all and lap.open_crossings() returns open {
+    every place: Int {
+      open.has(place) == (all.has(place) and lap.judge(place) == :accepted)
+    }
+  }
+
+  spec (coast, pivot, ruler) = (lap.coast.value, lap.pivot(), lap.reach.ruler)
+  spec end = min(pivot + lap.reach.stretch + 1, coast.length)
+  if coast.crossings_before(pivot, ruler, pivot + coast.length) returns ahead
+      and lap.open_crossings() returns open {
+    searches_agree(coast, pivot, ruler, end, ahead, open)
+    prove every place in ahead {
+      place % coast.length == if place < coast.length { place } else { place - coast.length }
+    }
+  }
 }
 
 pub fn Lap.judge(self, place: Int) -> Verdict {

@@ -1,7 +1,8 @@
 // The free point of the dividers, which swings clockwise and rests at each crossing that's open.
 import json { Json }
 import math { pi, tau }
-import ./lap { Lap, Verdict }
+import ./coast { has_no_jumps }
+import ./lap { Lap, Verdict, open_ones_are_on_the_circle }
 import ./point { Point }
 
 // By hand, the point stays at each crossing until it's moved on, so there's no timing to get right.
@@ -37,19 +38,66 @@ pub type Swing {
   seconds: F64 = 0.0,
   age: F64 = 0.0,
 }
+  // The point only ever comes to rest at one of its open crossings.
+  claim @target.kind != :refused and any crossing in @crossings { identical(crossing, @target) }
 
 // The point starts from the last stop, as it does when real dividers are walked. There's no swing
 // if no crossing is open, which the terms of a lap rule out until it has closed.
 pub fn Swing.of(lap: Lap, pace: Pace) -> Swing? {
+  // Each mark says where its crossing comes among the open ones.
+  claim if result is some(swing) { are_ranked(swing.crossings, lap.open_crossings()) }
+
+  // Every open crossing is shown, and a red cross is shown just where a press would be a slip.
+  claim if has_no_jumps(lap.coast.value) and result is some(swing) {
+    shows_all(swing.crossings, lap.open_crossings()) and marks_slips(swing.crossings, lap)
+  }
+
+  claim if has_no_jumps(lap.coast.value) { (result is none) == lap.open_crossings().is_empty() }
+
   pivot = lap.coast.point_at(lap.pivot())
   crossings = crossings_of(lap)
+  prove if has_no_jumps(lap.coast.value) and lap.open_crossings().first() is some(place) {
+    any it in crossings { it.place == place and it.kind != :refused }
+  }
+
   last_stop = lap.stops.get(lap.steps() - 1)
   start = last_stop.map(place => pivot.angle_to(lap.coast.point_at(place))) else pi
   target = try next_open(crossings, start)
   Swing { pivot, crossings, pace, start, target }
 }
 
+spec fn shows_all(crossings: [Crossing], open: [Int]) -> Bool {
+  every place in open {
+    any it in crossings { it.place == place and it.kind != :refused }
+  }
+}
+
+spec fn marks_slips(crossings: [Crossing], lap: Lap) -> Bool {
+  every it in crossings { (it.kind == :refused) == (lap.judge(it.place) != :accepted) }
+}
+
+spec fn are_ranked(crossings: [Crossing], open: [Int]) -> Bool {
+  every it in crossings { is_kind_of(it.kind, it.place, open) }
+}
+
+spec fn is_kind_of(kind: Kind, place: Int, open: [Int]) -> Bool {
+  has_nearer = any other in open { other < place }
+  has_farther = any other in open { other > place }
+  match kind {
+    :refused => not open.has(place)
+    :only_way => open.has(place) and not has_nearer and not has_farther
+    :long_way => open.has(place) and not has_nearer and has_farther
+    :middle_way => open.has(place) and has_nearer and has_farther
+    :short_cut => open.has(place) and has_nearer and not has_farther
+  }
+}
+
 fn crossings_of(lap: Lap) -> List<Crossing> {
+  claim are_ranked(result, lap.open_crossings())
+  claim if has_no_jumps(lap.coast.value) { shows_all(result, lap.open_crossings()) }
+  claim if has_no_jumps(lap.coast.value) { marks_slips(result, lap) }
+
+  proof if has_no_jumps(lap.coast.value) { open_ones_are_on_the_circle(lap) }
   pivot = lap.coast.point_at(lap.pivot())
   open = lap.open_crossings()
   lap.crossings().map(place => {
@@ -59,6 +107,8 @@ fn crossings_of(lap: Lap) -> List<Crossing> {
 }
 
 fn kind_of(place: Int, open: [Int]) -> Kind {
+  claim if open.size < 2 or open[0] != open[1] { is_kind_of(result, place, open) }
+
   if not open.has(place) { return :refused }
   if open.size == 1 { return :only_way }
   if open.min() == place { return :long_way }
@@ -66,6 +116,8 @@ fn kind_of(place: Int, open: [Int]) -> Kind {
 }
 
 fn next_open(crossings: [Crossing], angle: F64) -> Crossing? {
+  claim (result is none) == every it in crossings { it.kind == :refused }
+
   crossings.filter(it => it.kind != :refused).min_by(it => clockwise(angle, it.angle))
 }
 
@@ -90,6 +142,14 @@ pub fn Swing.rest_left(self) -> F64? {
 
 // Where a press would plant the point: at the crossing that's nearest to it, open or not.
 pub fn Swing.current(self) -> Crossing? {
+  claim if result is some(it) {
+    any crossing in @crossings { identical(crossing, it) }
+  }
+
+  claim if result is some(it) and (@pace == :by_hand or @rest_left() is not none) {
+    it.kind != :refused
+  }
+
   if @age < lift { return none }
   if @pace == :by_hand or @rest_left() is not none { return @target }
   angle = @angle()
