@@ -2,7 +2,7 @@
 import ./address
 import ./island/island { IslandNumber, island_count }
 import ./records
-import ./rules/journal { Journal, Move }
+import ./rules/journal { Journal, Move, Voyage }
 import ./rules/lap { Verdict }
 import ./rules/survey { Survey }
 import ./rules/swing { Crossing, Swing }
@@ -11,12 +11,15 @@ import ./sound
 
 pub type Scene = briefing | walking | evening | final_chart
 
-var journal = records.journal_for(address.island_number() else Random.below(island_count) + 1)
-pub var survey = @journal.replay()
+var voyage =
+  Voyage(records.journal_for(address.island_number() else Random.below(island_count) + 1))
+
+live journal = @voyage.journal
+pub live survey = @voyage.survey
 pub var swing = Swing.of(@survey.lap, settings.pace)
 var has_begun = not @journal.moves.is_empty()
 
-// What came of the latest press today.
+// What came of the latest move, if that was a press.
 pub var verdict: Verdict? = none
 
 pub live number = @journal.island
@@ -31,6 +34,9 @@ pub live charted = @survey.charted
 pub live outlook = @survey.outlook()
 pub live crossings = @swing?.crossings else []
 pub live current = @swing?.current()
+
+// After each event, a reload would find the journal that the page has.
+tested claim records.journal_for(@number) == @journal
 
 fn scene_of(survey: Survey, has_begun: Bool) -> Scene {
   if not has_begun { return :briefing }
@@ -68,7 +74,7 @@ pub fn press() {
   match @scene {
     :briefing => begin()
     :walking => plant()
-    :evening => if not settle.running { begin_next_day() }
+    :evening => if not settle.running { make(:begin_next_day) }
     :final_chart => return
   }
 }
@@ -80,8 +86,7 @@ fn begin() {
 
 fn plant() {
   crossing = @current else return
-  @verdict = @survey.plant(crossing.place)
-  follow(:plant(crossing.place))
+  make(:plant(crossing.place))
   play_sound(crossing)
 }
 
@@ -98,20 +103,11 @@ pub fn move_on() {
   if @can_move_on and edit @swing is some(waiting) { waiting.move_on() }
 }
 
-pub fn make_camp() {
-  @survey.make_camp()
-  follow(:make_camp)
-}
+pub fn make_camp() { make(:make_camp) }
 
-fn begin_next_day() {
-  @survey.begin_next_day()
-  @verdict = none
-  follow(:begin_next_day)
-}
-
-// Does all that comes after a move.
-fn follow(move: Move) {
-  @journal.moves.push(move)
+// Makes a move, and does all that comes after one.
+fn make(move: Move) {
+  @verdict = @voyage.make(move)
   records.save(@journal)
   if @survey.is_over() { records.note_pay(@number, @survey.pay()) }
   if @survey.stage() != :walking { settle() }
@@ -127,9 +123,8 @@ pub fn sail_elsewhere() {
 }
 
 fn sail_to(island: IslandNumber) {
-  @journal = Journal { island }
+  @voyage = Voyage(Journal { island })
   records.save(@journal)
-  @survey = @journal.replay()
   @has_begun = false
   @verdict = none
   settle.stop()

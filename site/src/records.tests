@@ -1,5 +1,7 @@
 import test_tabs { BrowserTab, css, open_tab }
-import ./playing { corners, open_saved, set_out, slip, step, walk_lap_by_hand }
+import ./playing {
+  corners, open_saved, set_out, sleep_on_it, slip, step, step_by_hand, walk_lap_by_hand,
+}
 
 with test_tabs
 
@@ -23,6 +25,28 @@ test "a reload carries on from the same step, with the same light" {
   expect corners(tab, ".steps") == stops and tab.is_visible("Light for 5 more steps")
   tab.visit("/?island=4")
   expect tab.is_visible("Begin the survey") and corners(tab, ".steps").size == 1
+}
+
+fn expect_reload_to_show(tab: BrowserTab, heading: Str) {
+  (book, stops) = (tab.texts(css(".field-book section")), tab.count(css(".steps")))
+  expect tab.texts(css(".field-book h2"))[0].starts_with(heading)
+  tab.reload()
+  expect (tab.texts(css(".field-book section")), tab.count(css(".steps"))) == (book, stops)
+}
+
+test "a reload changes nothing after a lap closes, a day begins, or camp is made" {
+  set_time_limit(2m)
+  tab = set_out(3)
+  walk_lap_by_hand(tab, "short_cut")
+  expect_reload_to_show(tab, "Home before dark")
+  sleep_on_it(tab)
+  expect_reload_to_show(tab, "Day 2 of 5")
+  while not tab.is_visible("Make camp") { step_by_hand(tab, "long_way") }
+  expect_reload_to_show(tab, "Day 2 of 5")
+  tab.click("Make camp")
+  expect_reload_to_show(tab, "Caught by the dark")
+  sleep_on_it(tab)
+  expect_reload_to_show(tab, "Day 3 of 5")
 }
 
 test "a survey is abandoned only if the player says so" {
@@ -67,6 +91,8 @@ test "only a better survey replaces an island's best" {
   third.click("Survey it again")
   expect third.is_visible("Begin the survey") and third.address() == "/?island=3"
   expect third.is_visible("Your best on this island is {more}.")
+  third.reload()
+  expect third.is_visible("Begin the survey")
   expect open_tab("/?island=4").count(css(".best")) == 0
 }
 

@@ -2,6 +2,7 @@
 // found in storage has to get past the same rules as a player.
 import json { Json }
 import ../island/island { IslandNumber }
+import ./lap { Verdict }
 import ./survey { Survey }
 
 pub type Move = plant(Int) | make_camp | begin_next_day
@@ -11,15 +12,65 @@ pub data Journal { island: IslandNumber, moves: List<Move> = [] }
 pub Journal is Json
 
 pub fn Journal.replay(self) -> Survey {
+  claim identical(some(result), replayed(@island, @moves))
+
   var survey = Survey(island.coast_of(@island))
-  for move in @moves {
-    match move {
-      :plant(place) => _ = survey.plant(place)
-      :make_camp => survey.make_camp()
-      :begin_next_day => survey.begin_next_day()
-    }
+  for done, move in @moves {
+    invariant identical(some(survey), replayed(@island, @moves[..done]))
+
+    _ = apply(edit survey, move)
   }
 
+  survey
+}
+
+// A survey and its journal. They can only change together, so neither is ever a move behind.
+pub type Voyage { pub readonly journal: Journal, pub readonly survey: Survey }
+  claim identical(some(@survey), replayed(@journal.island, @journal.moves))
+
+pub fn Voyage.new(take journal: Journal) -> Voyage {
+  claim result.journal == old journal
+
+  survey = journal.replay()
+  Voyage { journal, survey }
+}
+
+// Only a press has a verdict.
+pub fn Voyage.make(edit self, move: Move) -> Verdict? {
+  claim @journal == Journal { ..old @journal, moves: old @journal.moves + [move] }
+
+  verdict = apply(edit @survey, move)
+  @journal.moves.push(move)
+  verdict
+}
+
+// Whatever moves have been made, the journal's text brings back the very same survey.
+pub proof fn a_reload_changes_nothing(voyage: Voyage) {
+  claim json.try_decode<Journal>(json.encode(voyage.journal)) == voyage.journal
+  claim if voyage.journal.replay() returns survey { identical(survey, voyage.survey) }
+}
+
+fn apply(edit survey: Survey, move: Move) -> Verdict? {
+  match move {
+    :plant(place) => return survey.plant(place)
+    :make_camp => survey.make_camp()
+    :begin_next_day => survey.begin_next_day()
+  }
+
+  none
+}
+
+// The survey that some moves lead to. To a proof, it's none if one of them panics.
+spec fn replayed(number: IslandNumber, moves: [Move]) -> Survey? {
+  move = moves.last() else return first_morning(number)
+  earlier = replayed(number, moves[..moves.size - 1]) else return none
+  after_move(earlier, move)
+}
+
+fn first_morning(number: IslandNumber) -> Survey? { Survey(island.coast_of(number)) }
+
+fn after_move(take survey: Survey, move: Move) -> Survey? {
+  _ = apply(edit survey, move)
   survey
 }
 
