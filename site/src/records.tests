@@ -67,9 +67,9 @@ test "a survey is abandoned only if the player says so" {
   expect tab.address() != second
 }
 
-// Opens island 3 on the last morning of a survey in which nothing has been charted.
-fn open_on_last_day() -> BrowserTab {
-  var journal = Journal { island: 3 }
+// Opens an island on the last morning of a survey in which nothing has been charted.
+fn open_on_last_day(island: IslandNumber = 3) -> BrowserTab {
+  var journal = Journal { island }
   for _ in 0..4 { journal.moves.extend([:make_camp, :begin_next_day]) }
   open_saved(journal)
 }
@@ -94,6 +94,20 @@ test "only a better survey replaces an island's best" {
   third.reload()
   expect third.is_visible("Begin the survey")
   expect open_tab("/?island=4").count(css(".best")) == 0
+}
+
+test "tabs that are open together keep each other's bests, and those of an earlier release" {
+  set_time_limit(2m)
+  (greedy, hasty, elsewhere) = (open_on_last_day(), open_on_last_day(), open_on_last_day(island: 4))
+  greedy.store(:local, "paid-by-the-mile.bests", `{"pay":[[3,100],[5,126225]]}`)
+  walk_lap_by_hand(greedy, "long_way")
+  walk_lap_by_hand(elsewhere, "short_cut")
+  walk_lap_by_hand(hasty, "short_cut")
+  pay = [hasty, greedy, elsewhere].map(tab => tab.texts(css(".pay strong"))[0])
+  expect pay == ["£175.09", "£185.26", "£174.30"]
+  for (island, best) in [(3, pay[1]), (4, pay[2]), (5, "£1,262.25")] {
+    expect open_tab("/?island={island}").is_visible("Your best on this island is {best}.")
+  }
 }
 
 test "a challenge has the pay and a link to the island" {
