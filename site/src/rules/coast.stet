@@ -4,6 +4,8 @@
 // exactly. A place on the shore is named by how far along it is from the starting flag.
 import ./point { Point }
 
+part proofs/coast
+
 pub const mile = 100
 
 // A closed line through `corners`. Nothing changes a Coast once it has been made.
@@ -130,13 +132,6 @@ pub spec fn has_no_jumps(coast: Coast) -> Bool {
   }
 }
 
-pub proof fn span_changes_slowly(coast: Coast, pivot: Int, place: Int, other: Int) {
-  require has_no_jumps(coast)
-  claim coast.span(pivot, pivot) == 0
-  claim (coast.span(pivot, place) - coast.span(pivot, other)).abs() <= (place - other).abs()
-  claim (coast.span(place, pivot) - coast.span(other, pivot)).abs() <= (place - other).abs()
-}
-
 // The first place in `start..end` that's exactly one ruler from `pivot`.
 pub fn Coast.first_crossing(self, pivot: Int, ruler: Int, start: Int, end: Int) -> Int? {
   claim if result is some(place) { start <= place < end and @span(pivot, place) == ruler }
@@ -182,12 +177,6 @@ pub fn Coast.crossings_before(self, pivot: Int, ruler: Int, end: Int) -> List<In
   claim if ruler > 0 and has_no_jumps(self) { misses_none(self, pivot, ruler, end, result) }
 
   var found = List<Int>(), start = pivot + ruler
-  prove every near in pivot..start {
-    if has_no_jumps(self) { @span(pivot, near) < ruler }
-  } by {
-    span_changes_slowly(self, pivot, pivot, near)
-  }
-
   while @first_crossing(pivot, ruler, start, end) is some(place) {
     invariant if ruler > 0 {
       are_apart(found, ruler) and every earlier in found { earlier + ruler / 3 < start }
@@ -220,49 +209,6 @@ pub spec fn misses_none(coast: Coast, pivot: Int, ruler: Int, end: Int, crossing
 
 pub spec fn stands_for(crossings: [Int], ruler: Int, place: Int) -> Bool {
   any crossing in crossings { crossing <= place <= crossing + ruler / 3 }
-}
-
-// There's only one way to choose crossings that are apart and miss none. So two searches agree
-// for as far as both go.
-pub proof fn searches_agree(
-  coast: Coast,
-  pivot: Int,
-  ruler: Int,
-  end: Int,
-  first: [Int],
-  second: [Int],
-) {
-  require ruler > 0 and are_apart(first, ruler) and are_apart(second, ruler)
-  require misses_none(coast, pivot, ruler, end, first)
-    and misses_none(coast, pivot, ruler, end, second)
-  require every place in first { place > pivot and coast.span(pivot, place) == ruler }
-  require every place in second { place > pivot and coast.span(pivot, place) == ruler }
-  claim every place in pivot..end { first.has(place) == second.has(place) }
-  decreases max(end - pivot, 0)
-
-  if end > pivot {
-    searches_agree(coast, pivot, ruler, end - 1, first, second)
-    if first.has(end - 1) { is_found_again(pivot, ruler, end - 1, first, second) }
-    if second.has(end - 1) { is_found_again(pivot, ruler, end - 1, second, first) }
-  }
-}
-
-proof fn is_found_again(pivot: Int, ruler: Int, place: Int, first: [Int], second: [Int]) {
-  require ruler > 0
-    and are_apart(first, ruler)
-    and first.has(place)
-    and stands_for(second, ruler, place)
-  require every other in second { other > pivot }
-  require every earlier in pivot..place { first.has(earlier) == second.has(earlier) }
-  claim second.has(place)
-
-  prove every other in second {
-    if other < place { first.has(other) }
-  }
-
-  prove every other in first {
-    if other < place { other + ruler / 3 < place }
-  }
 }
 
 // The line of the shore from one place to a later one.

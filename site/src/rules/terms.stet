@@ -2,6 +2,8 @@
 import ./coast { Coast, has_no_jumps, mile, span_changes_slowly }
 import ./lap { Lap, Reach }
 
+part proofs/terms
+
 // Even on a smooth coast, a step may pass over this many rulers of shore.
 const least_stretch_in_rulers = 5
 
@@ -61,7 +63,6 @@ fn longest_forced_skip(coast: Coast, ruler: Int) -> Int {
   spacing = ruler / 8 + 1
   var longest = 0, place = 0
   while place < coast.length {
-    invariant place >= 0
     invariant if has_no_jumps(coast) {
       leaves_each_circle(coast, ruler, longest, min(place, coast.length))
     }
@@ -75,7 +76,6 @@ fn longest_forced_skip(coast: Coast, ruler: Int) -> Int {
       }
     } by {
       span_changes_slowly(coast, crossing, place, pivot)
-      span_changes_slowly(coast, place, place, crossing)
     }
 
     place += spacing
@@ -92,41 +92,6 @@ spec fn leaves_each_circle(coast: Coast, ruler: Int, skip: Int, end: Int) -> Boo
     any far: Int {
       pivot < far <= pivot + skip and coast.span(pivot, far) >= ruler
     }
-  }
-}
-
-proof fn stretch_is_enough(coast: Coast, reach: Reach, skip: Int) {
-  require can_be_walked(coast, reach.ruler) and skip <= reach.stretch
-  require leaves_each_circle(coast, reach.ruler, skip, coast.length)
-  claim always_has_a_step(coast, reach)
-
-  prove every pivot in 0..coast.length {
-    reach.closes_at(coast, pivot) or has_a_step(coast, reach, pivot)
-  } by {
-    // Near the end of a lap, the flag itself is the place that's outside the circle.
-    prove coast.span(pivot, coast.length) == coast.span(pivot, 0)
-    prove every far in pivot..coast.length + 1 {
-      if coast.span(pivot, far) >= reach.ruler { crosses_by(coast, reach.ruler, pivot, far) }
-    } by {
-      circle_is_crossed(coast, reach.ruler, pivot, far)
-    }
-  }
-}
-
-spec fn crosses_by(coast: Coast, ruler: Int, pivot: Int, far: Int) -> Bool {
-  any place: Int { pivot < place <= far and coast.span(pivot, place) == ruler }
-}
-
-// The shore can't get outside a circle without crossing it.
-proof fn circle_is_crossed(coast: Coast, ruler: Int, pivot: Int, far: Int) {
-  require has_no_jumps(coast) and ruler > 0 and pivot <= far and coast.span(pivot, far) >= ruler
-  claim crosses_by(coast, ruler, pivot, far)
-  decreases far - pivot
-
-  span_changes_slowly(coast, pivot, pivot, far)
-  if coast.span(pivot, far) > ruler {
-    span_changes_slowly(coast, pivot, far - 1, far)
-    circle_is_crossed(coast, ruler, pivot, far - 1)
   }
 }
 
