@@ -5,6 +5,7 @@ for every mile that you measure. Each lap halves your ruler, and the same coast 
 
     stet run --watch    # serves it at http://127.0.0.1:8080
     stet test           # checks the code and runs its tests
+    stet test --scripts # also checks the islands as JavaScript
     stet prove          # proves its claims
     stet release        # writes the site to site/dist
 
@@ -53,31 +54,65 @@ Distances are whole hundredths of a mile. These are **proved**, in `rules/`:
 - Every step or slip uses daylight, and none is made after dark. There are at most five days.
 - The pay rises by a lap's length on the step that closes it. No other press changes it, and no move
   takes a lap off the chart.
-- A step to an open crossing is accepted.
-- For any place and any light, the advice is that it's too late exactly when no way home is left.
+- Each place lies on the side of the shore that it's measured along, at its share of the way between
+  the corners. Finding a place, or the distance between two, never panics.
+- A step to an open crossing is accepted, and open crossings are more than a third of a ruler apart
+  along the shore.
+- The long way is the nearest open crossing along the shore, and the short cut is the farthest. The
+  point rests only at open crossings.
+- While a lap is open, the survey's advice is the first true row of the table above, for its own
+  place and light.
+- After "no way gets you home", no open crossing or slip closes the lap or brings better advice.
+  After any other advice, some open crossing closes the lap or leaves a way home.
 - If you take any open crossing when there's light to spare, or the short cut when it'll be close,
-  then there's light for that step, and the next advice is one of those two again.
+  then the lap closes, or else there's still light and the advice is one of those two again.
+- The journal that the page holds reads back from its JSON, and replays to the very survey that the
+  page holds.
+- Noting a pay makes that island's best the greater of the two, and changes no other island's. No
+  operation on the bests lowers or forgets one.
 
-The proofs take the distance between two places from `Coast.span` and the open crossings from
-`Reach.open_crossings`, and say nothing about a call that panics.
+These are **proved on one condition**, `has_no_jumps`. It says that a distance is the same from
+either end, is 0 from a place to itself, and changes by at most one when an end moves one unit along
+the shore. Only rounding could break that. It's tested from one place on each island to all the rest.
+
+- No crossing is missed. Any step that would be accepted is to an open crossing, or to a place at
+  most a third of a ruler past one, which counts as the same crossing.
+- Until a lap closes, some crossing is open. This also needs some of the shore to be 32 miles or
+  more from the flag.
+- The swing has every open crossing, and marks a crossing as refused exactly when a press there
+  would be a slip.
+
+The proofs stop at these points:
+
+- They say nothing about a call that panics or never ends.
+- They take the arithmetic in `rules/point.stet` as given, and say nothing of how an island is made.
+- A way home counts only the open crossings, and not the places just past them, which the page never
+  offers.
+- They don't cover `game.stet`, `records.stet` or the views, which pass the rules their values.
 
 These are only **tested**:
 
-- The geometry: where a place on the shore is, how far apart two are, and finding the crossings.
-  Crossings less than a third of a ruler apart along the shore count as one.
-- The allowed stretch is fitted to each lap so that some crossing is always open. That's tried at
-  thousands of places on three islands.
+- The name, coast, stretch and daylight of all 999 islands, and the greedy and hasty walks round
+  them, match recorded checksums, both natively and as JavaScript. **They must never change**, since
+  saved surveys, bests and shared links name an island by its number alone. A survey and bests in the
+  released game's format still open.
+- On all 999 islands, the shore never crosses or touches itself, and every place is where a plain
+  walk along the shore finds it.
+- On every lap of all 999 islands, some crossing is open at every place that a player can reach.
+  This doesn't rest on the condition above.
 - On all 999 islands, taking every short cut closes four laps in four days, with the last longer than
   the first, and taking every long way doesn't close all four. A lap is usually longer than the one
   before it, but that's not a rule: a hasty lap can come out shorter.
 - A player who follows the advice closes every lap. That also needs the short cuts to fit at dawn,
   and is played out on all 999 islands.
-- Which of the other three kinds of advice is given, and that it's for the survey's own place and
-  light. Those are compared with a model that walks every way home.
+- The page saves its journal after every move. That's checked after each event of every page test,
+  but not in a release.
+- A finished survey's pay is noted as a best, and tabs that are open together keep each other's.
+  Saved bests that can't be read are ignored, and the next finished survey starts them afresh.
 - The finished chart opens with all of the shore and every outline in view, clear of the key and the
   zoom buttons. The square that every island fits is measured in 77 sizes of window.
 - No two soundings overlap.
-- The swing, the Admiralty's verdict, and what's saved.
+- The swing's timing, the Admiralty's verdict, and the saved settings.
 - What the page shows. Page tests play whole surveys, measure the drawn outlines, and compare them
   with the key, the ledger and the pay.
 
@@ -88,7 +123,8 @@ largest search takes about 40 ms, at the start of lap 4 on island 952.
 
 | In site/src | |
 |-|-|
-| rules/ | The coast, a lap, a survey, the advice and the swing, with no vars or views |
+| rules/ | The coast, a lap, a survey, its journal, the bests, the advice and the swing, with no vars or views |
+| rules/promises.stet, rules/proofs/ | What the advice promises, and lemmas. Only the prover reads them |
 | island/ | Makes an island, its name and its scenery from a number |
 | game.stet | The page's state, and what a player can do to it |
 | chart/ | The SVG chart, the dividers and the final overlay |
