@@ -125,3 +125,10 @@ test "storage that can't be read is ignored" {
   tab.reload()
   expect tab.is_visible("Begin the survey")
 }
+
+test "a finished survey starts the bests afresh if they can't be read" {
+  tab = open_on_last_day()
+  tab.store(:local, "paid-by-the-mile.bests", "[")
+  walk_lap_by_hand(tab, "short_cut")
+  expect open_tab("/?island=3").is_visible("Your best on this island is £175.09.")
+}
