@@ -1,5 +1,6 @@
 import test_tabs { css, wait }
-import ../playing { open_saved, wait_for }
+import ../playing { is_walking, open_saved, wait_for, walk_lap_by_hand }
+import ../rules/journal { Journal }
 import ../voyages { before_last_move, played }
 
 with test_tabs
@@ -17,4 +18,23 @@ test "one click too many on the button doesn't wipe the finished chart" {
   }
 
   expect tab.texts(css(".key strong")) == ["185.26"]
+}
+
+// Any button could come up under the pointer, in some window.
+test "just after a day ends, no button on the page takes its result away" {
+  set_time_limit(2m)
+  journal = each(
+    before_last_move(played(3, [:hasty])),
+    before_last_move(played(3, [:hasty, :hasty, :hasty, :hasty])),
+    Journal { island: 3 },
+  )
+  tab = open_saved(journal)
+  if not is_walking(tab) { tab.click("Begin the survey") }
+  walk_lap_by_hand(tab, "short_cut")
+  ledger = tab.texts(css(".ledger td"))
+  expect not ledger.is_empty()
+  for label in tab.texts(css("main button")).filter(text => not text.is_blank()) {
+    tab.click(css("button", text: label))
+    expect (label, tab.texts(css(".ledger td"))) == (label, ledger)
+  }
 }
