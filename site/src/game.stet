@@ -27,6 +27,7 @@ pub live has_work_to_lose = not @journal.moves.is_empty() and not @survey.is_ove
 pub live scene = scene_of(@survey, @has_begun)
 pub live can_move_on = settings.pace == :by_hand and @crossings.any(it => it.kind == :short_cut)
 pub live is_settling = settle.running
+pub live has_just_finished = @survey.is_over() and settle.running
 
 // A view that reads these is drawn again only when they change, and not at each step or frame.
 pub live coast = @survey.coast
@@ -123,6 +124,7 @@ pub fn sail_elsewhere() {
 }
 
 fn sail_to(island: IslandNumber) {
+  if @has_just_finished { return }
   @voyage = Voyage(Journal { island })
   records.save(@journal)
   @has_begun = false

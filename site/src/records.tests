@@ -1,4 +1,4 @@
-import test_tabs { BrowserTab, css, open_tab }
+import test_tabs { BrowserTab, css, open_tab, wait }
 import ./playing {
   corners, open_saved, set_out, sleep_on_it, slip, step, step_by_hand, walk_lap_by_hand,
 }
@@ -88,6 +88,7 @@ test "only a better survey replaces an island's best" {
   (third, _) = earn("short_cut")
   expect less != more and third.is_visible("Your best on this island is {more}.")
 
+  wait(2s)
   third.click("Survey it again")
   expect third.is_visible("Begin the survey") and third.address() == "/?island=3"
   expect third.is_visible("Your best on this island is {more}.")

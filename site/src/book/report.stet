@@ -45,7 +45,9 @@ pub view Report(survey: Survey) {
     }
     <BestPay/>
     <div class="row">
-      <button class="primary" on.click={game.start_over()}>"Survey it again"</button>
+      <button class="primary" aria-disabled={game.has_just_finished} on.click={game.start_over()}>
+        "Survey it again"
+      </button>
       <button on.click={copy_challenge(survey.pay())}>"Challenge a friend"</button>
     </div>
   </section>
