@@ -1,5 +1,5 @@
 import test_tabs { css, wait }
-import ../playing { is_walking, open_saved, wait_for, walk_lap_by_hand }
+import ../playing { is_walking, open_saved, restore, wait_for, walk_lap_by_hand }
 import ../rules/journal { Journal }
 import ../voyages { before_last_move, played }
 
@@ -37,4 +37,15 @@ test "just after a day ends, no button on the page takes its result away" {
     tab.click(css("button", text: label))
     expect (label, tab.texts(css(".ledger td"))) == (label, ledger)
   }
+}
+
+test "a survey that ran out of days isn't said to beat the short cuts, which pay more" {
+  tab = open_saved(played(3, [:hasty, :hasty, :hasty, :hasty]).journal)
+  expect tab.texts(css(".pay strong")) == ["£1,108.16"]
+  restore(tab, played(3, [:greedy, :greedy, :greedy, :hasty]).journal)
+  expect tab.texts(css(".pay strong")) == ["£1,206.25"]
+  expect tab.is_visible("That's £98.09 more than the short cuts would have paid.")
+  restore(tab, played(3, [:greedy, :greedy, :greedy]).journal)
+  expect tab.texts(css(".pay strong")) == ["£800.80"]
+  expect not tab.has_text(css(".field-book"), "more than the short cuts")
 }
