@@ -1,4 +1,5 @@
-import ../island/island
+import ../island/island { IslandNumber }
+import ../voyages { played }
 import ./lap { Reach }
 import ./outlook { Outlook }
 import ./shapes { coast_through, wide_square }
@@ -26,6 +27,17 @@ test "short cuts alone are honest, and using the spare light does much better" {
 }
 
 expect rank(Survey(wide_square())) == :unfinished
+
+type Habits = List<Habit> where it.size <= lap_count
+
+test "whatever a player did, the short cuts' pay is what taking them all would earn" (
+  number: IslandNumber,
+  habits: Habits,
+) {
+  set_time_limit(2m)
+  expect hasty_pay(played(number, habits).survey)
+    == played(number, [:hasty, :hasty, :hasty, :hasty]).survey.pay()
+}
 
 fn walked(ruler: Int, steps: Int) -> Lap {
   var lap =
