@@ -1,7 +1,7 @@
 // What the Admiralty makes of a finished survey.
 import ./coast { mile }
 import ./lap { Lap }
-import ./survey { Survey, lap_count }
+import ./survey { Survey, lap_count, ruler_after }
 import ./terms { Habit, Terms }
 
 pub table Rank | title: Str {
@@ -12,12 +12,14 @@ pub table Rank | title: Str {
   ruinous      | "Terror of the Treasury"
 }
 
-// What the charted laps would have paid by every short cut.
+// What the whole survey would have paid by every short cut, which always closes all the laps.
 pub fn hasty_pay(survey: Survey) -> Int {
-  survey.charted.sum(lap => Habit.hasty.finish(Lap(lap.coast, lap.reach)).length())
+  reaches = List.filled_by(lap_count, laps => Terms(survey.coast, ruler_after(laps)).reach)
+  reaches.sum(reach => Habit.hasty.finish(Lap(survey.coast, reach)).length())
 }
 
-// About what they'd have paid with a step for every bit of the light that could be used.
+// About what the charted laps would have paid with a step for every bit of the light that could be
+// used.
 fn greedy_pay(survey: Survey) -> Int {
   survey.charted.sum(lap => {
     daylight = Terms(lap.coast, lap.reach.ruler).daylight
