@@ -49,3 +49,15 @@ test "a survey that ran out of days isn't said to beat the short cuts, which pay
   expect tab.texts(css(".pay strong")) == ["£800.80"]
   expect not tab.has_text(css(".field-book"), "more than the short cuts")
 }
+
+test "a coast that shrank on one lap is only said to have grown on average" {
+  tab = open_saved(played(138, [:hasty, :hasty, :hasty, :hasty]).journal)
+  expect tab.texts(css(".key strong")) == ["206.97", "205.98", "230.78", "310.50"]
+  expect tab.has_text(css(".moral"), "yet on average it grew about 14% each time")
+}
+
+test "a lap that's over twice as long as the one before gives no fractal dimension" {
+  tab = open_saved(played(104, [:hasty, :greedy]).journal)
+  expect tab.texts(css(".key strong")) == ["121.92", "246.96"]
+  expect tab.texts(css(".moral")) == []
+}
