@@ -40,8 +40,9 @@ fn rank_between(pay: Int, least: Int, most: Int) -> Rank {
 }
 
 // Lewis Fry Richardson found that a coast's length grows by about the same factor each time that
-// the ruler is halved.
-pub data Growth { factor: F64, miles_by_the_yard: F64 }
+// the ruler is halved. That's more than 1, as for a smooth line, and less than 2, as for one that
+// fills the plane.
+pub data Growth { factor: F64, miles_by_the_yard: F64 } where 1.0 < factor < 2.0
 
 // There's none unless at least two laps have closed, and the last was longer than the first.
 pub fn growth(laps: [Lap]) -> Growth? {
