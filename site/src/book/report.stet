@@ -35,7 +35,8 @@ pub view Report(survey: Survey) {
     }
     if review.growth(survey.charted) is some(growth) {
       <p class="moral">
-        "The coast never changed, yet it grew about {((growth.factor - 1.0) * 100.0).to_fixed(0)}% "
+        "The coast never changed, yet on average it grew about "
+        "{((growth.factor - 1.0) * 100.0).to_fixed(0)}% "
         "each time that the ruler was halved. That's a fractal dimension of "
         <strong>{growth.dimension().to_fixed(2)}</strong>
         ". At that rate, a yardstick would make it "

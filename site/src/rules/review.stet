@@ -44,11 +44,12 @@ fn rank_between(pay: Int, least: Int, most: Int) -> Rank {
 // fills the plane.
 pub data Growth { factor: F64, miles_by_the_yard: F64 } where 1.0 < factor < 2.0
 
-// There's none unless at least two laps have closed, and the last was longer than the first.
+// The average from the first lap to the last. There's none unless it's one that a coast could have.
 pub fn growth(laps: [Lap]) -> Growth? {
   (first, last) = (try laps.first(), try laps.last())
-  if last.length() <= first.length() { return none }
+  if laps.size < 2 { return none }
   factor = (F64(last.length()) / F64(first.length())).pow(1.0 / F64(laps.size - 1))
+  if not (1.0 < factor < 2.0) { return none }
   halvings_to_a_yard = (1760.0 * F64(last.reach.ruler) / F64(mile)).log2()
   Growth {
     factor,
