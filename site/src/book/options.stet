@@ -50,7 +50,11 @@ pub view Options() {
     >
       <Icon name={if settings.is_muted { icons.volume_x } else { icons.volume_2 }}/>
     </button>
-    <button class="small ghost end" aria-disabled={game.has_just_finished} on.click={leave_island()}>
+    <button
+      class="small ghost end"
+      aria-disabled={game.has_just_finished}
+      on.click={leave_island()}
+    >
       <Icon name={icons.sailboat}/>"New island"
     </button>
   </div>

@@ -38,6 +38,21 @@ test "Space plants the point after a click on an option, and works one that was 
   expect is_chosen(tab, "By hand") and corners(tab, ".steps").size == 2
 }
 
+test "Space works Next if it was tabbed to, and plants the point after a click on it" {
+  tab = set_out(3)
+  for _ in 0..2 { step(tab, "long_way") }
+  tab.click("By hand")
+  wait_for(tab, ".current.long_way")
+  tab.press_in("Next crossing", "space")
+  expect corners(tab, ".steps").size == 3 and tab.count(css(".current.short_cut")) == 1
+
+  tab.focus("Plant the point")
+  tab.click("Next crossing")
+  expect tab.count(css(".current.long_way")) == 1
+  tab.press("space")
+  expect corners(tab, ".steps").size == 4
+}
+
 test "a device that asks for less motion starts by hand, and a choice is remembered" {
   tab = open_blank_tab()
   tab.set_reduced_motion(true)
