@@ -1,5 +1,6 @@
-import test_tabs { css, open_blank_tab, open_tab }
-import ./playing { open_muted, wait_for }
+import test_tabs { BrowserTab, css, open_blank_tab, open_tab }
+import ./playing { open_muted, open_saved, slip, wait_for }
+import ./voyages { played }
 
 with test_tabs
 
@@ -41,4 +42,34 @@ test "random clicks, keys and reloads break nothing" {
   set_time_limit(5m)
   tab = open_muted(3)
   tab.run_random_steps(40)
+}
+
+const other_buttons: List<Text> = [
+  "Dismiss", "Next crossing", "Steady", "Brisk", "By hand", "Mute", "New island", "Make camp",
+]
+
+fn presses_saved(tab: BrowserTab) -> Int {
+  journal = tab.stored(:tab, "paid-by-the-mile.journal") else panic("nothing was saved")
+  journal.split_text("plant").list().size - 1
+}
+
+test "Space never plants the point while any other button has the focus" {
+  set_time_limit(2m)
+
+  // This leaves a toast on the page, and then slips until Make camp is offered.
+  tab = open_saved(played(3, [:hasty]).journal)
+  for label in ["Challenge a friend", "Survey it again", "Begin the survey"] { tab.click(label) }
+  while not tab.is_visible("Make camp") { slip(tab) }
+  tab.click("By hand")
+  wait_for(tab, ".current")
+  expect tab.count(css("button")) == other_buttons.size + 1 and presses_saved(tab) == 3
+
+  for label in other_buttons {
+    wait_for(tab, ".current")
+    tab.press_in(label, "space")
+    expect (label, presses_saved(tab)) == (label, 3)
+    if label == "New island" { tab.click("Carry on") }
+  }
+
+  expect tab.is_visible("Caught by the dark")
 }
