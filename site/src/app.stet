@@ -20,12 +20,19 @@ var listener = shortcuts.Listener()
 fn press_key(event: KeyEvent) {
   // The finished chart has its own uses for these keys.
   if game.scene == :final_chart { return }
+
+  // Space works a button as usual, for someone who has tabbed to it.
+  if event.key == " " and is_on_other_button() { return }
   key = @listener.press(event, commands) else return
   if event.repeat { return }
   match key {
     :press => game.press()
     :move_on => game.move_on()
   }
+}
+
+fn is_on_other_button() -> Bool {
+  Window.find("button:not(#main-button)", "").any(((_, has_focus)) => has_focus)
 }
 
 view Page() {

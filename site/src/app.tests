@@ -60,7 +60,7 @@ test "Space never plants the point while any other button has the focus" {
   tab = open_saved(played(3, [:hasty]).journal)
   for label in ["Challenge a friend", "Survey it again", "Begin the survey"] { tab.click(label) }
   while not tab.is_visible("Make camp") { slip(tab) }
-  tab.click("By hand")
+  tab.press_in("By hand", "enter")
   wait_for(tab, ".current")
   expect tab.count(css("button")) == other_buttons.size + 1 and presses_saved(tab) == 3
 

@@ -54,7 +54,13 @@ view MainButton() {
 
 // With this and its announcement, the game can be played without seeing the chart.
 view NextButton() {
-  <button aria-label="Next crossing" aria-disabled={not game.can_move_on} on.click={game.move_on()}>
+  // A click doesn't take the focus, so that Space goes on planting the point.
+  <button
+    aria-label="Next crossing"
+    aria-disabled={not game.can_move_on}
+    on.mousedown={event.prevent_default()}
+    on.click={game.move_on()}
+  >
     <span>"Next"</span>
     <KeyCaps keys="right"/>
   </button>

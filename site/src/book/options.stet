@@ -23,12 +23,10 @@ action leave_island() {
 }
 
 pub view Options() {
-  // Space works these as usual for someone who has tabbed to them. A click hands the focus back, so
-  // that for everyone else Space goes on planting the point.
+  // A click hands the focus back, so that Space goes on planting the point.
   <div
     class="options"
     role="presentation"
-    on.keydown={if event.key == " " { event.stop_propagation() }}
     on.click={if event.click_count > 0 { Window.focus("main-button") }}
   >
     <div class="segmented" role="group" aria-label="Pace of the swing">

@@ -46,13 +46,7 @@ pub view Today(survey: Survey, verdict: Verdict?, outlook: Outlook, on.make_camp
       {advice(outlook)}
       if outlook is :another_way | :too_late {
         " "
-        <button
-          class="link"
-          on.keydown={if event.key == " " { event.stop_propagation() }}
-          on.click={on.make_camp()}
-        >
-          "Make camp"
-        </button>
+        <button class="link" on.click={on.make_camp()}>"Make camp"</button>
       }
     </p>
   </section>
