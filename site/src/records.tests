@@ -67,6 +67,17 @@ test "a survey is abandoned only if the player says so" {
   expect tab.address() != second
 }
 
+test "a survey is still there after a move on an island that a link led to" {
+  tab = set_out(3)
+  step(tab, "long_way")
+  stops = corners(tab, ".steps")
+  tab.visit("/?island=4")
+  tab.click("Begin the survey")
+  step(tab, "long_way")
+  tab.back()
+  expect tab.address() == "/?island=3" and corners(tab, ".steps") == stops
+}
+
 // Opens an island on the last morning of a survey in which nothing has been charted.
 fn open_on_last_day(island: IslandNumber = 3) -> BrowserTab {
   var journal = Journal { island }
