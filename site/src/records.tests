@@ -1,6 +1,8 @@
+import random
 import test_tabs { BrowserTab, css, open_tab, wait }
 import ./playing {
-  corners, open_saved, set_out, sleep_on_it, slip, step, step_by_hand, walk_lap_by_hand,
+  corners, is_walking, open_muted, open_saved, set_out, sleep_on_it, slip, step, step_by_hand,
+  walk_lap_by_hand,
 }
 
 with test_tabs
@@ -76,6 +78,31 @@ test "a survey is still there after a move on an island that a link led to" {
   step(tab, "long_way")
   tab.back()
   expect tab.address() == "/?island=3" and corners(tab, ".steps") == stops
+}
+
+test "wherever a tab goes, each island keeps its steps until they're abandoned" {
+  set_time_limit(5m)
+  var rng = random.new(each(1, 2)), steps = Map<Text, Int>()
+  tab = open_muted(1)
+  tab.click("By hand")
+  for _ in 0..30 {
+    here = tab.address()
+    taken = steps.get(here) else 0
+    expect (here, corners(tab, ".steps").size - 1) == (here, taken)
+    match rng.below(8) {
+      0..=2 if taken < 3 => {
+        if not is_walking(tab) { tab.click("Begin the survey") }
+        step_by_hand(tab, "long_way")
+        steps[here] = taken + 1
+      }
+      3 => {
+        tab.click("New island")
+        if taken > 0 { tab.click("Abandon it") }
+        steps[here] = 0
+      }
+      else => tab.visit("/?island={1 + rng.below(3)}")
+    }
+  }
 }
 
 // Opens an island on the last morning of a survey in which nothing has been charted.
