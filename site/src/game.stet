@@ -123,11 +123,12 @@ pub fn sail_elsewhere() {
   sail_to((@number + Random.below(island_count - 1)) % island_count + 1)
 }
 
+// Gives up this survey, and takes up any that the tab has of that island.
 fn sail_to(island: IslandNumber) {
   if @has_just_finished { return }
-  @voyage = Voyage(Journal { island })
-  records.save(@journal)
-  @has_begun = false
+  records.save(Journal { island: @number })
+  @voyage = Voyage(records.journal_for(island))
+  @has_begun = not @journal.moves.is_empty()
   @verdict = none
   settle.stop()
   restart_swing()

@@ -2,12 +2,16 @@
 import storage
 import ./island/island { IslandNumber }
 import ./rules/bests { Bests }
-import ./rules/journal { Journal }
+import ./rules/journal { Journal, Move }
 
 live bests = storage.slot("paid-by-the-mile.bests", Bests())
 
 // Each tab has its own survey, which outlasts a reload.
 live latest = storage.slot("paid-by-the-mile.journal", Journal { island: 1 }, area: :tab)
+
+// The moves on each island that the tab has left, since an address can lead away at any time.
+live set_aside =
+  storage.slot("paid-by-the-mile.set-aside", Map<IslandNumber, List<Move>>(), area: :tab)
 
 pub fn best_pay(number: IslandNumber) -> Int? { @bests.value.on(number) }
 
@@ -15,7 +19,14 @@ pub fn note_pay(number: IslandNumber, pay: Int) { @bests.change(it => it.note(nu
 
 // The survey of this island that the tab was in the middle of, or else a new one.
 pub fn journal_for(number: IslandNumber) -> Journal {
-  if @latest.value.island == number { @latest.value } else { Journal { island: number } }
+  if @latest.found is some(journal) and journal.island == number { return journal }
+  Journal { island: number, moves: @set_aside.value.get(number) else [] }
 }
 
-pub fn save(journal: Journal) { @latest.set(journal) }
+pub fn save(journal: Journal) {
+  if @latest.found is some(left) and left.island != journal.island {
+    @set_aside.change(it => it[left.island] = left.moves)
+  }
+
+  @latest.set(journal)
+}

@@ -1,3 +1,4 @@
+import json
 import random
 import test_tabs { BrowserTab, css, open_tab, wait }
 import ./playing {
@@ -103,6 +104,15 @@ test "wherever a tab goes, each island keeps its steps until they're abandoned" 
       else => tab.visit("/?island={1 + rng.below(3)}")
     }
   }
+}
+
+test "New island takes up a survey that was left on the island that it picks" {
+  tab = open_muted(3)
+  camps = List.filled_by(999, i => (i + 1, [Move.make_camp])).filter(it => it.0 != 3)
+  tab.store(:tab, "paid-by-the-mile.set-aside", json.encode(camps))
+  tab.reload()
+  tab.click("New island")
+  expect tab.address() != "/?island=3" and tab.is_visible("Caught by the dark")
 }
 
 // Opens an island on the last morning of a survey in which nothing has been charted.
