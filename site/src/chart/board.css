@@ -38,4 +38,5 @@ svg {
   background: radial-gradient(circle, #ff9a3c26 25%, #b8485a55 65%, #251a4d99);
   transition: opacity 0.7s;
   will-change: opacity;
+  pointer-events: none;
 }

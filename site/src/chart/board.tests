@@ -1,7 +1,10 @@
 import test_tabs { BrowserTab, css, open_blank_tab, wait }
+import ../island/island { IslandNumber }
 import ../playing {
-  corners, distance, set_out, sleep_on_it, slip, step, wait_for, walk_lap_by_hand,
+  corners, distance, restore, set_out, sleep_on_it, slip, step, wait_for, walk_lap_by_hand,
 }
+import ../rules/journal { Journal, Voyage }
+import ../rules/terms { Habit }
 
 with test_tabs
 
@@ -90,4 +93,57 @@ test "the view keeps the whole of the dividers' circle in the middle of the fram
   (frame, circle) = (tab.bounding_box(css(".board")), tab.bounding_box(css(".sweep")))
   expect (circle.y + circle.height / 2.0).is_near(frame.y + frame.height / 2.0, 5.0)
   expect frame.x < circle.x and circle.x + circle.width < frame.x + frame.width
+}
+
+// One way to each place where a player can stand on this lap.
+fn every_stand(island: IslandNumber, lap_number: Int) -> List<Voyage> {
+  var dawn = Voyage(Journal { island })
+  while dawn.survey.lap_number() < lap_number {
+    _ = dawn.make(:plant(Habit.hasty.choice(dawn.survey.lap) else panic("no crossing is open")))
+    if dawn.survey.stage() == :home { _ = dawn.make(:begin_next_day) }
+  }
+
+  var stands: List<Voyage> = [dawn], reached = Set<Int>(), tried = 0
+  while tried < stands.size {
+    for place in stands[tried].survey.lap.open_crossings() {
+      var next = stands[tried]
+      _ = next.make(:plant(place))
+      if next.survey.stage() != :walking or reached.has(place) { continue }
+      reached.add(place)
+      stands.push(next)
+    }
+
+    tried += 1
+  }
+
+  stands
+}
+
+fn open_by_hand(island: IslandNumber) -> BrowserTab {
+  tab = open_blank_tab()
+  tab.set_reduced_motion(true)
+  tab.set_frame_rate(10)
+  tab.visit("/?island={island}")
+  tab
+}
+
+// A pointer can't hover on something that's covered, or out of the frame.
+fn expect_open_crossings_in_sight(tab: BrowserTab, voyage: Voyage) {
+  open = voyage.survey.lap.open_crossings()
+  expect tab.count(css(".crossing:not(.refused)")) == open.size
+  for i, place in voyage.survey.lap.crossings() {
+    if open.has(place) {
+      tab.hover(css(":nth-child({i + 1} of :has(> .crossing)) > .crossing"))
+    }
+  }
+}
+
+test "on a phone, the inset doesn't hide a crossing in the southwest" {
+  set_time_limit(2m)
+  voyage = every_stand(998, 2).first_where(it => it.survey.lap.pivot() == 67433)
+    else panic("no player can stand there")
+  tab = open_by_hand(998)
+  tab.resize(390, 800)
+  restore(tab, voyage.journal)
+  expect_open_crossings_in_sight(tab, voyage)
 }

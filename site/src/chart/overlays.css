@@ -11,7 +11,15 @@
 .inset polyline { fill: none; stroke: var(--lap); stroke-width: 130; stroke-linejoin: round }
 .inset circle { fill: var(--lap); stroke: #fffaf0; stroke-width: 100 }
 
-.warning, .flash { position: absolute; inset: 0; display: grid; justify-items: center; padding: 1rem }
+.warning, .flash {
+  position: absolute;
+  inset: 0;
+  display: grid;
+  justify-items: center;
+  padding: 1rem;
+  pointer-events: none;
+}
+
 .warning { align-items: start }
 
 p {
@@ -23,6 +31,7 @@ p {
   font-size: clamp(0.85rem, 2.6cqmin, 1.2rem);
   font-style: italic;
   box-shadow: 0 2px 8px #0004;
+  pointer-events: auto;
 }
 
 .hurry { background: #1c5585 }
