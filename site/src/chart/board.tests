@@ -1,3 +1,4 @@
+import math { tau }
 import test_tabs { BrowserTab, css, open_blank_tab, wait }
 import ../island/island { IslandNumber }
 import ../playing {
@@ -127,14 +128,13 @@ fn open_by_hand(island: IslandNumber) -> BrowserTab {
   tab
 }
 
-// A pointer can't hover on something that's covered, or out of the frame.
+// A pointer can't hover on something that's covered, or out of the frame. Two marks may be in
+// almost the same spot, so each is tried in its turn as the current one.
 fn expect_open_crossings_in_sight(tab: BrowserTab, voyage: Voyage) {
-  open = voyage.survey.lap.open_crossings()
-  expect tab.count(css(".crossing:not(.refused)")) == open.size
-  for i, place in voyage.survey.lap.crossings() {
-    if open.has(place) {
-      tab.hover(css(":nth-child({i + 1} of :has(> .crossing)) > .crossing"))
-    }
+  wait_for(tab, ".current")
+  for _ in voyage.survey.lap.open_crossings() {
+    tab.hover(css(".current"))
+    tab.press("right")
   }
 }
 
@@ -146,4 +146,31 @@ test "on a phone, the inset doesn't hide a crossing in the southwest" {
   tab.resize(390, 800)
   restore(tab, voyage.journal)
   expect_open_crossings_in_sight(tab, voyage)
+}
+
+// How far the outermost open crossing is from the middle of the view, in some direction.
+fn reach_toward(lap: Lap, angle: F64) -> Int {
+  (focus, way) = (camera_over(lap).focus, Point.polar(1.0, angle))
+  offsets = lap.open_crossings().map(place => lap.coast.point_at(place) - focus)
+  offsets.map(it => (it.x * way.x + it.y * way.y).to_int_clamped()).max() else 0
+}
+
+// The view leans most on the first two laps.
+test "nothing hides the open crossings that come nearest to each edge and corner of the frame" {
+  set_time_limit(5m)
+  stands = every_stand(998, each(1, 2))
+  tab = open_by_hand(998)
+  for eighth in 0..8 {
+    var voyage = copy stands.max_by(it => reach_toward(it.survey.lap, tau * F64(eighth) / 8.0))
+      else panic("there's nowhere to stand")
+
+    // These slips bring up a warning.
+    while voyage.survey.outlook() == :ample { _ = voyage.make(:plant(0)) }
+    restore(tab, voyage.journal)
+    expect tab.count(css(".warning")) == 1
+    for (width, height) in [(320, 568), (667, 375), (1200, 800)] {
+      tab.resize(width, height)
+      expect_open_crossings_in_sight(tab, voyage)
+    }
+  }
 }
