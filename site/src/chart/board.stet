@@ -7,7 +7,7 @@ import ./drawing { sheet_size }
 import ./outline { Flag, Outline }
 import ./overlays { Inset, Warnings }
 import ./screen
-import ./step { Step }
+import ./step { Crossings, Step }
 import ./terrain { Terrain }
 
 // The frame shows a square of the chart that's `size` across, with `focus` in its middle.
@@ -33,19 +33,10 @@ fn lift_finger(event: PointerEvent) {
 
 pub view Board() {
   live camera = if game.scene == :walking { camera_over(game.survey.lap) } else { Camera {} }
-
-  live offset =
-    (@camera.focus + Point { x: sheet_size, y: sheet_size } / 2.0) * (-100.0 / @camera.size)
   live unit = screen.unit_for(@camera.size)
 
-  // The browser slides the whole sheet, so the terrain isn't drawn again as the view moves. It
-  // stops on a whole pixel, where it's sharp.
   <div class="board" on.pointerdown={press_mouse(event)} on.pointerup={lift_finger(event)}>
-    <div
-      class="sheet"
-      style.width="{100.0 * sheet_size / @camera.size}cqmin"
-      style.translate="round({@offset.x}cqmin, 1px) round({@offset.y}cqmin, 1px)"
-    >
+    <Sheet camera={@camera}>
       <svg viewBox={drawing.view_box()} role="img" aria-label="The island">
         <Terrain number={game.number} coast={game.coast}/>
       </svg>
@@ -59,7 +50,7 @@ pub view Board() {
         if game.survey.stage() == :walking { <Step unit={@unit}/> }
         <Flag at={game.coast.point_at(0)} unit={@unit}/>
       </svg>
-    </div>
+    </Sheet>
     <div class="dusk" style.opacity={dusk(game.survey)}></div>
     if game.scene == :walking {
       if game.survey.lap_number() > 1 {
@@ -67,6 +58,26 @@ pub view Board() {
       }
       <Warnings verdict={game.verdict} outlook={game.outlook} presses={game.survey.presses}/>
     }
+
+    // The marks come last, so that nothing can hide one.
+    <Sheet camera={@camera}>
+      <svg viewBox={drawing.view_box()} aria-hidden="true"><Crossings unit={@unit}/></svg>
+    </Sheet>
+  </div>
+}
+
+// The browser slides the whole sheet, so the terrain isn't drawn again as the view moves. It
+// stops on a whole pixel, where it's sharp.
+view Sheet(camera: Camera, children: view()) {
+  live offset =
+    (camera.focus + Point { x: sheet_size, y: sheet_size } / 2.0) * (-100.0 / camera.size)
+
+  <div
+    class="sheet"
+    style.width="{100.0 * sheet_size / camera.size}cqmin"
+    style.translate="round({@offset.x}cqmin, 1px) round({@offset.y}cqmin, 1px)"
+  >
+    children()
   </div>
 }
 

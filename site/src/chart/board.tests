@@ -145,6 +145,7 @@ test "on a phone, the inset doesn't hide a crossing in the southwest" {
   tab = open_by_hand(998)
   tab.resize(390, 800)
   restore(tab, voyage.journal)
+  expect tab.bounding_box(css(".crossing.long_way")).overlaps(tab.bounding_box(css(".inset")))
   expect_open_crossings_in_sight(tab, voyage)
 }
 

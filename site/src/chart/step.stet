@@ -12,7 +12,6 @@ pub view Step(unit: F64) {
   live lap = game.survey.lap
   live pivot = @lap.coast.point_at(@lap.pivot())
   live ruler = F64(@lap.reach.ruler)
-  live is_resting = game.swing?.rest_left() is not none
   live allowed = shore_until(@lap, min(@lap.pivot() + @lap.reach.stretch, @lap.coast.length))
   live passed =
     game.current.map(it => if it.kind == :refused { "" } else { shore_until(@lap, it.place) })
@@ -31,17 +30,6 @@ pub view Step(unit: F64) {
     stroke-width={1.2 * unit}
     stroke-dasharray="{2.0 * unit} {5.0 * unit}"
   />
-  for crossing in game.crossings {
-    <g transform="translate({pair(crossing.point)}) scale({unit})">
-      <g
-        class="crossing {crossing.kind.name}"
-        class.resting={@is_resting}
-        class.current={game.current?.place == crossing.place}
-      >
-        <Mark kind={crossing.kind}/>
-      </g>
-    </g>
-  }
   if game.swing is some(swing) {
     tip = @pivot + Point.polar(@ruler, swing.angle())
     if swing.rest_left() is some(share) {
@@ -53,6 +41,24 @@ pub view Step(unit: F64) {
       />
     }
     <Dividers pivot={@pivot} tip={tip} unit={unit}/>
+  }
+}
+
+// Two marks can be in almost the same spot, across an inlet, so the current one is drawn last.
+pub view Crossings(unit: F64) {
+  live is_resting = game.swing?.rest_left() is not none
+  live current = game.current?.place
+
+  for crossing in game.crossings.sorted_by(it => @current == it.place) {
+    <g transform="translate({pair(crossing.point)}) scale({unit})">
+      <g
+        class="crossing {crossing.kind.name}"
+        class.resting={@is_resting}
+        class.current={@current == crossing.place}
+      >
+        <Mark kind={crossing.kind}/>
+      </g>
+    </g>
   }
 }
 
