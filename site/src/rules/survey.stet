@@ -56,6 +56,7 @@ claim every laps in 0..lap_count { ruler_after(laps + 1) * 2 == ruler_after(laps
 
 pub fn Survey.new(take coast: Coast) -> Survey {
   claim result.charted.is_empty() and result.stage() == :walking
+  claim result.day == 1 and result.presses == 0 and result.pay() == 0
 
   shared = Frozen.of(coast)
   terms = Terms(shared, first_ruler)
@@ -94,6 +95,9 @@ pub fn Survey.stage(self) -> Stage {
 }
 
 pub fn Survey.is_over(self) -> Bool {
+  // Nobody is sent home with a lap to walk and light or a day to walk it in, or kept on without.
+  claim result != (@charted.size < lap_count and (@stage() == :walking or @day < day_count))
+
   @stage() != :walking and (@charted.size == lap_count or @day == day_count)
 }
 
