@@ -7,9 +7,27 @@ for every mile that you measure. Each lap halves your ruler, and the same coast 
     stet test           # checks the code and runs its tests
     stet test --scripts # also checks the islands as JavaScript
     stet prove          # proves its claims
+    slow/no_jumps.sh    # checks the proofs' condition on every island
     stet release        # writes the site to site/dist
 
 It's written in Stet, whose pages are experimental. It has been tried only in Chromium.
+
+## Questions for the owner
+
+1. **Must each lap be longer than the last?** The spec speaks of "growing lengths", but a lap is
+   whatever its steps come to. By the short cuts alone, one comes out no longer than the lap before
+   on 23 islands, such as 138. A greedy lap and then a hasty one can do that on many more. To rule
+   it out would take other islands, or refusing steps that the spec accepts.
+2. **Should every crossing be offered?** Those within a third of a ruler along the shore count as
+   one, so that there's room to aim. At about one step in eight, the circle visibly meets the shore
+   where there's no mark. Offering them would change each island's daylight and best pay.
+3. **Should a survey outlast its tab?** Closing the tab loses it, with no question. Keeping it in the
+   browser instead would have two tabs on one island share a survey.
+4. **Should damaged bests be salvaged?** One entry that can't be read hides them all, and the next
+   finished survey starts them afresh. The old text is kept under `paid-by-the-mile.bests.unread`,
+   but nothing reads it. The game itself never writes such an entry.
+5. **Should a slip just past the flag have its own words?** The book says "That's back the way you
+   came", since that shore was walked at the start of the lap.
 
 ## How to play
 
@@ -21,6 +39,9 @@ which saves daylight. A red cross is refused, and pressing there is a slip.
 You have five days for four laps, with rulers of 32, 16, 8 and 4 miles. Every step or slip uses the
 same amount of daylight, and waiting uses none. A lap that's still open at sunset pays nothing, and
 is walked again if there's a day left. The final chart lays all the outlines over the island.
+The report beside it compares your pay with all four laps by the short cuts, and gives the coast's
+average growth if that's one that a coast could have. For a second and a half after a day ends, no
+stray press can take its result away.
 
 The field book's advice on the light is the first of these that's true. A way home is a run of steps
 on open crossings, and may close the lap on the last of the light.
@@ -35,10 +56,11 @@ on open crossings, and may close the lap on the last of the light.
 With the first two, **Make camp** gives up the day. The chart warns of all but the third.
 
 With the pace set to **By hand**, the point waits until you move it on with → or Next. That's the
-default on a device that asks for less motion.
+default on a device that asks for less motion. If you tab to a button, Space works that button.
 
 There are 999 islands, and the address names yours, as in `/?island=12`. The browser keeps your
-settings and your best pay on each island, and a tab keeps its survey through a reload.
+settings and your best pay on each island. A tab keeps its survey of each island through a reload
+or a link to another, until you choose **New island** or **Survey it again**.
 
 ## The rules that it keeps
 
@@ -52,6 +74,8 @@ Distances are whole hundredths of a mile. These are **proved**, in `rules/`:
   also the sum of the sides of its outline.
 - Every lap of a survey is of the same coast, and each closed lap halves the ruler.
 - Every step or slip uses daylight, and none is made after dark. There are at most five days.
+- A survey begins on day 1 with no pay. It's over exactly when four laps have closed or the fifth day
+  has ended.
 - The pay rises by a lap's length on the step that closes it. No other press changes it, and no move
   takes a lap off the chart.
 - Each place lies on the side of the shore that it's measured along, at its share of the way between
@@ -73,12 +97,14 @@ Distances are whole hundredths of a mile. These are **proved**, in `rules/`:
 
 These are **proved on one condition**, `has_no_jumps`. It says that a distance is the same from
 either end, is 0 from a place to itself, and changes by at most one when an end moves one unit along
-the shore. Only rounding could break that. It's tested from one place on each island to all the rest.
+the shore. Only rounding could break that, and on some shores it does. `slow/no_jumps.sh` checks that
+it doesn't for any two places on any of the 999 islands. The gate tries one place on each to all the
+rest.
 
 - No crossing is missed. Any step that would be accepted is to an open crossing, or to a place at
   most a third of a ruler past one, which counts as the same crossing.
 - Until a lap closes, some crossing is open. This also needs some of the shore to be 32 miles or
-  more from the flag.
+  more from the flag, which that script checks too.
 - The swing has every open crossing, and marks a crossing as refused exactly when a press there
   would be a slip.
 
@@ -107,10 +133,14 @@ These are only **tested**:
   and is played out on all 999 islands.
 - The page saves its journal after every move. That's checked after each event of every page test,
   but not in a release.
+- Each island keeps its steps while the tab visits others.
 - A finished survey's pay is noted as a best, and tabs that are open together keep each other's.
   Saved bests that can't be read are ignored, and the next finished survey starts them afresh.
 - The finished chart opens with all of the shore and every outline in view, clear of the key and the
   zoom buttons. The square that every island fits is measured in 77 sizes of window.
+- The current crossing's mark is in the frame with nothing over it. That's tried at the outermost
+  crossings of one island's first two laps, in three sizes of window.
+- Space plants the point from no button but the main one.
 - No two soundings overlap.
 - The swing's timing, the Admiralty's verdict, and the saved settings.
 - What the page shows. Page tests play whole surveys, measure the drawn outlines, and compare them
