@@ -96,8 +96,11 @@ test "the view keeps the whole of the dividers' circle in the middle of the fram
   expect frame.x < circle.x and circle.x + circle.width < frame.x + frame.width
 }
 
+// A later lap has too many places to keep a whole voyage for each.
+type EarlyLap = Int where 1 <= it <= 2
+
 // One way to each place where a player can stand on this lap.
-fn every_stand(island: IslandNumber, lap_number: Int) -> List<Voyage> {
+fn every_stand(island: IslandNumber, lap_number: EarlyLap) -> List<Voyage> {
   var dawn = Voyage(Journal { island })
   while dawn.survey.lap_number() < lap_number {
     _ = dawn.make(:plant(Habit.hasty.choice(dawn.survey.lap) else panic("no crossing is open")))
