@@ -21,12 +21,10 @@ It's written in Stet, whose pages are experimental. It has been tried only in Ch
 2. **Should every crossing be offered?** Those within a third of a ruler along the shore count as
    one, so that there's room to aim. At about one step in eight, the circle visibly meets the shore
    where there's no mark. Offering them would change each island's daylight and best pay.
-3. **Should a survey outlast its tab?** Closing the tab loses it, with no question. Keeping it in the
-   browser instead would have two tabs on one island share a survey.
-4. **Should damaged bests be salvaged?** One entry that can't be read hides them all, and the next
+3. **Should damaged bests be salvaged?** One entry that can't be read hides them all, and the next
    finished survey starts them afresh. The old text is kept under `paid-by-the-mile.bests.unread`,
    but nothing reads it. The game itself never writes such an entry.
-5. **Should a slip just past the flag have its own words?** The book says "That's back the way you
+4. **Should a slip just past the flag have its own words?** The book says "That's back the way you
    came", since that shore was walked at the start of the lap.
 
 ## How to play
@@ -59,8 +57,26 @@ With the pace set to **By hand**, the point waits until you move it on with → 
 default on a device that asks for less motion. If you tab to a button, Space works that button.
 
 There are 999 islands, and the address names yours, as in `/?island=12`. The browser keeps your
-settings and your best pay on each island. A tab keeps its survey of each island through a reload
-or a link to another, until you choose **New island** or **Survey it again**.
+settings and your best pay on each island.
+
+## Breaking off
+
+For each island, the browser keeps the unfinished survey in which a move was last made, in whichever
+tab. A move is a step, a slip, making camp or setting out on a new day.
+
+- A tab that comes to an island where it has no moves of its own takes up the kept survey, whether it
+  comes by an address, a reload or **New island**. Until the next move, the book says "Carrying on
+  where you left off."
+- A tab keeps its own moves on each island through a reload or a link to another, until you choose
+  **New island** or **Survey it again**.
+- **Only one survey of an island is kept.** Two tabs may go their own ways, and the one that moved
+  last is kept, even if the other has got farther. Closing the other loses its moves.
+- Finishing a survey, or answering **Abandon it**, discards that island's kept survey, whichever tab
+  played it. Nothing else does. **Survey it again** always shows the opening page.
+- A kept survey that can't be read is ignored, and costs no best and no other island's survey.
+- If the browser won't store a move, as when it's full, the book says so, and what was kept before
+  stays. A browser that's killed, and not closed, can lose its last minute of saves.
+- A survey that an earlier release saved in a tab opens there, and is kept from its next move.
 
 ## The rules that it keeps
 
@@ -157,6 +173,7 @@ largest search takes about 40 ms, at the start of lap 4 on island 952.
 | rules/promises.stet, rules/proofs/ | What the advice promises, and lemmas. Only the prover reads them |
 | island/ | Makes an island, its name and its scenery from a number |
 | game.stet | The page's state, and what a player can do to it |
+| records.stet, kept.stet | The bests and a tab's own surveys, and those that are kept for every tab |
 | chart/ | The SVG chart, the dividers and the final overlay |
 | book/ | The field book beside the chart |
 

@@ -1,6 +1,7 @@
 // What the page knows, and the things that a player can do to it.
 import ./address
 import ./island/island { IslandNumber, island_count }
+import ./kept
 import ./records
 import ./rules/journal { Journal, Move, Voyage }
 import ./rules/lap { Verdict }
@@ -11,19 +12,21 @@ import ./sound
 
 pub type Scene = briefing | walking | evening | final_chart
 
-var voyage =
-  Voyage(records.journal_for(address.island_number() else Random.below(island_count) + 1))
+var voyage = voyage_on(address.island_number() else Random.below(island_count) + 1)
 
 live journal = @voyage.journal
 pub live survey = @voyage.survey
 pub var swing = Swing.of(@survey.lap, settings.pace)
 var has_begun = not @journal.moves.is_empty()
 
+// A kept survey has been taken up. It becomes the tab's own at the next move.
+pub var is_carrying_on = is_taken_up(@journal)
+
 // What came of the latest move, if that was a press.
 pub var verdict: Verdict? = none
 
 pub live number = @journal.island
-pub live has_work_to_lose = not @journal.moves.is_empty() and not @survey.is_over()
+pub live has_work_to_lose = @voyage.is_under_way()
 pub live scene = scene_of(@survey, @has_begun)
 pub live can_move_on = settings.pace == :by_hand and @crossings.any(it => it.kind == :short_cut)
 pub live is_settling = settle.running
@@ -36,8 +39,19 @@ pub live outlook = @survey.outlook()
 pub live crossings = @swing?.crossings else []
 pub live current = @swing?.current()
 
-// After each event, a reload would find the journal that the page has.
-tested claim records.journal_for(@number) == @journal
+// After each event, a reload would find the journal that the page has, if that's the tab's own.
+tested claim records.journal_for(@number)
+  == if @is_carrying_on { Journal { island: @number } } else { @journal }
+
+// The tab's own survey of an island comes first, then the one that's kept, and then a new one.
+fn voyage_on(island: IslandNumber) -> Voyage {
+  own = records.journal_for(island)
+  if own.moves.is_empty() { kept.survey_of(island) else Voyage(own) } else { Voyage(own) }
+}
+
+fn is_taken_up(journal: Journal) -> Bool {
+  not journal.moves.is_empty() and records.journal_for(journal.island).moves.is_empty()
+}
 
 fn scene_of(survey: Survey, has_begun: Bool) -> Scene {
   if not has_begun { return :briefing }
@@ -109,25 +123,38 @@ pub fn make_camp() { make(:make_camp) }
 // Makes a move, and does all that comes after one.
 fn make(move: Move) {
   @verdict = @voyage.make(move)
+  @is_carrying_on = false
   records.save(@journal)
-  if @survey.is_over() { records.note_pay(@number, @survey.pay()) }
+  if @survey.is_over() {
+    kept.discard(@number)
+    records.note_pay(@number, @survey.pay())
+  } else {
+    kept.keep(@journal)
+  }
+
   if @survey.stage() != :walking { settle() }
 
   // After a slip the point starts over too, so that one fumbled double click is only one slip.
   restart_swing()
 }
 
-pub fn start_over() { sail_to(@number) }
+pub fn start_over() { switch_to(Voyage(Journal { island: @number })) }
 
-pub fn sail_elsewhere() {
-  sail_to((@number + Random.below(island_count - 1)) % island_count + 1)
+pub fn abandon() {
+  kept.discard(@number)
+  sail_elsewhere()
 }
 
-// Gives up this survey, and takes up any that the tab has of that island.
-fn sail_to(island: IslandNumber) {
+pub fn sail_elsewhere() {
+  switch_to(voyage_on((@number + Random.below(island_count - 1)) % island_count + 1))
+}
+
+// Gives up the tab's own survey of this island, and leaves the kept one alone.
+fn switch_to(take next: Voyage) {
   if @has_just_finished { return }
   records.save(Journal { island: @number })
-  @voyage = Voyage(records.journal_for(island))
+  @voyage = next
+  @is_carrying_on = is_taken_up(@journal)
   @has_begun = not @journal.moves.is_empty()
   @verdict = none
   settle.stop()

@@ -1,7 +1,11 @@
-import random { Rng }
+import json
+import random
 import test_tabs { BrowserTab, css, open_tab, wait }
 import ./island/island { IslandNumber }
-import ./playing { is_walking, open_muted, restore, set_out, sleep_on_it, slip, step, step_by_hand }
+import ./playing {
+  is_walking, open_muted, restore, set_out, sleep_on_it, slip, step, step_by_hand, walk_lap_by_hand,
+}
+import ./rules/journal { Journal }
 import ./voyages { before_last_move, played }
 
 with test_tabs
@@ -33,6 +37,132 @@ fn expect_island_3_taken_up(tab: BrowserTab) {
 
 test "a survey is there in a new tab after its own has closed" {
   break_off_on_island_3()
+  expect_island_3_taken_up(open_tab("/?island=3"))
+}
+
+test "the note is in sight and clear of the chart, and the button doesn't move when it goes" {
+  set_time_limit(2m)
+  (width, height) = each((1280, 800), (360, 640))
+  break_off_on_island_3()
+  tab = open_muted(3)
+  tab.resize(width, height)
+  (note, button) = (tab.bounding_box(css(".note")), tab.bounding_box("Plant the point"))
+  expect note.y + note.height < F64(height) and not note.overlaps(tab.bounding_box(css(".frame")))
+  step(tab, "short_cut")
+  expect not tab.is_visible(carrying_on) and tab.bounding_box("Plant the point") == button
+}
+
+test "two tabs go their own ways, and the one that moved last is kept" {
+  first = set_out(3)
+  for _ in 0..2 { step(first, "long_way") }
+  second = open_muted(3)
+  step(first, "long_way")
+  slip(second)
+  for tab in [first, second] { tab.reload() }
+  expect progress(first) == on_day_one(96, 4) and progress(second) == on_day_one(64, 4)
+  expect not first.is_visible(carrying_on) and not second.is_visible(carrying_on)
+  expect_island_3_taken_up(open_tab("/?island=3"))
+}
+
+test "a tab that has only looked at a survey takes up its newer moves at a reload" {
+  player = set_out(3)
+  step(player, "long_way")
+  onlooker = open_muted(3)
+  step(player, "long_way")
+  expect progress(onlooker) == on_day_one(32, 6)
+  onlooker.reload()
+  expect progress(onlooker) == on_day_one(64, 5) and onlooker.is_visible(carrying_on)
+}
+
+test "New island discards the kept survey only if it asks, and is told to" {
+  idle = open_muted(3)
+  break_off_on_island_3()
+  idle.click("New island")
+  tab = open_tab("/?island=3")
+  expect_island_3_taken_up(tab)
+  tab.click("New island")
+  tab.click("Carry on")
+  expect_island_3_taken_up(open_tab("/?island=3"))
+  tab.click("New island")
+  tab.click("Abandon it")
+  expect shown(open_tab("/?island=3")) == opening_page
+}
+
+test "a survey is taken up in the evening, and is no longer kept once it's finished" {
+  set_time_limit(5m)
+  first = set_out(3)
+  walk_lap_by_hand(first, "short_cut")
+  first.close()
+  tab = open_muted(3)
+  expect tab.is_visible("Home before dark") and tab.is_visible(carrying_on)
+  expect tab.texts(css(".sum strong")) == ["175.09 miles"]
+  for _ in 0..3 {
+    sleep_on_it(tab)
+    walk_lap_by_hand(tab, "short_cut")
+  }
+
+  tab.reload()
+  expect is_finished(tab) and tab.texts(css(".pay strong")) == ["£1,108.16"]
+  next = open_tab("/?island=3")
+  expect shown(next) == opening_page and next.is_visible("Your best on this island is £1,108.16.")
+}
+
+test "leaving a finished chart doesn't discard a survey that another tab has begun since" {
+  button = each("Survey it again", "New island")
+  finished = open_muted(3)
+  restore(finished, played(3, [:hasty]).journal)
+  break_off_on_island_3()
+  finished.reload()
+  finished.click(button)
+  expect shown(finished) == opening_page and not finished.is_visible(carrying_on)
+  expect_island_3_taken_up(open_tab("/?island=3"))
+}
+
+test "New island takes up the kept survey of the island that it picks" {
+  set_time_limit(2m)
+  tab = open_muted(3)
+  for island in 1..=999 {
+    if island == 3 { continue }
+    tab.store(:local, key_of(island), json.encode(Journal { island, moves: [:make_camp] }))
+  }
+
+  tab.click("New island")
+  expect tab.is_visible("Caught by the dark") and tab.is_visible(carrying_on)
+}
+
+test "a kept survey that can't be read costs no best and no other island's survey" {
+  set_time_limit(2m)
+  damaged = each(
+    "",
+    `{"island":4,"moves":[{"pla`,
+    `{"island":4,"moves":["swim"]}`,
+    `{"island":4,"moves":[]}`,
+    `{"island":5,"moves":["make_camp"]}`,
+    json.encode(played(4, [:hasty]).journal),
+  )
+  break_off_on_island_3()
+  tab = open_muted(4)
+  tab.store(:local, "paid-by-the-mile.bests", `{"pay":[[4,100]]}`)
+  tab.store(:local, "paid-by-the-mile.kept.4", damaged)
+  tab.reload()
+  expect shown(tab) == opening_page and not tab.is_visible(carrying_on)
+  expect tab.is_visible("Your best on this island is £1.00.")
+  tab.click("Begin the survey")
+  step(tab, "long_way")
+  expect progress(open_tab("/?island=4")) == on_day_one(32, 6)
+  expect_island_3_taken_up(open_tab("/?island=3"))
+}
+
+test "the book says so if a move can't be kept, and the next one that can be brings it along" {
+  warning = "Your last move won't be kept if this tab closes."
+  tab = set_out(3)
+  step(tab, "long_way")
+  tab.set_storage_full(true)
+  step(tab, "long_way")
+  expect tab.is_visible(warning)
+  tab.set_storage_full(false)
+  slip(tab)
+  expect not tab.is_visible(warning)
   expect_island_3_taken_up(open_tab("/?island=3"))
 }
 
@@ -89,8 +219,10 @@ fn Player.sail_elsewhere(edit self, edit kept: Surveys) {
 }
 
 // Few random surveys would ever finish, so this gives the tab one that's a step from its end.
-fn Player.skip_ahead(edit self, island: IslandNumber) {
+fn Player.skip_ahead(edit self, edit kept: Surveys, island: IslandNumber) {
+  // `restore` overwrites the tab's latest journal, so that has to be this island's.
   @tab.visit("/?island={island}")
+  @play_on(edit kept, "short_cut")
   restore(@tab, before_last_move(played(island, [:hasty])))
   @own[@tab.address()] = shown(@tab)
 }
@@ -116,7 +248,7 @@ test "whatever three tabs do, each comes to its own survey, or else to the last 
       }
       10 => player.sail_elsewhere(edit kept)
       else => {
-        player.skip_ahead(island)
+        player.skip_ahead(edit kept, island)
         player.play_on(edit kept, "short_cut")
         continue
       }

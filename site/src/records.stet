@@ -1,4 +1,4 @@
-// What the browser keeps of a player's surveys.
+// A player's bests, and the surveys in which this tab has made moves of its own.
 import storage
 import ./island/island { IslandNumber }
 import ./rules/bests { Bests }

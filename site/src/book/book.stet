@@ -1,6 +1,7 @@
 // The surveyor's field book, beside the chart. It says what's happening and what to do next.
 import widgets/shortcuts { KeyCaps }
 import ../game
+import ../kept
 import ../settings
 import ../words { whole_miles }
 import ./ledger { BestPay, Ledger }
@@ -25,6 +26,11 @@ pub view FieldBook() {
         if game.scene == :walking and settings.pace == :by_hand { <NextButton/> }
         <MainButton/>
       </div>
+    }
+    if game.is_carrying_on {
+      <p class="note" role="status">"Carrying on where you left off."</p>
+    } else if game.has_work_to_lose and kept.has_failed {
+      <p class="note unkept" role="status">"Your last move won't be kept if this tab closes."</p>
     }
     if game.scene is :briefing | :walking { <Legend/> }
     if game.scene == :briefing { <BestPay/> }

@@ -9,17 +9,16 @@ action leave_island() {
   skip if running
 
   detail = "The laps that you've walked here will go unpaid."
-  if game.has_work_to_lose
-      and not await dialog.confirm(
-        "Abandon this survey?",
-        detail: detail,
-        accept: "Abandon it",
-        decline: "Carry on",
-      ) {
-    return
+  if not game.has_work_to_lose {
+    game.sail_elsewhere()
+  } else if await dialog.confirm(
+    "Abandon this survey?",
+    detail: detail,
+    accept: "Abandon it",
+    decline: "Carry on",
+  ) {
+    game.abandon()
   }
-
-  game.sail_elsewhere()
 }
 
 pub view Options() {

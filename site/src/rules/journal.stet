@@ -44,6 +44,29 @@ pub fn Voyage.make(edit self, move: Move) -> Verdict? {
   verdict
 }
 
+pub fn Voyage.is_under_way(self) -> Bool { not @journal.moves.is_empty() and not @survey.is_over() }
+
+// The unfinished survey of this island whose journal was kept as `text`, if that's what it is.
+pub fn Voyage.from_kept(number: IslandNumber, text: Str) -> Voyage? {
+  claim if result is some(found) {
+    json.try_decode<Journal>(text) == found.journal and found.journal.island == number
+  }
+
+  // Nobody is handed a finished survey, which has been paid for already.
+  claim if result is some(found) { not found.survey.is_over() }
+
+  voyage = Voyage(try json.try_decode<Journal>(text))
+  if voyage.journal.island == number and voyage.is_under_way() { voyage } else { none }
+}
+
+// An unfinished survey is taken up with the very laps, day, place, light and pay that it had.
+pub proof fn taking_up_changes_nothing(voyage: Voyage) {
+  require not voyage.journal.moves.is_empty() and not voyage.survey.is_over()
+  claim if Voyage.from_kept(voyage.journal.island, json.encode(voyage.journal)) returns taken {
+    taken is some(found) and found.journal == voyage.journal and identical(found.survey, voyage.survey)
+  }
+}
+
 // Whatever moves have been made, the journal's text brings back the very same survey.
 pub proof fn a_reload_changes_nothing(voyage: Voyage) {
   claim json.try_decode<Journal>(json.encode(voyage.journal)) == voyage.journal
