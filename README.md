@@ -67,6 +67,8 @@ tab. A move is a step, a slip, making camp or setting out on a new day.
 - A tab that comes to an island where it has no moves of its own takes up the kept survey, whether it
   comes by an address, a reload or **New island**. Until the next move, the book says "Carrying on
   where you left off."
+- An address that names no island opens the island whose kept survey was most recently moved in, or
+  a random one if none is kept. If the tab has moves of its own there, they still come first.
 - A tab keeps its own moves on each island through a reload or a link to another, until you choose
   **New island** or **Survey it again**.
 - **Only one survey of an island is kept.** Two tabs may go their own ways, and the one that moved

@@ -12,7 +12,7 @@ import ./sound
 
 pub type Scene = briefing | walking | evening | final_chart
 
-var voyage = voyage_on(address.island_number() else Random.below(island_count) + 1)
+var voyage = voyage_on(address.island_number() else kept.latest_island() else Random.below(island_count) + 1)
 
 live journal = @voyage.journal
 pub live survey = @voyage.survey

@@ -40,6 +40,51 @@ test "a survey is there in a new tab after its own has closed" {
   expect_island_3_taken_up(open_tab("/?island=3"))
 }
 
+test "an address that names no island opens the kept survey that was last moved in" {
+  set_time_limit(2m)
+  break_off_on_island_3()
+  other = set_out(4)
+  step(other, "long_way")
+  other.close()
+  expect_island_3_taken_up(open_tab("/?island=3"))
+  for address in ["/", "/?island=skye"] {
+    tab = open_tab(address)
+    expect tab.address() == "/?island=4" and progress(tab) == on_day_one(32, 6)
+    expect tab.is_visible(carrying_on)
+  }
+}
+
+test "once the latest survey is abandoned, that's the one before it, and then a random island" {
+  set_time_limit(2m)
+  for island in [4, 5, 3, 4] {
+    tab = open_muted(island)
+    if not is_walking(tab) { tab.click("Begin the survey") }
+    step(tab, "long_way")
+    tab.close()
+  }
+
+  for island in [4, 3, 5] {
+    tab = open_tab("/")
+    expect tab.address() == "/?island={island}"
+    tab.click("New island")
+    tab.click("Abandon it")
+    tab.close()
+  }
+
+  expect shown(open_tab("/")) == opening_page
+}
+
+test "that address still finds a survey if the latest one, or their order, can't be read" {
+  set_time_limit(2m)
+  break_off_on_island_3()
+  tab = set_out(4)
+  step(tab, "long_way")
+  tab.store(:local, "paid-by-the-mile.kept.4", "[")
+  expect_island_3_taken_up(open_tab("/"))
+  tab.store(:local, "paid-by-the-mile.last-played", "[")
+  expect_island_3_taken_up(open_tab("/"))
+}
+
 test "the note is in sight and clear of the chart, and the button doesn't move when it goes" {
   set_time_limit(2m)
   (width, height) = each((1280, 800), (360, 640))
@@ -177,7 +222,8 @@ const opening_page: Shown = ["How long is this coast?"]
 
 fn is_finished(tab: BrowserTab) -> Bool { tab.is_visible("Survey it again") }
 
-// A plain model of what's saved. It holds what was shown after the last move at each address.
+// A plain model of what's saved. It holds what was shown after the last move at each address,
+// and the kept ones are in the order of those moves.
 type Surveys = Map<Text, Shown>
 data Player { tab: BrowserTab, own: Surveys = Map() }
 
@@ -241,7 +287,11 @@ test "whatever three tabs do, each comes to its own survey, or else to the last 
         continue
       }
       5 => player.tab.reload()
-      6 | 7 => player.tab.visit("/?island={island}")
+      6 => player.tab.visit("/?island={island}")
+      7 => {
+        player.tab.visit("/")
+        if kept.keys().last() is some(latest) { expect player.tab.address() == latest }
+      }
       8 | 9 => {
         player.tab.close()
         player = Player { tab: open_muted(island) }
