@@ -110,8 +110,14 @@ Distances are whole hundredths of a mile. These are **proved**, in `rules/`:
   then the lap closes, or else there's still light and the advice is one of those two again.
 - The journal that the page holds reads back from its JSON, and replays to the very survey that the
   page holds.
+- The text that's kept of an unfinished survey is taken up as that very survey, with the same laps,
+  day, place, light and pay. Whatever text is found, what's taken up is an unfinished survey of the
+  island that was asked for, replayed from that one journal.
 - Noting a pay makes that island's best the greater of the two, and changes no other island's. No
   operation on the bests lowers or forgets one.
+
+One thing is proved of the whole page. It calls `kept.discard` only as it notes a move, or after the
+player has said yes in a dialog. That it's only a move which finishes the survey is tested.
 
 These are **proved on one condition**, `has_no_jumps`. It says that a distance is the same from
 either end, is 0 from a place to itself, and changes by at most one when an end moves one unit along
@@ -132,7 +138,8 @@ The proofs stop at these points:
 - They take the arithmetic in `rules/point.stet` as given, and say nothing of how an island is made.
 - A way home counts only the open crossings, and not the places just past them, which the page never
   offers.
-- They don't cover `game.stet`, `records.stet` or the views, which pass the rules their values.
+- Otherwise they don't cover `game.stet`, `records.stet`, `kept.stet` or the views, which pass the
+  rules their values.
 
 These are only **tested**:
 
@@ -152,6 +159,8 @@ These are only **tested**:
 - The page saves its journal after every move. That's checked after each event of every page test,
   but not in a release.
 - Each island keeps its steps while the tab visits others.
+- Every move is kept for other tabs, and which survey a tab comes to. Three tabs play, leave and
+  close at random, and each arrival is compared with a plain model.
 - A finished survey's pay is noted as a best, and tabs that are open together keep each other's.
   Saved bests that can't be read are ignored, and the next finished survey starts them afresh.
 - The finished chart opens with all of the shore and every outline in view, clear of the key and the

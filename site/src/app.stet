@@ -1,4 +1,5 @@
 // A game about measuring a coast with dividers. This file lays out the page.
+import widgets/dialog
 import widgets/shortcuts { Command }
 import widgets/toasts
 import ./book/book { FieldBook }
@@ -7,6 +8,11 @@ import ./chart/board { Board }
 import ./chart/final_chart { FinalChart }
 import ./game
 import ./island/names
+import ./kept
+
+// A kept survey is discarded only by a move, or by the player's yes to abandoning it.
+claim before game.abandon() { dialog.confirm returned true }
+claim never uses kept.discard except [game.abandon, kept.note_move]
 
 type Key = press | move_on
 

@@ -12,7 +12,8 @@ import ./sound
 
 pub type Scene = briefing | walking | evening | final_chart
 
-var voyage = voyage_on(address.island_number() else kept.latest_island() else Random.below(island_count) + 1)
+var voyage =
+  voyage_on(address.island_number() else kept.latest_island() else Random.below(island_count) + 1)
 
 live journal = @voyage.journal
 pub live survey = @voyage.survey
@@ -125,13 +126,8 @@ fn make(move: Move) {
   @verdict = @voyage.make(move)
   @is_carrying_on = false
   records.save(@journal)
-  if @survey.is_over() {
-    kept.discard(@number)
-    records.note_pay(@number, @survey.pay())
-  } else {
-    kept.keep(@journal)
-  }
-
+  kept.note_move(@voyage)
+  if @survey.is_over() { records.note_pay(@number, @survey.pay()) }
   if @survey.stage() != :walking { settle() }
 
   // After a slip the point starts over too, so that one fumbled double click is only one slip.

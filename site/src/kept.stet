@@ -25,8 +25,12 @@ pub fn latest_island() -> IslandNumber? {
   islands.first_where(number => survey_of(number) is not none)
 }
 
+pub fn note_move(voyage: Voyage) {
+  if voyage.survey.is_over() { discard(voyage.journal.island) } else { keep(voyage.journal) }
+}
+
 // This writes the whole journal, and never adds to what's there, which may be another tab's.
-pub fn keep(journal: Journal) {
+fn keep(journal: Journal) {
   number = journal.island
   @has_failed = not Storage.set(:local, key_of(number), json.encode(journal))
   @order.change(it => it = [number] + it.filter(other => other != number))

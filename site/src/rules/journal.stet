@@ -63,7 +63,9 @@ pub fn Voyage.from_kept(number: IslandNumber, text: Str) -> Voyage? {
 pub proof fn taking_up_changes_nothing(voyage: Voyage) {
   require not voyage.journal.moves.is_empty() and not voyage.survey.is_over()
   claim if Voyage.from_kept(voyage.journal.island, json.encode(voyage.journal)) returns taken {
-    taken is some(found) and found.journal == voyage.journal and identical(found.survey, voyage.survey)
+    taken is some(found)
+      and found.journal == voyage.journal
+      and identical(found.survey, voyage.survey)
   }
 }
 
