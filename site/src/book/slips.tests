@@ -1,0 +1,48 @@
+import test_tabs { BrowserTab, css }
+import ../chart/drawing { pair }
+import ../island/island { IslandNumber }
+import ../playing { open_saved, wait_for }
+import ../rules/journal { Journal, Voyage }
+import ../rules/lap { Lap }
+import ../rules/terms { Habit }
+
+with test_tabs
+
+const past_the_flag = "A slip! That's past the flag."
+const the_way_back = "A slip! That's back the way you came."
+
+fn after_short_cuts(island: IslandNumber, count: Int) -> (BrowserTab, Lap) {
+  var voyage = Voyage(Journal { island })
+  for _ in 0..count {
+    _ = voyage.make(:plant(Habit.hasty.choice(voyage.survey.lap) else panic("no crossing is open")))
+  }
+
+  tab = open_saved(voyage.journal)
+  tab.set_frame_rate(60)
+  (tab, voyage.survey.lap)
+}
+
+// Presses as the point passes the red cross at this place, and returns what the book says.
+fn slip_at(tab: BrowserTab, lap: Lap, place: Int) -> List<Text> {
+  wait_for(tab, "[transform^='translate({pair(lap.coast.point_at(place))})'] > .current.refused")
+  tab.press("space")
+  tab.texts(css(".slip"))
+}
+
+test "a slip in the inlet beyond the flag is told from one at the previous stop" {
+  (tab, lap) = after_short_cuts(30, 6)
+  expect tab.is_visible("Light for 3 more steps") and tab.count(css(".crossing.refused")) == 2
+  [inlet, previous] = lap.crossings().filter(place => place < lap.pivot())
+    else panic("there should be two red crosses")
+  expect inlet < lap.stops[1] and (previous - lap.stops[5]).abs() < 100
+  expect slip_at(tab, lap, inlet) == [past_the_flag]
+  expect slip_at(tab, lap, previous) == [the_way_back]
+  expect tab.is_visible("Light for 1 more step") and tab.texts(css("dd"))[2] == "192 miles"
+}
+
+test "a slip is past the flag only within half the coast's length" {
+  (ahead, reason) = each((37454, past_the_flag), (43741, the_way_back))
+  (tab, lap) = after_short_cuts(16, 4)
+  expect lap.coast.length == 76858
+  expect slip_at(tab, lap, lap.pivot() + ahead) == [reason]
+}
