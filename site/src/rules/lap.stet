@@ -106,6 +106,14 @@ pub fn Lap.judge(self, place: Int) -> Verdict {
       and place - @pivot() <= @reach.stretch
       and @coast.span(@pivot(), place) == @reach.ruler)
 
+  // The reason for a slip is true. A place is behind only if going back is the shorter way there.
+  claim if result == :behind and 0 <= place < @coast.length {
+    2 * (@pivot() - place).floor_mod(@coast.length) < @coast.length
+  }
+
+  claim if result == :too_far { @pivot() + @reach.stretch < place < @coast.length }
+  claim if result == :off_the_ruler { @coast.span(@pivot(), place) != @reach.ruler }
+
   if place <= @pivot() or place >= @coast.length { return :behind }
   if @coast.span(@pivot(), place) != @reach.ruler { return :off_the_ruler }
   ahead = place - @pivot()
