@@ -24,8 +24,6 @@ It's written in Stet, whose pages are experimental. It has been tried only in Ch
 3. **Should damaged bests be salvaged?** One entry that can't be read hides them all, and the next
    finished survey starts them afresh. The old text is kept under `paid-by-the-mile.bests.unread`,
    but nothing reads it. The game itself never writes such an entry.
-4. **Should a slip just past the flag have its own words?** The book says "That's back the way you
-   came", since that shore was walked at the start of the lap.
 
 ## How to play
 
@@ -33,6 +31,12 @@ One point of the dividers stays planted, while the other swings around and rests
 the shore that's open to you. Press Space, the chart or the button to plant it at the crossing that
 it's nearest to. The gold coin is the long way, which adds miles. The blue diamond is the short cut,
 which saves daylight. A red cross is refused, and pressing there is a slip.
+
+| Where the red cross is | The book says |
+|-|-|
+| At the flag or through it, no more than half the coast's length on along the shore | That's past the flag. |
+| Short of the flag and no more than half the coast on, but beyond the yellow stretch | That skips too much shore. |
+| More than half the coast on, so that going back is the shorter way there | That's back the way you came. |
 
 You have five days for four laps, with rulers of 32, 16, 8 and 4 miles. Every step or slip uses the
 same amount of daylight, and waiting uses none. A lap that's still open at sunset pays nothing, and
@@ -86,6 +90,9 @@ Distances are whole hundredths of a mile. These are **proved**, in `rules/`:
 
 - A step is accepted exactly when it's one ruler long, lands farther along the shore and short of the
   flag, and passes over no more than the allowed stretch. A refused step leaves the lap as it was.
+- A place on the shore is judged past the flag exactly when the first row of the table of red crosses
+  says so. It's judged behind only if going back is the shorter way there, and too far only if it's
+  short of the flag and beyond the stretch. The book's words for each are only tested.
 - A lap closes on the first step that leaves the flag within one ruler, and within the allowed
   stretch of shore.
 - A closed lap's length is its whole number of steps times the ruler, plus one closing gap. That's

@@ -62,6 +62,7 @@ table advice(outlook: Outlook) -> Str {
 table reason_for(verdict: Verdict) -> Str {
   :accepted      => ""
   :behind        => "A slip! That's back the way you came."
+  :past_flag     => "A slip! That's past the flag."
   :too_far       => "A slip! That skips too much shore."
   :off_the_ruler => "A slip! That isn't one ruler away."
 }
@@ -101,7 +102,7 @@ pub table meaning(kind: Kind) -> (Str, Str) {
   :short_cut  => ("The short cut", "skips the most, and saves light.")
   :middle_way => ("A middle way", "does a little of each.")
   :only_way   => ("The only way on", "leaves you no choice.")
-  :refused    => ("Refused", "is behind, or past the yellow stretch.")
+  :refused    => ("Refused", "is behind, or past the flag or the yellow stretch.")
 }
 
 pub view Legend() {

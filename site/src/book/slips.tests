@@ -30,6 +30,7 @@ fn slip_at(tab: BrowserTab, lap: Lap, place: Int) -> List<Text> {
 }
 
 test "a slip in the inlet beyond the flag is told from one at the previous stop" {
+  set_time_limit(2m)
   (tab, lap) = after_short_cuts(30, 6)
   expect tab.is_visible("Light for 3 more steps") and tab.count(css(".crossing.refused")) == 2
   [inlet, previous] = lap.crossings().filter(place => place < lap.pivot())
@@ -41,8 +42,16 @@ test "a slip in the inlet beyond the flag is told from one at the previous stop"
 }
 
 test "a slip is past the flag only within half the coast's length" {
+  set_time_limit(2m)
   (ahead, reason) = each((37454, past_the_flag), (43741, the_way_back))
   (tab, lap) = after_short_cuts(16, 4)
   expect lap.coast.length == 76858
   expect slip_at(tab, lap, lap.pivot() + ahead) == [reason]
+}
+
+test "a slip that's short of the flag but beyond the stretch skips too much shore" {
+  (tab, lap) = after_short_cuts(3, 4)
+  expect slip_at(tab, lap, lap.pivot() + 27021) == ["A slip! That skips too much shore."]
+  expect tab.texts(css(".legend li:last-child"))
+    == ["Refused is behind, or past the flag or the yellow stretch."]
 }

@@ -14,7 +14,7 @@ pub fn Reach.closes_at(self, coast: Coast, place: Int) -> Bool {
   place > 0 and coast.length - place <= @stretch and coast.span(place, 0) <= @ruler
 }
 
-pub type Verdict = accepted | behind | too_far | off_the_ruler
+pub type Verdict = accepted | behind | past_flag | too_far | off_the_ruler
 
 pub type Lap {
   pub readonly coast: Frozen<Coast>,
@@ -114,7 +114,19 @@ pub fn Lap.judge(self, place: Int) -> Verdict {
   claim if result == :too_far { @pivot() + @reach.stretch < place < @coast.length }
   claim if result == :off_the_ruler { @coast.span(@pivot(), place) != @reach.ruler }
 
-  if place <= @pivot() or place >= @coast.length { return :behind }
+  // It's past the flag if going on gets there, by way of the flag, within half the coast.
+  spec onward = (place - @pivot()).floor_mod(@coast.length)
+  claim (result == :past_flag)
+    == (0 <= place < @coast.length
+      and @pivot() + onward >= @coast.length
+      and 2 * onward <= @coast.length)
+
+  if place < 0 or place >= @coast.length { return :behind }
+  if place <= @pivot() {
+    // Late in a lap, the shore where it began is just ahead again.
+    return if @coast.length - @pivot() + place <= @coast.length / 2 { :past_flag } else { :behind }
+  }
+
   if @coast.span(@pivot(), place) != @reach.ruler { return :off_the_ruler }
   ahead = place - @pivot()
   if ahead <= @reach.stretch { return :accepted }

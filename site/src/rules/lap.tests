@@ -42,6 +42,12 @@ test "the first step can't set off the wrong way round" {
   expect lap_around(square(), 600, 900).judge(3400) == :behind
 }
 
+test "the flag and the shore beyond it are past the flag, up to exactly half the coast ahead" {
+  lap = lap_around(square(), 600, 900, [600, 1447, 2232, 2832])
+  expect [0, 832, 833, 2832].map(place => lap.judge(place))
+    == [:past_flag, :past_flag, :behind, :behind]
+}
+
 test "a lap doesn't close while the flag is near but there's still a lot of shore to go" {
   // The dividers come within two miles of the flag across the inlet.
   coast = coast_through([(0, 0), (0, 600), (200, 600), (200, 0), (900, 0), (900, 900), (-500, 900)])

@@ -1,6 +1,6 @@
 import random
 import ../island/island { IslandNumber, island_count }
-import ./lap { Lap }
+import ./lap { Lap, Verdict }
 import ./survey { Survey }
 import ./swing { Swing }
 
@@ -98,7 +98,8 @@ fn compare_after_each_slip(take survey: Survey) {
     outlook = survey.outlook()
     expect outlook == modeled_outlook(survey.lap, survey.light_left(), edit known)
     if outlook == :too_late { break }
-    expect survey.plant(0) == :behind
+    is_halfway = 2 * survey.lap.pivot() >= survey.coast.length
+    expect survey.plant(0) == if is_halfway { Verdict.past_flag } else { :behind }
   }
 }
 
