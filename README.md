@@ -12,25 +12,14 @@ for every mile that you measure. Each lap halves your ruler, and the same coast 
 
 It's written in Stet, whose pages are experimental. It has been tried only in Chromium.
 
-## Questions for the owner
-
-1. **Must each lap be longer than the last?** The spec speaks of "growing lengths", but a lap is
-   whatever its steps come to. By the short cuts alone, one comes out no longer than the lap before
-   on 23 islands, such as 138. A greedy lap and then a hasty one can do that on many more. To rule
-   it out would take other islands, or refusing steps that the spec accepts.
-2. **Should every crossing be offered?** Those within a third of a ruler along the shore count as
-   one, so that there's room to aim. At about one step in eight, the circle visibly meets the shore
-   where there's no mark. Offering them would change each island's daylight and best pay.
-3. **Should damaged bests be salvaged?** One entry that can't be read hides them all, and the next
-   finished survey starts them afresh. The old text is kept under `paid-by-the-mile.bests.unread`,
-   but nothing reads it. The game itself never writes such an entry.
-
 ## How to play
 
 One point of the dividers stays planted, while the other swings around and rests at each crossing of
 the shore that's open to you. Press Space, the chart or the button to plant it at the crossing that
 it's nearest to. The gold coin is the long way, which adds miles. The blue diamond is the short cut,
-which saves daylight. A red cross is refused, and pressing there is a slip.
+which saves daylight. Crossings within a third of a ruler along the shore count as one, so that
+there's room to aim, and the circle may meet the shore where there's no mark. A red cross is refused,
+and pressing there is a slip.
 
 | Where the red cross is | The book says |
 |-|-|
@@ -40,7 +29,8 @@ which saves daylight. A red cross is refused, and pressing there is a slip.
 
 You have five days for four laps, with rulers of 32, 16, 8 and 4 miles. Every step or slip uses the
 same amount of daylight, and waiting uses none. A lap that's still open at sunset pays nothing, and
-is walked again if there's a day left. The final chart lays all the outlines over the island.
+is walked again if there's a day left. A lap is whatever its steps come to, and needn't be longer
+than the one before. The final chart lays all the outlines over the island.
 The report beside it compares your pay with all four laps by the short cuts, and gives the coast's
 average growth if that's one that a coast could have. For a second and a half after a day ends, no
 stray press can take its result away.
@@ -61,7 +51,8 @@ With the pace set to **By hand**, the point waits until you move it on with → 
 default on a device that asks for less motion. If you tab to a button, Space works that button.
 
 There are 999 islands, and the address names yours, as in `/?island=12`. The browser keeps your
-settings and your best pay on each island.
+settings and your best pay on each island. Damaged bests aren't salvaged, since the game never writes
+them. One entry that can't be read hides them all, and the next finished survey starts them afresh.
 
 ## Breaking off
 
