@@ -189,3 +189,4 @@ largest search takes about 40 ms, at the start of lap 4 on island 952.
 The page uses Stet's look, data_table, zoomable, dialog, toasts, shortcuts and icons. Only the final
 chart is a `Zoomable`. During a lap the view has to follow the dividers, and a press on the chart has
 to plant the point and not start a drag.
+"Carrying on where you left off." is a line of the book and not a toast, which could cover the chart.
