@@ -100,7 +100,7 @@ Distances are whole hundredths of a mile. These are **proved**, in `rules/`:
   along the shore.
 - The long way is the nearest open crossing along the shore, and the short cut is the farthest. The
   point rests only at open crossings.
-- While a lap is open, the survey's advice is the first true row of the table above, for its own
+- While a lap is open, the survey's advice is the first true row of the table of advice, for its own
   place and light.
 - After "no way gets you home", no open crossing or slip closes the lap or brings better advice.
   After any other advice, some open crossing closes the lap or leaves a way home.
@@ -108,9 +108,9 @@ Distances are whole hundredths of a mile. These are **proved**, in `rules/`:
   then the lap closes, or else there's still light and the advice is one of those two again.
 - The journal that the page holds reads back from its JSON, and replays to the very survey that the
   page holds.
-- The text that's kept of an unfinished survey is taken up as that very survey, with the same laps,
+- The JSON of an unfinished survey's journal is taken up as that very survey, with the same laps,
   day, place, light and pay. Whatever text is found, what's taken up is an unfinished survey of the
-  island that was asked for, replayed from that one journal.
+  island that was asked for, replayed from that one journal. Storing the text is only tested.
 - Noting a pay makes that island's best the greater of the two, and changes no other island's. No
   operation on the bests lowers or forgets one.
 
