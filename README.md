@@ -16,7 +16,7 @@ It's written in Stet, whose pages are experimental. It has been tried only in Ch
 
 One point of the dividers stays planted, while the other swings around and rests at each crossing of
 the shore that's open to you. Press Space, the chart or the button to plant it at the crossing that
-it's nearest to. The gold coin is the long way, which adds miles. The blue diamond is the short cut,
+it's nearest to. The gold coin is the long way, which often adds miles. The blue diamond is the short cut,
 which saves daylight. Crossings within a third of a ruler along the shore count as one, so that
 there's room to aim, and the circle may meet the shore where there's no mark. A red cross is refused,
 and pressing there is a slip.
@@ -53,6 +53,37 @@ default on a device that asks for less motion. If you tab to a button, Space wor
 There are 999 islands, and the address names yours, as in `/?island=12`. The browser keeps your
 settings and your best pay on each island. Damaged bests aren't salvaged, since the game never writes
 them. One entry that can't be read hides them all, and the next finished survey starts them afresh.
+
+## The audit
+
+The Admiralty's auditors go over each lap once it has closed, and never before. Only the day on which
+it closed counts.
+
+- A lap's **most** is the greatest length of any way home from the flag within a day's light.
+- A press's **cost** is the most that the lap could still have come to just before it, less the most
+  just after it. A step or slip that costs anything is a **miss**. A lap's misses add up exactly to
+  its most less its length.
+- The **better crossing** at a stop is the open one that keeps the most, with the light then left. Of
+  equals, it's the nearest along the shore. The **auditors' route** takes it at every stop.
+
+In the evening the book gives the most and numbers the three dearest misses, with the earlier press
+first in a tie. Any others make one line. Steps count from 1, and slips aren't steps. The chart draws
+the auditors' route beside your outline, rings the stop of each numbered miss, and marks the better
+crossing for a step. With no miss, the book says "Not a penny missed." and the chart is left alone.
+
+On the finished chart, picking out a lap in the key shows its audit. If all four laps closed, the
+report gives the sum of their mosts, and the verdict goes by how far your pay got from the short
+cuts' pay to that sum.
+
+| Share of the way | Verdict |
+|-|-|
+| 95% or more | Terror of the Treasury |
+| 70% or more | Master of the long way |
+| 30% or more | A thorough surveyor |
+| Less | Honest to a fault |
+
+An audit isn't saved, but is worked out again from the survey's moves. The dividers and the main
+button never wait for it, and the book says when it isn't ready.
 
 ## Breaking off
 
