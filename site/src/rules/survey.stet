@@ -3,6 +3,7 @@ import ./coast { Coast, mile }
 import ./lap { Lap, Verdict }
 import ./outlook { Outlook, true_outlook }
 import ./terms { Terms, always_has_a_step, can_be_walked }
+import ./workday { Workday, leads_to }
 
 pub const lap_count = 4
 pub const day_count = 5
@@ -15,11 +16,15 @@ pub type Survey {
   pub readonly coast: Frozen<Coast>,
   // The laps that have closed, which include today's once it has.
   pub readonly charted: List<Lap>,
+  // How each of those was walked, on the day that it closed.
+  pub readonly workdays: List<Workday>,
   pub readonly lap: Lap,
   pub readonly day: Int,
   // How many presses today's light is good for, and how many have been made.
   pub readonly daylight: Int,
   pub readonly presses: Int,
+  // How many steps had been taken at dawn today, and after each press.
+  progress: List<Int> = [0],
 }
   // There's at most one lap a day, and the commission is never overrun.
   claim 1 <= @day <= day_count and @charted.size <= min(@day, lap_count)
@@ -34,6 +39,11 @@ pub type Survey {
   claim if not @lap.is_closed() { @lap.reach.ruler == ruler_after(@charted.size) }
   // Every step is paid for in daylight, and none is taken after dark.
   claim @lap.steps() <= @presses <= @daylight
+  // There's a day to audit for each lap on the chart, and for no other.
+  claim @workdays.size == @charted.size
+  claim every i, workday in @workdays { identical(workday.lap, @charted[i]) }
+  claim leads_to(@progress, @lap.steps())
+  claim if not @lap.is_closed() and @presses < @daylight { @progress.size == @presses + 1 }
   // The stretch has been fitted to the coast.
   claim if can_be_walked(@coast.value, @lap.reach.ruler) {
     always_has_a_step(@coast.value, @lap.reach)
@@ -61,7 +71,15 @@ pub fn Survey.new(take coast: Coast) -> Survey {
   shared = Frozen.of(coast)
   terms = Terms(shared, first_ruler)
   lap = Lap(shared, terms.reach)
-  Survey { coast: shared, charted: [], lap, day: 1, daylight: terms.daylight, presses: 0 }
+  Survey {
+    coast: shared,
+    charted: [],
+    workdays: [],
+    lap,
+    day: 1,
+    daylight: terms.daylight,
+    presses: 0,
+  }
 }
 
 // Which lap is today's, counting from 1.
@@ -116,6 +134,13 @@ pub fn Survey.plant(edit self, place: Int) -> Verdict? {
   // What's on the chart stays there.
   claim @charted.size >= old @charted.size
   claim every i, lap in old @charted { identical(@charted[i], lap) }
+  claim every i, workday in old @workdays { identical(@workdays[i], workday) }
+
+  // Every press is noted, and the auditors get the notes and the light of the day that closed.
+  claim if result is not none { @progress == old @progress + [@lap.steps()] }
+  claim if result is not none and @lap.is_closed() {
+    @workdays.last() is some(today) and today.progress == @progress and today.daylight == @daylight
+  }
 
   // A lap is paid for once, on the step that closes it.
   claim @pay()
@@ -124,7 +149,12 @@ pub fn Survey.plant(edit self, place: Int) -> Verdict? {
   if @stage() != :walking { return none }
   @presses += 1
   verdict = @lap.step_to(place)
-  if @lap.is_closed() { @charted.push(@lap) }
+  @progress.push(@lap.steps())
+  if @lap.is_closed() {
+    @charted.push(@lap)
+    @workdays.push(Workday(@lap, @daylight, @progress))
+  }
+
   verdict
 }
 
@@ -139,6 +169,7 @@ pub fn Survey.make_camp(edit self) {
 // Starts the next lap from the flag. One that the dark cut short is walked again.
 pub fn Survey.begin_next_day(edit self) {
   claim identical(@coast, old @coast) and identical(@charted, old @charted)
+  claim identical(@workdays, old @workdays)
   claim if old @stage() == :walking or old @is_over() {
     identical(self, old self)
   } else {
@@ -151,6 +182,7 @@ pub fn Survey.begin_next_day(edit self) {
   @day += 1
   @daylight = terms.daylight
   @presses = 0
+  @progress = [0]
 }
 
 // The pay is in pence. At a pound a mile, that's a penny for each hundredth.

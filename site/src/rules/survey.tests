@@ -75,3 +75,17 @@ test "the outlook worsens as the spare light goes" {
   survey.make_camp()
   expect survey.stage() == :benighted
 }
+
+test "only the day on which a lap closed is kept for the auditors, with each slip in its place" {
+  var survey = Survey(wide_square())
+  _ = survey.plant(3200)
+  slip_until_dark(edit survey)
+  survey.begin_next_day()
+  for place in [3200, 0, 6400] { _ = survey.plant(place) }
+  expect survey.workdays.is_empty()
+
+  walk_home(edit survey)
+  expect survey.plant(0) is none
+  expect survey.workdays.map(it => (it.daylight, it.progress))
+    == [(13, [0, 1, 1, 2, 3, 4, 5, 6, 7, 8, 9, 10, 11])]
+}
