@@ -106,7 +106,7 @@ fn crossings_of(lap: Lap) -> List<Crossing> {
   })
 }
 
-fn kind_of(place: Int, open: [Int]) -> Kind {
+pub fn kind_of(place: Int, open: [Int]) -> Kind {
   claim if open.size < 2 or open[0] != open[1] { is_kind_of(result, place, open) }
 
   if not open.has(place) { return :refused }
