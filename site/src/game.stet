@@ -1,8 +1,10 @@
 // What the page knows, and the things that a player can do to it.
+import worker
 import ./address
 import ./island/island { IslandNumber, island_count }
 import ./kept
 import ./records
+import ./rules/audit { Audit }
 import ./rules/journal { Journal, Move, Voyage }
 import ./rules/lap { Verdict }
 import ./rules/survey { Survey }
@@ -26,6 +28,9 @@ pub var is_carrying_on = is_taken_up(@journal)
 // What came of the latest move, if that was a press.
 pub var verdict: Verdict? = none
 
+// The audits of this survey that are ready, by their lap's place on the chart.
+var audits = Map<Int, Audit>()
+
 pub live number = @journal.island
 pub live has_work_to_lose = @voyage.is_under_way()
 pub live scene = scene_of(@survey, @has_begun)
@@ -39,6 +44,11 @@ pub live charted = @survey.charted
 pub live outlook = @survey.outlook()
 pub live crossings = @swing?.crossings else []
 pub live current = @swing?.current()
+
+// The charted lap whose audit is on show, and that audit once it's ready.
+pub live audited: Int? =
+  if @scene == :evening and @survey.stage() == :home { @charted.size - 1 } else { none }
+pub live audit: Audit? = if @audited is some(index) { @audits.get(index) } else { none }
 
 // After each event, a reload would find the journal that the page has, if that's the tab's own.
 tested claim records.journal_for(@number)
@@ -82,6 +92,20 @@ task keep_swinging {
     // A hidden tab gets no frames, so a long gap counts as a short one.
     if edit @swing is some(moving) { moving.advance(min(now - last_frame, 100.0) / 1000.0) }
     last_frame = now
+  }
+}
+
+// The auditors work on another core, and only while the dividers are put away. So even if the
+// worker can't be loaded, and the page has to do their work itself, no swing is stalled.
+task audit_laps {
+  run while @scene is :evening | :final_chart
+  restart on @number
+
+  workdays = @survey.workdays
+  for index, workday in reverse workdays {
+    if @audits.has(index) { continue }
+    found = await worker.run(() => Audit.of(workday)) else Audit.of(workday)
+    @audits[index] = found
   }
 }
 
@@ -153,6 +177,7 @@ fn switch_to(take next: Voyage) {
   @is_carrying_on = is_taken_up(@journal)
   @has_begun = not @journal.moves.is_empty()
   @verdict = none
+  @audits.clear()
   settle.stop()
   restart_swing()
 }

@@ -100,3 +100,9 @@ pub fn distance(from: (F64, F64), to: (F64, F64)) -> F64 { (to.0 - from.0).hypot
 pub fn length_of(line: [(F64, F64)]) -> F64 {
   List.filled_by(line.size - 1, i => distance(line[i], line[i + 1])).sum()
 }
+
+// Each line of the audit that the book shows, once the auditors have had time for every lap.
+pub fn findings(tab: BrowserTab) -> List<Text> {
+  wait(100ms)
+  tab.texts(css(".findings :is(p, li)"))
+}

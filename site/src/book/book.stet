@@ -4,6 +4,7 @@ import ../game
 import ../kept
 import ../settings
 import ../words { whole_miles }
+import ./findings { Findings }
 import ./ledger { BestPay, Ledger }
 import ./pages { Briefing, Evening, Legend, Today, meaning }
 import ./report { Report }
@@ -34,6 +35,8 @@ pub view FieldBook() {
     }
     if game.scene is :briefing | :walking { <Legend/> }
     if game.scene == :briefing { <BestPay/> }
+    // The audit comes after the button, which so stays where it is when the audit is ready.
+    if game.scene == :evening and game.audited is not none { <Findings audit={game.audit}/> }
     if game.scene == :evening { <Ledger laps={game.charted} pay={game.survey.pay()}/> }
   </div>
 }
