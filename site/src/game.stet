@@ -46,9 +46,16 @@ pub live crossings = @swing?.crossings else []
 pub live current = @swing?.current()
 
 // The charted lap whose audit is on show, and that audit once it's ready.
-pub live audited: Int? =
-  if @scene == :evening and @survey.stage() == :home { @charted.size - 1 } else { none }
+pub live audited: Int? = if @scene == :evening and @survey.stage() == :home {
+  @charted.size - 1
+} else {
+  none
+}
+
 pub live audit: Audit? = if @audited is some(index) { @audits.get(index) } else { none }
+
+// An audit that has no miss adds nothing to the chart.
+pub live drawn_audit = if @audit?.listed().is_empty() == false { @audit } else { none }
 
 // After each event, a reload would find the journal that the page has, if that's the tab's own.
 tested claim records.journal_for(@number)

@@ -106,3 +106,23 @@ pub fn findings(tab: BrowserTab) -> List<Text> {
   wait(100ms)
   tab.texts(css(".findings :is(p, li)"))
 }
+
+// In each window, the three misses' numbers are large enough, in the frame, and clear of each other
+// and of the keys and buttons.
+pub fn expect_readable_numbers(tab: BrowserTab) {
+  for width in [320, 390, 760, 761, 844, 1001, 1280, 2560] {
+    for height in [390, 568, 800, 1440] {
+      tab.resize(width, height)
+      wait(100ms)
+      (tags, frame) = (tab.bounding_boxes(css(".number-tag")), tab.bounding_box(css(".frame")))
+      covers = tab.bounding_boxes(css(".route-key, .key, .zoomable-buttons"))
+      expect tags.size == 3
+      for i, tag in tags {
+        expect tag.width >= 17.0 and covers.all(cover => not cover.overlaps(tag))
+        expect frame.x < tag.x and tag.x + tag.width < frame.x + frame.width
+        expect frame.y < tag.y and tag.y + tag.height < frame.y + frame.height
+        expect tags[..i].all(other => distance((other.x, other.y), (tag.x, tag.y)) > tag.width)
+      }
+    }
+  }
+}

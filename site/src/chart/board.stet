@@ -3,6 +3,7 @@ import ../game
 import ../rules/survey { Survey }
 import ../rules/lap { Lap }
 import ../rules/point { Point }
+import ./audit_marks { AuditMarks, RouteKey }
 import ./drawing { sheet_size }
 import ./outline { Flag, Outline }
 import ./overlays { Inset, Warnings }
@@ -42,16 +43,24 @@ pub view Board() {
       </svg>
       <svg viewBox={drawing.view_box()} aria-hidden="true">
         <g class.faint={game.scene == :walking}>
-          for i, lap in game.charted key i { <Outline lap={lap} number={i + 1} unit={@unit}/> }
+          for i, lap in game.charted key i {
+            <g class.faint={game.drawn_audit is not none and game.audited != i}>
+              <Outline lap={lap} number={i + 1} unit={@unit}/>
+            </g>
+          }
         </g>
         if not game.survey.lap.is_closed() {
           <Outline lap={game.survey.lap} number={game.survey.lap_number()} unit={@unit}/>
         }
         if game.survey.stage() == :walking { <Step unit={@unit}/> }
         <Flag at={game.coast.point_at(0)} unit={@unit}/>
+        if game.drawn_audit is some(audit) {
+          <AuditMarks audit={audit} unit={@unit} pixel={screen.pixel_below(0.0)}/>
+        }
       </svg>
     </Sheet>
     <div class="dusk" style.opacity={dusk(game.survey)}></div>
+    if game.drawn_audit is not none { <RouteKey number={game.survey.lap_number()}/> }
     if game.scene == :walking {
       if game.survey.lap_number() > 1 {
         <Inset lap={game.survey.lap} number={game.survey.lap_number()}/>

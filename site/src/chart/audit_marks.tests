@@ -1,0 +1,71 @@
+import test_tabs { BrowserTab, css, wait }
+import ../playing {
+  corners, distance, expect_readable_numbers, findings, length_of, number, open_saved, sleep_on_it,
+}
+import ../voyages { before_last_move, pressed }
+
+with test_tabs
+
+// The middle of a ring, in miles. The rings count from 1.
+fn ring_at(tab: BrowserTab, ring: Int) -> (F64, F64) {
+  target = css(".ring-{ring}")
+  (some(x), some(y)) = (tab.attribute(target, "cx"), tab.attribute(target, "cy")) else {
+    panic("a ring has no middle")
+  }
+
+  (number(x) / 100.0, number(y) / 100.0)
+}
+
+test "the route parts from the outline at the ring, and goes to the better crossing" {
+  tab = open_saved(pressed(3, "SSSSS").journal)
+  expect findings(tab).size == 2 and tab.texts(css(".number-tag")) == ["1"]
+  (route, stops) = (corners(tab, ".route"), corners(tab, ".steps"))
+  expect route[..5] == stops[..5] and route[5] != stops[5] and route.last() == stops[0]
+  expect length_of(route).is_near(185.81, 0.02)
+  expect distance(ring_at(tab, 1), stops[4]) < 0.01
+  expect corners(tab, ".better-step") == route[4..6] and tab.count(css(".better .long_way")) == 1
+  expect tab.texts(css(".route-key span")) == ["Your outline", "Auditors' route"]
+  expect tab.attribute(css(".route"), "stroke-dasharray") is not none
+  expect tab.attribute(css(".steps"), "stroke-dasharray") is none
+
+  sleep_on_it(tab)
+  expect tab.count(css(".audit-marks, .route-key")) == 0
+}
+
+test "nothing is drawn for a lap with no miss, a lost lap or an open one" {
+  tab = open_saved(
+    each(
+      pressed(3, "xxSSSSL").journal,
+      pressed(1, "xLLLLLL").journal,
+      before_last_move(pressed(3, "SSSSS")),
+    )
+  )
+  wait(1s)
+  expect tab.count(css(".audit-marks, .route-key")) == 0
+}
+
+test "earlier laps fade, so that it's plain which outline is audited" {
+  tab = open_saved(pressed(3, "SSSSS/{"S".repeat(13)}").journal)
+  expect findings(tab).size > 1
+  expect tab.count(css(".faint .outline.lap-1")) == 1 and tab.count(css(".faint .outline")) == 1
+}
+
+test "a slip's ring shares a stop with a step's, and only steps have a better crossing" {
+  tab = open_saved(pressed(1, "xSSSSS").journal)
+  expect findings(tab).size == 4 and tab.texts(css(".number-tag")) == ["1", "2", "3"]
+  stops = corners(tab, ".steps")
+  for (ring, stop) in [(1, 0), (2, 0), (3, 1)] {
+    expect distance(ring_at(tab, ring), stops[stop]) < 0.01
+  }
+
+  expect tab.attribute(css(".ring-1"), "r") != tab.attribute(css(".ring-2"), "r")
+  expect tab.count(css(".better")) == 2 and tab.count(css(".better .middle_way")) == 1
+}
+
+test "numbers that share a stop can be read in a window of any shape" {
+  set_time_limit(3m)
+  tab = open_saved(pressed(1, "xSSSSS").journal)
+  tab.set_reduced_motion(true)
+  expect findings(tab).size == 4
+  expect_readable_numbers(tab)
+}
