@@ -31,6 +31,9 @@ pub var verdict: Verdict? = none
 // The audits of this survey that are ready, by their lap's place on the chart.
 var audits = Map<Int, Audit>()
 
+// The lap that's been picked out from the others on the finished chart, by its place there.
+pub var picked: Int? = none
+
 pub live number = @journal.island
 pub live has_work_to_lose = @voyage.is_under_way()
 pub live scene = scene_of(@survey, @has_begun)
@@ -46,10 +49,10 @@ pub live crossings = @swing?.crossings else []
 pub live current = @swing?.current()
 
 // The charted lap whose audit is on show, and that audit once it's ready.
-pub live audited: Int? = if @scene == :evening and @survey.stage() == :home {
-  @charted.size - 1
-} else {
-  none
+pub live audited: Int? = match @scene {
+  :evening if @survey.stage() == :home => @charted.size - 1
+  :final_chart => @picked
+  else => none
 }
 
 pub live audit: Audit? = if @audited is some(index) { @audits.get(index) } else { none }
@@ -165,6 +168,11 @@ fn make(move: Move) {
   restart_swing()
 }
 
+// Picking out the same lap again puts it back.
+pub fn pick(index: Int) {
+  @picked = if @picked == index { none } else { index }
+}
+
 pub fn start_over() { switch_to(Voyage(Journal { island: @number })) }
 
 pub fn abandon() {
@@ -185,6 +193,7 @@ fn switch_to(take next: Voyage) {
   @has_begun = not @journal.moves.is_empty()
   @verdict = none
   @audits.clear()
+  @picked = none
   settle.stop()
   restart_swing()
 }

@@ -110,7 +110,7 @@ pub fn findings(tab: BrowserTab) -> List<Text> {
 // In each window, the three misses' numbers are large enough, in the frame, and clear of each other
 // and of the keys and buttons.
 pub fn expect_readable_numbers(tab: BrowserTab) {
-  for width in [320, 390, 760, 761, 844, 1001, 1280, 2560] {
+  for width in [320, 390, 667, 760, 761, 844, 1001, 1280, 2560] {
     for height in [390, 568, 800, 1440] {
       tab.resize(width, height)
       wait(100ms)

@@ -96,3 +96,33 @@ test "the main button is in sight, and stays where it is when the audit comes" {
     expect 0.0 < button.y and button.y + button.height < F64(height)
   }
 }
+
+test "a survey that ran out of days has audits for its closed laps alone" {
+  tab = open_saved(pressed(3, "SSSSS{"/{"x".repeat(16)}".repeat(4)}").journal)
+  expect tab.is_visible("Out of days") and findings(tab).is_empty()
+  expect not tab.has_text(css("main"), "could have paid") and tab.count(css(".key button")) == 1
+  tab.click(css(".key .lap-1"))
+  expect findings(tab)
+    == ["This lap could have paid £185.81.", "Step 5 cost £10.72. The long way was better."]
+  expect not tab.has_text(css("main"), "271.90")
+}
+
+test "a new survey shows nothing of the last one's audits" {
+  set_time_limit(2m)
+  tab = open_saved(played(3, [:hasty]).journal)
+  tab.click(css(".key .lap-1"))
+  expect findings(tab)[1] == "Step 5 cost £10.72. The long way was better."
+  for label in ["Survey it again", "Begin the survey"] { tab.click(label) }
+  _ = walk_lap(tab, "long_way")
+  expect findings(tab)[1] == "Step 3 cost £0.55. The short cut was better."
+}
+
+test "an audit doesn't push the report's buttons out of sight" {
+  set_time_limit(2m)
+  tab = open_saved(played(3, [:greedy, :greedy, :greedy, :greedy]).journal)
+  tab.resize(1280, 680)
+  tab.click(css(".key .lap-2"))
+  expect findings(tab).size == 5
+  (button, book) = (tab.bounding_box("Survey it again"), tab.bounding_box(css(".book")))
+  expect button.y + button.height <= book.y + book.height
+}

@@ -5,6 +5,7 @@ import ../game
 import ../rules/review
 import ../rules/survey { Survey, lap_count }
 import ../words { pounds }
+import ./findings { Findings }
 import ./ledger { BestPay, Ledger }
 
 action copy_challenge(pay: Int) {
@@ -26,6 +27,14 @@ pub view Report(survey: Survey) {
       <p class="kicker">"The Admiralty's verdict"</p>
       <h2>{@rank.title}</h2>
     </div>
+    if game.audited is some(index) {
+      <div class="audit lap-{index + 1}">
+        <p class="kicker">"The audit of lap {index + 1}"</p>
+        <Findings audit={game.audit}/>
+      </div>
+    } else if not survey.charted.is_empty() {
+      <p class="hint">"Pick out a lap in the key to see its audit."</p>
+    }
     <Ledger laps={survey.charted} pay={survey.pay()}/>
     if @rank == :unfinished {
       <p>"You closed {survey.charted.size} of the {lap_count} laps."</p>

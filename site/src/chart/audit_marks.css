@@ -21,7 +21,7 @@ polyline { fill: none; stroke-linejoin: round }
   color: var(--ink);
   font-size: clamp(12px, 2.2cqmin, 17px);
   font-style: italic;
-  line-height: 1.3;
+  line-height: 1.15;
   white-space: nowrap;
   pointer-events: none;
 }

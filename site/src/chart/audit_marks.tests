@@ -2,7 +2,7 @@ import test_tabs { BrowserTab, css, wait }
 import ../playing {
   corners, distance, expect_readable_numbers, findings, length_of, number, open_saved, sleep_on_it,
 }
-import ../voyages { before_last_move, pressed }
+import ../voyages { before_last_move, faultless, played, pressed }
 
 with test_tabs
 
@@ -68,4 +68,57 @@ test "numbers that share a stop can be read in a window of any shape" {
   tab.set_reduced_motion(true)
   expect findings(tab).size == 4
   expect_readable_numbers(tab)
+}
+
+test "picking out a lap shows its audit, until it's put back or another is picked" {
+  tab = open_saved(played(1, [:hasty, :hasty, :hasty, :hasty]).journal)
+  expect findings(tab).is_empty() and tab.count(css(".audit-marks, .route-key")) == 0
+  expect tab.is_visible("Pick out a lap in the key to see its audit.")
+
+  tab.click(css(".key .lap-4"))
+  expect findings(tab) == [
+    "This lap could have paid £480.00.",
+    "Step 41 cost £16.00. The long way was better.",
+    "Step 46 cost £16.00. The long way was better.",
+    "Step 86 cost £16.00. The long way was better.",
+    "12 other misses cost £72.07.",
+  ]
+  expect length_of(corners(tab, ".route")).is_near(480.0, 0.1)
+  stops = corners(tab, ".lap-4 .steps")
+  for (ring, step) in [(1, 41), (2, 46), (3, 86)] {
+    expect distance(ring_at(tab, ring), stops[step - 1]) < 0.01
+  }
+
+  tab.click(css(".key .lap-1"))
+  expect findings(tab)[0] == "This lap could have paid £242.37."
+  expect length_of(corners(tab, ".route")).is_near(242.37, 0.02)
+  expect tab.count(css(".route-key.lap-1")) == 1
+
+  tab.click(css(".key .lap-1"))
+  expect findings(tab).is_empty() and tab.count(css(".audit-marks, .route-key")) == 0
+}
+
+test "the auditors' own route misses nothing on any lap, and adds nothing to the chart" {
+  tab = open_saved(faultless(3).journal)
+  expect tab.texts(css(".key strong")) == ["185.81", "271.90", "368.00", "463.22"]
+  expect tab.texts(css(".ledger tbody td:nth-child(2)")) == ["5", "16", "45", "115"]
+  for lap in 1..=4 {
+    tab.click(css(".key .lap-{lap}"))
+    expect findings(tab) == ["Not a penny missed."]
+    expect tab.count(css(".audit-marks, .route-key")) == 0
+  }
+}
+
+test "the numbers can be read on the finished chart too, and keep their size as it's zoomed" {
+  set_time_limit(3m)
+  tab = open_saved(played(1, [:hasty, :hasty, :hasty, :hasty]).journal)
+  tab.set_reduced_motion(true)
+  tab.click(css(".key .lap-4"))
+  expect findings(tab).size == 5
+  expect_readable_numbers(tab)
+
+  width = tab.bounding_boxes(css(".number-tag"))[0].width
+  tab.click("Zoom in")
+  wait(1s)
+  expect tab.bounding_boxes(css(".number-tag"))[0].width.is_near(width, 0.5)
 }

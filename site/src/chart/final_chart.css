@@ -10,7 +10,8 @@
   color: var(--ink);
 }
 
-.picture { flex: 1; container-type: size }
+.picture { position: relative; flex: 1; container-type: size }
+.picture :global(.route-key) { top: 0 }
 
 /* A small sheet shrinks until the zoom buttons fit below the island, where a twelfth of the sheet
    is always sea, or until they fit beside the sheet. */

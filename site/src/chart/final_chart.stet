@@ -1,25 +1,32 @@
 // The finished chart, with every lap's outline laid over the island and a key to their lengths.
-import extra/zoomable { Zoomable }
+import extra/zoomable { Zoom, Zoomable }
+import ../game
 import ../island/island { IslandNumber }
 import ../rules/coast { Coast }
 import ../rules/lap { Lap }
 import ../words { miles, whole_miles }
+import ./audit_marks { AuditMarks, RouteKey }
 import ./drawing { sheet_size }
 import ./outline { Flag, Outline }
 import ./screen
 import ./terrain { Terrain }
 
+// The key and the zoom buttons take up to this many pixels of the frame's height.
+const band = 80.0
+
 pub view FinalChart(number: IslandNumber, coast: Frozen<Coast>, laps: List<Lap>) {
-  // The index of a lap that's been picked out from the others.
-  var chosen: Int? = none
+  var zoom = Zoom()
   live unit = 0.9 * screen.unit_for(sheet_size)
+
+  // The auditors' marks keep their size, so that zooming in parts those that are close.
+  live pixel = screen.pixel_below(band) / @zoom.scale
 
   // On a phone, the page may have been scrolled down to the field book.
   task come_into_view { Window.scroll_into_view("final-chart") }
 
   <div id="final-chart" class="final-chart light">
     <div class="picture">
-      <Zoomable label="The finished chart" fills={true} most={6.0}>
+      <Zoomable label="The finished chart" zoom={edit @zoom} fills={true} most={6.0}>
         <svg
           viewBox={drawing.view_box()}
           role="img"
@@ -27,19 +34,25 @@ pub view FinalChart(number: IslandNumber, coast: Frozen<Coast>, laps: List<Lap>)
         >
           <g class="backdrop"><Terrain number={number} coast={coast}/></g>
           for i, lap in laps key i {
-            <g class="inked order-{i}" class.faint={@chosen is some(other) and other != i}>
+            <g class="inked order-{i}" class.faint={game.picked is some(other) and other != i}>
               <Outline lap={lap} number={i + 1} unit={@unit}/>
             </g>
           }
           <Flag at={coast.point_at(0)} unit={@unit}/>
+          if game.drawn_audit is some(audit) {
+            <AuditMarks audit={audit} unit={@unit} pixel={@pixel}/>
+          }
         </svg>
       </Zoomable>
+      if game.drawn_audit is not none and game.picked is some(index) {
+        <RouteKey number={index + 1}/>
+      }
     </div>
-    if not laps.is_empty() { <Key laps={laps} chosen={edit @chosen}/> }
+    if not laps.is_empty() { <Key laps={laps}/> }
   </div>
 }
 
-view Key(laps: List<Lap>, edit chosen: Int?) {
+view Key(laps: List<Lap>) {
   live longest = laps.map(lap => lap.length()).max() else 1
 
   <div class="key" role="group" aria-label="Pick out a lap">
@@ -47,8 +60,8 @@ view Key(laps: List<Lap>, edit chosen: Int?) {
     for i, lap in laps key i {
       <button
         class="plain inked order-{i} lap-{i + 1}"
-        aria-pressed={@chosen == i}
-        on.click={@chosen = if @chosen == i { none } else { i }}
+        aria-pressed={game.picked == i}
+        on.click={game.pick(i)}
       >
         <span>"by {whole_miles(lap.reach.ruler)} "</span>
         <strong>{miles(lap.length())}</strong>

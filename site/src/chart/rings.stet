@@ -3,8 +3,12 @@ import math { tau }
 import ../island/island
 import ../rules/audit { Audit }
 import ../rules/point { Point }
+import ./drawing { sheet_size }
 
 pub const tag_radius = 9.5
+
+// On the smallest charts, the routes' key is taller than the sea along the top of the sheet.
+const key_height = 18.0
 
 // A ring is always at its stop. Its number is on a tag, which is tied to it wherever there's room.
 pub data Ring { key number: Int, at: Point, radius: F64, tag: Point }
@@ -36,6 +40,7 @@ fn room_near(stop: Point, tags: [Point], marks: [Point], pixel: F64) -> Point {
 
   best = spots.max_by(spot => {
     is_inside = max(spot.x.abs(), spot.y.abs()) + tag_radius * pixel <= island.radius
+      and spot.y - (tag_radius + key_height) * pixel >= -sheet_size / 2.0
     is_apart = tags.all(tag => tag.distance_to(spot) > 2.3 * tag_radius * pixel)
     room = marks.map(mark => mark.distance_to(spot)).min() else panic("the stop has a mark")
     merit = min(room, 25.0 * pixel) - 0.3 * stop.distance_to(spot) + 0.1 * spot.length()

@@ -1,5 +1,3 @@
-import ./drawing { sheet_size }
-
 type Coordinate = Int where -4000 <= it <= 4000
 type Nudge = Int where -600 <= it <= 600
 
