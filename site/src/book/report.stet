@@ -19,13 +19,13 @@ action copy_challenge(pay: Int) {
 }
 
 pub view Report(survey: Survey) {
-  live rank = review.rank(survey)
+  live rank = review.rank(survey, game.island_most)
   live extra = survey.pay() - review.hasty_pay(survey)
 
   <section>
     <div role="status">
       <p class="kicker">"The Admiralty's verdict"</p>
-      <h2>{@rank.title}</h2>
+      <h2>{@rank?.title else "Awaiting the audit"}</h2>
     </div>
     if game.audited is some(index) {
       <div class="audit lap-{index + 1}">
@@ -38,6 +38,10 @@ pub view Report(survey: Survey) {
     <Ledger laps={survey.charted} pay={survey.pay()}/>
     if @rank == :unfinished {
       <p>"You closed {survey.charted.size} of the {lap_count} laps."</p>
+    } else if game.island_most is some(most) {
+      <p>"This island could have paid {pounds(most)}."</p>
+    } else {
+      <p class="hint">"The island's audit isn't ready yet."</p>
     }
     if @extra > 0 {
       <p>"That's {pounds(@extra)} more than the short cuts would have paid."</p>

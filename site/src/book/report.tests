@@ -1,7 +1,7 @@
 import test_tabs { css, wait }
 import ../playing { is_walking, open_saved, restore, wait_for, walk_lap_by_hand }
 import ../rules/journal { Journal }
-import ../voyages { before_last_move, played }
+import ../voyages { before_last_move, faultless, played }
 
 with test_tabs
 
@@ -60,4 +60,30 @@ test "a lap that's over twice as long as the one before gives no fractal dimensi
   tab = open_saved(played(104, [:hasty, :greedy]).journal)
   expect tab.texts(css(".key strong")) == ["121.92", "246.96"]
   expect tab.texts(css(".moral")) == []
+}
+
+fn expect_verdict(journal: Journal, pay: Str, title: Str, most: Str) {
+  tab = open_saved(journal)
+  wait(100ms)
+  expect tab.texts(css(".pay strong")) == [pay] and tab.texts(css("h2")) == [title]
+  expect tab.is_visible("This island could have paid {most}.")
+}
+
+test "the verdict goes by the way from the short cuts' pay to what the island could have paid" {
+  set_time_limit(2m)
+  hasty = played(1, [:hasty, :hasty, :hasty, :hasty])
+  expect_verdict(hasty.journal, "£1,049.77", "Honest to a fault", "£1,370.37")
+  by_the_book = played(3, [:greedy, :greedy, :greedy, :greedy])
+  expect_verdict(by_the_book.journal, "£1,262.25", "Master of the long way", "£1,288.93")
+  expect_verdict(faultless(3).journal, "£1,288.93", "Terror of the Treasury", "£1,288.93")
+}
+
+test "there's no verdict or sum until every lap is audited, but the buttons don't wait" {
+  tab = open_saved(faultless(3).journal)
+  wait(25ms)
+  expect tab.texts(css("h2")) == ["Awaiting the audit"]
+  expect tab.is_visible("The island's audit isn't ready yet.")
+  expect not tab.has_text(css("main"), "could have paid")
+  tab.click("Survey it again")
+  expect tab.is_visible("Begin the survey")
 }

@@ -18,18 +18,10 @@ pub fn hasty_pay(survey: Survey) -> Int {
   reaches.sum(reach => Habit.hasty.finish(Lap(survey.coast, reach)).length())
 }
 
-// About what the charted laps would have paid with a step for every bit of the light that could be
-// used.
-fn greedy_pay(survey: Survey) -> Int {
-  survey.charted.sum(lap => {
-    daylight = Terms(lap.coast, lap.reach.ruler).daylight
-    min(Habit.greedy.finish(Lap(lap.coast, lap.reach)).length(), daylight * lap.reach.ruler)
-  })
-}
-
-pub fn rank(survey: Survey) -> Rank {
+// `most` is the sum of the four laps' mosts. A survey that closed them all has no rank without it.
+pub fn rank(survey: Survey, most: Int?) -> Rank? {
   if survey.charted.size < lap_count { return :unfinished }
-  rank_between(survey.pay(), hasty_pay(survey), greedy_pay(survey))
+  rank_between(survey.pay(), hasty_pay(survey), try most)
 }
 
 fn rank_between(pay: Int, least: Int, most: Int) -> Rank {

@@ -1,5 +1,6 @@
 import ../island/island { IslandNumber }
 import ../voyages { played }
+import ./audit { Audit }
 import ./lap { Reach }
 import ./outlook { Outlook }
 import ./shapes { coast_through, wide_square }
@@ -21,12 +22,16 @@ fn play(bold_while: Outlook?) -> Survey {
   survey
 }
 
-test "short cuts alone are honest, and using the spare light does much better" {
-  expect rank(play(none)) == :honest and play(none).pay() == hasty_pay(play(:ample))
-  expect rank(play(:ample)) is :creative | :ruinous
+fn audited_rank(survey: Survey) -> Rank? {
+  rank(survey, survey.workdays.sum(workday => Audit.of(workday).most()))
 }
 
-expect rank(Survey(wide_square())) == :unfinished
+test "short cuts alone are honest, and using the spare light does much better" {
+  expect audited_rank(play(none)) == :honest and play(none).pay() == hasty_pay(play(:ample))
+  expect audited_rank(play(:ample)) == :creative and rank(play(:ample), none) is none
+}
+
+expect rank(Survey(wide_square()), none) == :unfinished
 
 type Habits = List<Habit> where it.size <= lap_count
 
