@@ -58,8 +58,11 @@ pub live audited: Int? = match @scene {
 pub live audit: Audit? = if @audited is some(index) { @audits.get(index) } else { none }
 
 // What the island could have paid, once all four laps have closed and been audited.
-pub live island_most: Int? =
-  if @audits.size == lap_count { @audits.values().sum(it => it.most()) } else { none }
+pub live island_most: Int? = if @audits.size == lap_count {
+  @audits.values().sum(it => it.most())
+} else {
+  none
+}
 
 // An audit that has no miss adds nothing to the chart.
 pub live drawn_audit = if @audit?.listed().is_empty() == false { @audit } else { none }

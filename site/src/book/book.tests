@@ -127,3 +127,9 @@ test "a surveyor who heeds the advice gets home, and one who can't may make camp
   expect tab.is_visible("Caught by the dark") and tab.count(css(".dividers")) == 0
   expect tab.texts(css(".pay strong")) == ["£{earned}"]
 }
+
+test "the legend doesn't promise that the long way always adds miles" {
+  tab = open_tab("/?island=3")
+  expect tab.texts(css(".legend li > span"))[0]
+    == "The long way hugs the shore, often for more miles."
+}

@@ -98,7 +98,7 @@ view Sum(lap: Lap) {
 }
 
 pub table meaning(kind: Kind) -> (Str, Str) {
-  :long_way   => ("The long way", "hugs the shore, for more miles.")
+  :long_way   => ("The long way", "hugs the shore, often for more miles.")
   :short_cut  => ("The short cut", "skips the most, and saves light.")
   :middle_way => ("A middle way", "does a little of each.")
   :only_way   => ("The only way on", "leaves you no choice.")
