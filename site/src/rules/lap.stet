@@ -39,6 +39,7 @@ pub type Lap {
   }
   // A lap is never left open once the flag is in reach.
   claim @is_closed() == @reach.closes_at(@coast.value, @stops[@stops.size - 1])
+  claim every i in 1..@stops.size { not @reach.closes_at(@coast.value, @stops[i - 1]) }
 
 pub fn Lap.new(take coast: Frozen<Coast>, reach: Reach) -> Lap {
   Lap { coast, reach, stops: [0], gap: none }

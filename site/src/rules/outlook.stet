@@ -150,7 +150,7 @@ spec fn is_tried(coast: Coast, reach: Reach, place: Int, reached: Set<Int>) -> B
 }
 
 // Finding the crossings isn't proved never to panic. To a proof, this is none if it does.
-fn look_around(coast: Coast, reach: Reach, place: Int) -> (Bool, List<Int>)? {
+pub fn look_around(coast: Coast, reach: Reach, place: Int) -> (Bool, List<Int>)? {
   if reach.closes_at(coast, place) {
     (true, [])
   } else {

@@ -80,7 +80,7 @@ spec fn are_ranked(crossings: [Crossing], open: [Int]) -> Bool {
   every it in crossings { is_kind_of(it.kind, it.place, open) }
 }
 
-spec fn is_kind_of(kind: Kind, place: Int, open: [Int]) -> Bool {
+pub spec fn is_kind_of(kind: Kind, place: Int, open: [Int]) -> Bool {
   has_nearer = any other in open { other < place }
   has_farther = any other in open { other > place }
   match kind {
