@@ -44,7 +44,6 @@ fn Prospects.work_out(edit self, place: Int) {
   var row: List<Int?> = List.filled(@daylight + 1, none)
   open = @reach.open_crossings(@coast.value, place)
   for i, next in open {
-    invariant identical(self, Prospects { ..old self, rows: @rows }) and row.size == @daylight + 1
     invariant every light, most in row {
       most == most_by_one_of(@coast.value, @reach, open[..i], light)
     }
@@ -91,7 +90,6 @@ pub fn Prospects.better_crossing(edit self, place: Int, light: Int) -> Int? {
   open = @reach.open_crossings(@coast.value, place)
   proof most_is_greatest(@coast.value, @reach, open, light)
   for i, next in open {
-    invariant identical(self, Prospects { ..old self, rows: @rows })
     invariant every nearer in open[..i] {
       true_most(@coast.value, @reach, nearer, light - 1) != most - @reach.ruler
     }
@@ -112,8 +110,6 @@ pub fn Prospects.route(edit self) -> Lap {
 
   var lap = Lap(@coast, @reach)
   while not lap.is_closed() {
-    invariant identical(self, Prospects { ..old self, rows: @rows })
-    invariant identical(lap.coast, @coast) and lap.reach == @reach and lap.steps() <= @daylight
     invariant takes_better_crossings(lap, @daylight)
     invariant true_most(@coast.value, @reach, 0, @daylight)
       == could_come_to(lap, lap.steps(), @daylight - lap.steps())

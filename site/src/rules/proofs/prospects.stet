@@ -39,7 +39,6 @@ pub proof fn more_light_never_pays_less(coast: Coast, reach: Reach, from: Int, l
 
   if light > 0 and look_around(coast, reach, from) is some((_, open)) {
     most_is_greatest(coast, reach, open, light)
-    most_is_greatest(coast, reach, open, light - 1)
     prove every next in open {
       if true_most(coast, reach, next, light - 2) is some(less) {
         true_most(coast, reach, next, light - 1) is some(more) and less <= more
