@@ -71,6 +71,15 @@ pub live drawn_audit = if @audit?.listed().is_empty() == false { @audit } else {
 tested claim records.journal_for(@number)
   == if @is_carrying_on { Journal { island: @number } } else { @journal }
 
+// Each audit is of a lap that has closed in this survey, and not in one that the tab has left.
+tested claim every index, found in @audits {
+  @charted.get(index) is some(lap)
+    and lap.coast.length == found.route.coast.length
+    and if found.misses is some(misses) {
+      misses.sum(miss => miss.cost) == found.most() - lap.length()
+    }
+}
+
 // The tab's own survey of an island comes first, then the one that's kept, and then a new one.
 fn voyage_on(island: IslandNumber) -> Voyage {
   own = records.journal_for(island)

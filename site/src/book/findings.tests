@@ -1,4 +1,6 @@
+import json
 import test_tabs { css, wait }
+import ../island/island { IslandNumber, island_count }
 import ../playing {
   findings, open_muted, open_saved, restore, set_out, sleep_on_it, slip, step, wait_for, walk_lap,
 }
@@ -125,4 +127,24 @@ test "an audit doesn't push the report's buttons out of sight" {
   expect findings(tab).size == 5
   (button, book) = (tab.bounding_box("Survey it again"), tab.bounding_box(css(".book")))
   expect button.y + button.height <= book.y + book.height
+}
+
+test "an audit that's under way doesn't follow the player to another island's evening" {
+  set_time_limit(2m)
+  tab = open_muted(3)
+  for count in 1..=island_count {
+    lost_day = Journal { island: IslandNumber(count), moves: [:make_camp] }
+    tab.store(:local, "paid-by-the-mile.kept.{count}", json.encode(lost_day))
+  }
+
+  restore(tab, pressed(3, "SSSSS").journal)
+  tab.click("New island")
+  expect tab.is_visible("The audit isn't ready yet.")
+  tab.click("Abandon it")
+  expect tab.is_visible("Caught by the dark") and findings(tab).is_empty()
+
+  // With nothing to audit there, a stray result would only show on that island's own lap 1.
+  sleep_on_it(tab)
+  _ = walk_lap(tab, "short_cut")
+  expect not findings(tab).is_empty() and not tab.has_text(css(".findings"), "£185.81")
 }
