@@ -68,8 +68,10 @@ it closed counts.
 
 In the evening the book gives the most and numbers the three dearest misses, with the earlier press
 first in a tie. Any others make one line. Steps count from 1, and slips aren't steps. The chart draws
-the auditors' route beside your outline, rings the stop of each numbered miss, and marks the better
-crossing for a step. With no miss, the book says "Not a penny missed." and the chart is left alone.
+the auditors' route in dashes and dots beside your solid outline, and fades the other laps. It rings
+the stop of each numbered miss, ties the number to the ring wherever there's room, and marks the
+better crossing for a step. With no miss, the book says "Not a penny missed." and the chart is left
+alone.
 
 On the finished chart, picking out a lap in the key shows its audit. If all four laps closed, the
 report gives the sum of their mosts, and the verdict goes by how far your pay got from the short
@@ -83,7 +85,17 @@ cuts' pay to that sum.
 | Less | Honest to a fault |
 
 An audit isn't saved, but is worked out again from the survey's moves. The dividers and the main
-button never wait for it, and the book says when it isn't ready.
+button never wait for it, and the book says when it isn't ready. Until all four are, the verdict is
+"Awaiting the audit". The work is done in a worker, and only while the dividers are put away. If the
+worker can't be loaded, the page does it then instead.
+
+**The longest wait that was measured is 0.3 seconds,** for all four audits after a reload of island
+952's finished chart, in Chromium on a desktop. No island's audits took longer than that one's when
+all 999 were timed natively. No phone has been timed.
+
+An edited journal can have a step to a place just past a crossing, which the page never offers. The
+costs have no meaning there, so the book says "This lap left the open crossings, so it can't be
+audited." Its most still counts toward the verdict.
 
 ## Breaking off
 
@@ -137,6 +149,14 @@ Distances are whole hundredths of a mile. These are **proved**, in `rules/`:
   After any other advice, some open crossing closes the lap or leaves a way home.
 - If you take any open crossing when there's light to spare, or the short cut when it'll be close,
   then the lap closes, or else there's still light and the advice is one of those two again.
+- An audit's most can really be walked. It's the length of the auditors' route, which closes within
+  the day's light, on open crossings, and takes the better one at every stop. No lap that keeps to
+  open crossings and closes within that light is longer.
+- If a lap keeps to open crossings, its misses are just the presses that cost anything, each with its
+  true cost, step, stop and better crossing. They're in order, the first three are the numbered ones,
+  and together they add up exactly to the lap's most less its length.
+- Only a lap that has closed can be audited. A survey holds the presses and the light of the day on
+  which each closed, and of no other day. Which audit the page shows, and when, is only tested.
 - The journal that the page holds reads back from its JSON, and replays to the very survey that the
   page holds.
 - The JSON of an unfinished survey's journal is taken up as that very survey, with the same laps,
@@ -198,26 +218,34 @@ These are only **tested**:
   crossings of one island's first two laps, in three sizes of window.
 - Space plants the point from no button but the main one.
 - No two soundings overlap.
+- The audit agrees with a plain model that tries every press, on laps 1 and 2 of drawn islands. Each
+  audit that the page holds is of its present survey, which is checked after each event of every page
+  test. The audit's words, its marks on the chart and the island's sum are read back from the page.
+- The misses' numbers are large enough, in the frame, and clear of each other and of the keys. That's
+  measured in 36 sizes of window, on one evening's chart and one finished chart. Where they go is
+  also tried on drawn stops that crowd together.
 - The swing's timing, the Admiralty's verdict, and the saved settings.
 - What the page shows. Page tests play whole surveys, measure the drawn outlines, and compare them
   with the key, the ledger and the pay.
 
-Nothing tests how the sounds sound, or how soon the advice comes. Timed by hand on a desktop, its
-largest search takes about 40 ms, at the start of lap 4 on island 952.
+Nothing tests how the sounds sound, or how soon the advice or an audit comes. Timed by hand on a
+desktop, the advice's largest search takes about 40 ms, at the start of lap 4 on island 952. The
+audit without its worker was also tried only by hand.
 
 ## The code
 
 | In site/src | |
 |-|-|
-| rules/ | The coast, a lap, a survey, its journal, the bests, the advice and the swing, with no vars or views |
+| rules/ | The coast, a lap, a survey, its journal, the bests, the advice, the swing and the audit, with no vars or views |
 | rules/promises.stet, rules/proofs/ | What the advice promises, and lemmas. Only the prover reads them |
 | island/ | Makes an island, its name and its scenery from a number |
 | game.stet | The page's state, and what a player can do to it |
 | records.stet, kept.stet | The bests and a tab's own surveys, and those that are kept for every tab |
-| chart/ | The SVG chart, the dividers and the final overlay |
+| chart/ | The SVG chart, the dividers, the auditors' marks and the final overlay |
 | book/ | The field book beside the chart |
 
 The page uses Stet's look, data_table, zoomable, dialog, toasts, shortcuts and icons. Only the final
 chart is a `Zoomable`. During a lap the view has to follow the dividers, and a press on the chart has
 to plant the point and not start a drag.
 "Carrying on where you left off." is a line of the book and not a toast, which could cover the chart.
+The misses are a numbered list of sentences and not a data_table, since they have no columns.
