@@ -38,13 +38,14 @@ pub view Report(survey: Survey) {
     <Ledger laps={survey.charted} pay={survey.pay()}/>
     if @rank == :unfinished {
       <p>"You closed {survey.charted.size} of the {lap_count} laps."</p>
-    } else if game.island_most is some(most) {
-      <p>"This island could have paid {pounds(most)}."</p>
-    } else {
-      <p class="hint">"The island's audit isn't ready yet."</p>
     }
     if @extra > 0 {
       <p>"That's {pounds(@extra)} more than the short cuts would have paid."</p>
+    }
+    if game.island_most is some(most) {
+      <p>"This island could have paid {pounds(most)}."</p>
+    } else if @rank is none {
+      <p class="hint">"The island's audit isn't ready yet."</p>
     }
     if review.growth(survey.charted) is some(growth) {
       <p class="moral">

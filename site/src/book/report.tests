@@ -87,3 +87,12 @@ test "there's no verdict or sum until every lap is audited, but the buttons don'
   tab.click("Survey it again")
   expect tab.is_visible("Begin the survey")
 }
+
+test "the sum comes after what's said of the player's own pay, which it would seem to be about" {
+  tab = open_saved(played(3, [:greedy, :greedy, :greedy, :greedy]).journal)
+  wait(100ms)
+  expect tab.texts(css(".ledger ~ p"))[..2] == [
+    "That's £154.09 more than the short cuts would have paid.",
+    "This island could have paid £1,288.93.",
+  ]
+}
