@@ -47,6 +47,17 @@ on open crossings, and may close the lap on the last of the light.
 
 With the first two, **Make camp** gives up the day. The chart warns of all but the third.
 
+Where just one crossing is open, **Walk on** or W takes that step, and every only way on after it,
+until there's a choice or the lap closes. It takes them at once, with one sound, at any pace and
+wherever the point is. Each step uses its daylight as usual, so a run also ends at sunset, and the
+evening is then "Caught by the dark". At a choice, the book says "Walked on 19 steps." before its
+advice, until the next move or a reload. The button is dimmed there, and neither it nor W does
+anything. Nor does W outside a lap, or in a dialog. A click on the button leaves Space planting the
+point.
+
+Walking on never makes a choice for you, and never slips. A run is saved as its steps, so a lap has
+the same outline, pay and audit whether they were walked on or planted one by one.
+
 With the pace set to **By hand**, the point waits until you move it on with → or Next. That's the
 default on a device that asks for less motion. If you tab to a button, Space works that button.
 
