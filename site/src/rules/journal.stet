@@ -44,6 +44,17 @@ pub fn Voyage.make(edit self, move: Move) -> Verdict? {
   verdict
 }
 
+// Takes the only way on for as long as there is one, and returns how many steps that was.
+pub fn Voyage.walk_on(edit self) -> Int {
+  var steps = 0
+  while @survey.only_way() is some(place) {
+    _ = @make(:plant(place))
+    steps += 1
+  }
+
+  steps
+}
+
 pub fn Voyage.is_under_way(self) -> Bool { not @journal.moves.is_empty() and not @survey.is_over() }
 
 // The unfinished survey of this island whose journal was kept as `text`, if that's what it is.

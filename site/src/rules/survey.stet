@@ -119,6 +119,16 @@ pub fn Survey.is_over(self) -> Bool {
   @stage() != :walking and (@charted.size == lap_count or @day == day_count)
 }
 
+// The next step, if there's light for one and just one crossing is open.
+pub fn Survey.only_way(self) -> Int? {
+  claim (result is not none) == (@stage() == :walking and @lap.open_crossings().size == 1)
+  claim if result is some(place) { @lap.open_crossings() == [place] }
+
+  if @stage() != :walking { return none }
+  [place] = @lap.open_crossings() else return none
+  place
+}
+
 // Tries to plant the free point at `place`. A slip takes as long as a step. Once the day has ended,
 // a press does nothing and has no verdict.
 pub fn Survey.plant(edit self, place: Int) -> Verdict? {
