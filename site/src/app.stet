@@ -14,11 +14,12 @@ import ./kept
 claim before game.abandon() { dialog.confirm returned true }
 claim never uses kept.discard except [game.abandon, kept.note_move]
 
-type Key = press | move_on
+type Key = press | move_on | walk_on
 
 const commands: List<Command<Key>> = [
   Command { id: :press, label: "Plant the point", keys: "space" },
   Command { id: :move_on, label: "Next crossing", keys: "right" },
+  Command { id: :walk_on, label: "Walk on", keys: "w" },
 ]
 
 var listener = shortcuts.Listener()
@@ -34,6 +35,7 @@ fn press_key(event: KeyEvent) {
   match key {
     :press => game.press()
     :move_on => game.move_on()
+    :walk_on => game.walk_on()
   }
 }
 

@@ -45,7 +45,8 @@ test "random clicks, keys and reloads break nothing" {
 }
 
 const other_buttons: List<Text> = [
-  "Dismiss", "Next crossing", "Steady", "Brisk", "By hand", "Mute", "New island", "Make camp",
+  "Dismiss", "Next crossing", "Walk on", "Steady", "Brisk", "By hand", "Mute", "New island",
+  "Make camp",
 ]
 
 fn presses_saved(tab: BrowserTab) -> Int {
@@ -64,10 +65,14 @@ test "Space never plants the point while any other button has the focus" {
   wait_for(tab, ".current")
   expect tab.count(css("button")) == other_buttons.size + 1 and presses_saved(tab) == 3
 
+  // Space works Walk on, whose run is of two steps. Then it's dimmed, and is tried with the rest.
+  tab.press_in("Walk on", "space")
+  expect tab.is_visible("Walked on 2 steps.") and presses_saved(tab) == 5
+
   for label in other_buttons {
     wait_for(tab, ".current")
     tab.press_in(label, "space")
-    expect (label, presses_saved(tab)) == (label, 3)
+    expect (label, presses_saved(tab)) == (label, 5)
     if label == "New island" { tab.click("Carry on") }
   }
 

@@ -8,7 +8,7 @@ import ./rules/audit { Audit }
 import ./rules/journal { Journal, Move, Voyage }
 import ./rules/lap { Verdict }
 import ./rules/survey { Survey, lap_count }
-import ./rules/swing { Crossing, Swing }
+import ./rules/swing { Kind, Swing }
 import ./settings
 import ./sound
 
@@ -25,8 +25,11 @@ var has_begun = not @journal.moves.is_empty()
 // A kept survey has been taken up. It becomes the tab's own at the next move.
 pub var is_carrying_on = is_taken_up(@journal)
 
-// What came of the latest move, if that was a press.
+// What came of the latest move, if that was planting the point.
 pub var verdict: Verdict? = none
+
+// How many steps the latest move took, if that was walking on.
+pub var walked_on: Int? = none
 
 // The audits of this survey that are ready, by their lap's place on the chart.
 var audits = Map<Int, Audit>()
@@ -38,6 +41,7 @@ pub live number = @journal.island
 pub live has_work_to_lose = @voyage.is_under_way()
 pub live scene = scene_of(@survey, @has_begun)
 pub live can_move_on = settings.pace == :by_hand and @crossings.any(it => it.kind == :short_cut)
+pub live can_walk_on = @scene == :walking and @survey.only_way() is not none
 pub live is_settling = settle.running
 pub live has_just_finished = @survey.is_over() and settle.running
 
@@ -153,15 +157,23 @@ fn begin() {
 fn plant() {
   crossing = @current else return
   make(:plant(crossing.place))
-  play_sound(crossing)
+  play_sound(crossing.kind)
 }
 
-fn play_sound(crossing: Crossing) {
+pub fn walk_on() {
+  if not @can_walk_on { return }
+  @walked_on = @voyage.walk_on()
+  @verdict = none
+  follow_move()
+  play_sound(:only_way)
+}
+
+fn play_sound(kind: Kind) {
   match @survey.stage() {
     :home => sound.home()
     :benighted => sound.nightfall()
-    :walking if crossing.kind == :refused => sound.slip()
-    :walking => sound.step(crossing.kind == :long_way, @survey.lap.steps())
+    :walking if kind == :refused => sound.slip()
+    :walking => sound.step(kind == :long_way, @survey.lap.steps())
   }
 }
 
@@ -171,9 +183,14 @@ pub fn move_on() {
 
 pub fn make_camp() { make(:make_camp) }
 
-// Makes a move, and does all that comes after one.
 fn make(move: Move) {
   @verdict = @voyage.make(move)
+  @walked_on = none
+  follow_move()
+}
+
+// Does all that comes after a move, or after a whole run of them.
+fn follow_move() {
   @is_carrying_on = false
   records.save(@journal)
   kept.note_move(@voyage)
@@ -208,6 +225,7 @@ fn switch_to(take next: Voyage) {
   @is_carrying_on = is_taken_up(@journal)
   @has_begun = not @journal.moves.is_empty()
   @verdict = none
+  @walked_on = none
   @audits.clear()
   @picked = none
   settle.stop()

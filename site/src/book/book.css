@@ -1,8 +1,18 @@
 .field-book { display: flex; flex-direction: column; gap: 0.9rem }
 
-.buttons { display: flex; gap: 0.5rem }
-.buttons button { gap: 0.6rem; min-height: 3rem; font-size: 1.1rem; touch-action: manipulation }
-.buttons .primary { flex: 1; font-weight: 700 }
+/* If they don't fit in one row, the main button stays where it is and the others go below it. */
+.buttons { display: flex; flex-wrap: wrap-reverse; gap: 0.5rem }
+
+.buttons button {
+  flex: auto;
+  gap: 0.6rem;
+  min-height: 3rem;
+  padding-inline: 0.5rem;
+  font-size: 1.1rem;
+  touch-action: manipulation;
+}
+
+.buttons .primary { font-weight: 700 }
 .buttons :global(kbd kbd) { border-color: #8886; background: none; color: inherit; font-weight: 400 }
 
 /* It comes after the button, which so stays where it is when the note goes. */

@@ -16,6 +16,7 @@ pub view FieldBook() {
       :walking => <Today
         survey={game.survey}
         verdict={game.verdict}
+        walked_on={game.walked_on}
         outlook={game.outlook}
         on.make_camp={game.make_camp()}
       />
@@ -25,6 +26,7 @@ pub view FieldBook() {
     if game.scene != :final_chart {
       <div class="buttons">
         if game.scene == :walking and settings.pace == :by_hand { <NextButton/> }
+        if game.scene == :walking { <WalkOnButton/> }
         <MainButton/>
       </div>
     }
@@ -58,6 +60,19 @@ view MainButton() {
   >
     <span>{@label}</span>
     <KeyCaps keys="space"/>
+  </button>
+}
+
+view WalkOnButton() {
+  // A click gives the focus to the main button, so that Space goes on planting the point.
+  <button
+    aria-label="Walk on"
+    aria-disabled={not game.can_walk_on}
+    on.mousedown.prevent={Window.focus("main-button")}
+    on.click={game.walk_on()}
+  >
+    <span>"Walk on"</span>
+    <KeyCaps keys="w"/>
   </button>
 }
 

@@ -17,9 +17,9 @@ dl { display: grid; grid-template-columns: repeat(3, 1fr); gap: 0.5rem }
 dt { color: var(--faded); font-size: 0.9rem; font-style: italic }
 dd { font-size: 1.2rem; line-height: 1.2 }
 
-/* It has room for a slip and two lines of advice, so that the button below doesn't move. */
+/* It has room for a slip or a run and two lines of advice, so that the button below doesn't move. */
 .remark { min-height: 4.2em; font-style: italic }
-.slip { display: block }
+.slip, .walked-on { display: block }
 .slip, .another_way, .too_late { color: #ffab9c }
 .tight { color: var(--brass) }
 

@@ -25,7 +25,7 @@ pub view Briefing() {
   </section>
 }
 
-pub view Today(survey: Survey, verdict: Verdict?, outlook: Outlook, on.make_camp) {
+pub view Today(survey: Survey, verdict: Verdict?, walked_on: Int?, outlook: Outlook, on.make_camp) {
   live lap = survey.lap
 
   <section class="today">
@@ -42,6 +42,9 @@ pub view Today(survey: Survey, verdict: Verdict?, outlook: Outlook, on.make_camp
     <p role="status" class="remark {outlook.name}">
       if verdict is some(slip) and slip != :accepted {
         <span class="slip">"{reason_for(slip)} "</span>
+      }
+      if walked_on is some(steps) {
+        <span class="walked-on">"Walked on {steps.with_noun("step", "steps")}. "</span>
       }
       {advice(outlook)}
       if outlook is :another_way | :too_late {
@@ -101,7 +104,7 @@ pub table meaning(kind: Kind) -> (Str, Str) {
   :long_way   => ("The long way", "hugs the shore, often for more miles.")
   :short_cut  => ("The short cut", "skips the most, and saves light.")
   :middle_way => ("A middle way", "does a little of each.")
-  :only_way   => ("The only way on", "leaves you no choice.")
+  :only_way   => ("The only way on", "leaves you no choice. Walk on takes a run of them.")
   :refused    => ("Refused", "is behind, or past the flag or the yellow stretch.")
 }
 
