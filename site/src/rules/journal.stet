@@ -2,7 +2,7 @@
 // found in storage has to get past the same rules as a player.
 import json { Json }
 import ../island/island { IslandNumber }
-import ./lap { Verdict }
+import ./lap { Lap, Verdict }
 import ./survey { Survey }
 
 pub type Move = plant(Int) | make_camp | begin_next_day
@@ -46,6 +46,25 @@ pub fn Voyage.make(edit self, move: Move) -> Verdict? {
 
 // Takes the only way on for as long as there is one, and returns how many steps that was.
 pub fn Voyage.walk_on(edit self) -> Int {
+  spec before = old @survey
+  spec start = before.lap.stops.size
+
+  // It never slips. Each press's worth of today's light has bought one more step of the same lap.
+  claim result >= 0 and @survey.presses == before.presses + result
+  claim @survey.day == before.day and @survey.daylight == before.daylight
+  claim @survey.lap.stops.size == start + result and @survey.lap.stops[..start] == before.lap.stops
+
+  // It never makes a choice. Each step is to the one crossing that was open at the stop before it.
+  claim every i in start..@survey.lap.stops.size { is_forced(@survey.lap, i) }
+
+  // It goes on until there's a choice or the day has ended, and does nothing if that's so already.
+  claim @survey.stage() != :walking or @survey.lap.open_crossings().size != 1
+  claim if before.only_way() is none { result == 0 and identical(self, old self) }
+
+  // The journal has those steps just as if they'd been planted one by one, and nothing else.
+  claim @journal.island == old @journal.island
+  claim @journal.moves == old @journal.moves + plantings(@survey.lap.stops[start..])
+
   var steps = 0
   while @survey.only_way() is some(place) {
     _ = @make(:plant(place))
@@ -54,6 +73,13 @@ pub fn Voyage.walk_on(edit self) -> Int {
 
   steps
 }
+
+spec fn is_forced(lap: Lap, step: Int) -> Bool {
+  0 < step < lap.stops.size
+    and lap.reach.open_crossings(lap.coast.value, lap.stops[step - 1]) == [lap.stops[step]]
+}
+
+spec fn plantings(places: [Int]) -> [Move] { places.map(place => Move.plant(place)) }
 
 pub fn Voyage.is_under_way(self) -> Bool { not @journal.moves.is_empty() and not @survey.is_over() }
 
@@ -84,6 +110,23 @@ pub proof fn taking_up_changes_nothing(voyage: Voyage) {
 pub proof fn a_reload_changes_nothing(voyage: Voyage) {
   claim json.try_decode<Journal>(json.encode(voyage.journal)) == voyage.journal
   claim if voyage.journal.replay() returns survey { identical(survey, voyage.survey) }
+}
+
+// Planting a run's steps one by one gives the very same survey, with its outlines, its pay and all
+// that the auditors are given.
+pub proof fn walking_on_is_planting(start: Voyage, planted: Voyage) {
+  require planted.journal.island == start.journal.island
+  claim if after_walking_on(start) returns walked {
+    run = walked.survey.lap.stops[start.survey.lap.stops.size..]
+    if planted.journal.moves == start.journal.moves + plantings(run) {
+      identical(walked.survey, planted.survey)
+    }
+  }
+}
+
+fn after_walking_on(take voyage: Voyage) -> Voyage {
+  _ = voyage.walk_on()
+  voyage
 }
 
 fn apply(edit survey: Survey, move: Move) -> Verdict? {
