@@ -168,6 +168,10 @@ Distances are whole hundredths of a mile. These are **proved**, in `rules/`:
   and together they add up exactly to the lap's most less its length.
 - Only a lap that has closed can be audited. A survey holds the presses and the light of the day on
   which each closed, and of no other day. Which audit the page shows, and when, is only tested.
+- Walking on never slips, and each of its steps is to the one crossing that was open. It goes on for
+  as long as there's light, an open lap and just one open crossing, and otherwise changes nothing.
+- A run adds its steps to the journal, and nothing else. Planting them one by one gives the very same
+  survey, with the same outlines and pay, and the same days for the auditors to go over.
 - The journal that the page holds reads back from its JSON, and replays to the very survey that the
   page holds.
 - The JSON of an unfinished survey's journal is taken up as that very survey, with the same laps,
@@ -228,6 +232,8 @@ These are only **tested**:
 - The current crossing's mark is in the frame with nothing over it. That's tried at the outermost
   crossings of one island's first two laps, in three sizes of window.
 - Space plants the point from no button but the main one.
+- When the Walk on button and W work, and what the book says of a run. The button is in sight with
+  Next and the main one, and clear of the chart, in eight sizes of window, with and without touch.
 - No two soundings overlap.
 - The audit agrees with a plain model that tries every press, on laps 1 and 2 of drawn islands. Each
   audit that the page holds is of its present survey, which is checked after each event of every page
@@ -241,7 +247,8 @@ These are only **tested**:
 
 Nothing tests how the sounds sound, or how soon the advice or an audit comes. Timed by hand on a
 desktop, the advice's largest search takes about 40 ms, at the start of lap 4 on island 952. The
-audit without its worker was also tried only by hand.
+audit without its worker was also tried only by hand, and so was a run's having just one sound. The
+longest run by the short cuts on any island is 36 steps, on island 292, and takes 10 to 50 ms.
 
 ## The code
 
