@@ -131,13 +131,18 @@ tab. A move is a step, a slip, making camp or setting out on a new day.
 
 ## The rules that it keeps
 
-Distances are whole hundredths of a mile. These are **proved**, in `rules/`:
+Distances are whole hundredths of a mile. A **place** is a spot on the shore, and a **journal** is
+the list of a survey's moves, which is what gets saved.
+
+These are **proved**, in `rules/`.
+
+Of steps, laps and pay:
 
 - A step is accepted exactly when it's one ruler long, lands farther along the shore and short of the
   flag, and passes over no more than the allowed stretch. A refused step leaves the lap as it was.
-- A place on the shore is judged past the flag exactly when the first row of the table of red crosses
-  says so. It's judged behind only if going back is the shorter way there, and too far only if it's
-  short of the flag and beyond the stretch. The book's words for each are only tested.
+- The reason for a slip is true. It's "past the flag" exactly when the table of red crosses says so,
+  "back the way you came" only if going back is the shorter way there, and "too much shore" only if
+  it's short of the flag and beyond the stretch.
 - A lap closes on the first step that leaves the flag within one ruler, and within the allowed
   stretch of shore.
 - A closed lap's length is its whole number of steps times the ruler, plus one closing gap. That's
@@ -148,40 +153,54 @@ Distances are whole hundredths of a mile. These are **proved**, in `rules/`:
   has ended.
 - The pay rises by a lap's length on the step that closes it. No other press changes it, and no move
   takes a lap off the chart.
-- Each place lies on the side of the shore that it's measured along, at its share of the way between
-  the corners. Finding a place, or the distance between two, never panics.
+- Every place is on the shoreline, as far along it from the flag as the rules say. Finding a place,
+  or the distance between two, never panics.
 - A step to an open crossing is accepted, and open crossings are more than a third of a ruler apart
   along the shore.
 - The long way is the nearest open crossing along the shore, and the short cut is the farthest. The
   point rests only at open crossings.
+
+Of the advice:
+
 - While a lap is open, the survey's advice is the first true row of the table of advice, for its own
   place and light.
 - After "no way gets you home", no open crossing or slip closes the lap or brings better advice.
   After any other advice, some open crossing closes the lap or leaves a way home.
 - If you take any open crossing when there's light to spare, or the short cut when it'll be close,
   then the lap closes, or else there's still light and the advice is one of those two again.
+
+Of the audit:
+
 - An audit's most can really be walked. It's the length of the auditors' route, which closes within
   the day's light, on open crossings, and takes the better one at every stop. No lap that keeps to
   open crossings and closes within that light is longer.
 - If a lap keeps to open crossings, its misses are just the presses that cost anything, each with its
-  true cost, step, stop and better crossing. They're in order, the first three are the numbered ones,
-  and together they add up exactly to the lap's most less its length.
-- Only a lap that has closed can be audited. A survey holds the presses and the light of the day on
-  which each closed, and of no other day. Which audit the page shows, and when, is only tested.
+  true cost, step, stop and better crossing. All of them together add up exactly to the lap's most
+  less its length. The three dearest are the numbered ones.
+- Only a lap that has closed can be audited, and only the presses and the light of the day on which
+  it closed count.
+
+Of walking on:
+
 - Walking on never slips, and each of its steps is to the one crossing that was open. It goes on for
   as long as there's light, an open lap and just one open crossing, and otherwise changes nothing.
 - A run adds its steps to the journal, and nothing else. Planting them one by one gives the very same
   survey, with the same outlines and pay, and the same days for the auditors to go over.
-- The journal that the page holds reads back from its JSON, and replays to the very survey that the
-  page holds.
-- The JSON of an unfinished survey's journal is taken up as that very survey, with the same laps,
-  day, place, light and pay. Whatever text is found, what's taken up is an unfinished survey of the
-  island that was asked for, replayed from that one journal. Storing the text is only tested.
-- Noting a pay makes that island's best the greater of the two, and changes no other island's. No
-  operation on the bests lowers or forgets one.
 
-One thing is proved of the whole page. It calls `kept.discard` only as it notes a move, or after the
-player has said yes in a dialog. That it's only a move which finishes the survey is tested.
+Of saved surveys and bests:
+
+- A journal that's written as text and read back gives the very same survey, with the same laps, day,
+  place, light and pay.
+- Whatever text is found in place of a kept survey, it's either ignored or taken up as an unfinished
+  survey of the island that was asked for.
+- Noting a pay makes that island's best the greater of the old best and that pay, and changes no
+  other island's. No rule lowers or forgets a best.
+- The page discards a kept survey only at a move, or after the player has said yes in a dialog. This
+  one is proved in `app.stet`. That the move has to finish the survey is only tested.
+
+**It isn't proved that saved work is never lost.** Storing a survey or a best, and choosing which
+survey to open, are only tested. A move can write over the island's kept survey, even one that had
+got farther.
 
 These are **proved on one condition**, `has_no_jumps`. It says that a distance is the same from
 either end, is 0 from a place to itself, and changes by at most one when an end moves one unit along
@@ -193,17 +212,20 @@ rest.
   most a third of a ruler past one, which counts as the same crossing.
 - Until a lap closes, some crossing is open. This also needs some of the shore to be 32 miles or
   more from the flag, which that script checks too.
-- The swing has every open crossing, and marks a crossing as refused exactly when a press there
-  would be a slip.
+- Every open crossing has a mark, and a mark is a red cross exactly when a press there would be a
+  slip.
 
 The proofs stop at these points:
 
 - They say nothing about a call that panics or never ends.
-- They take the arithmetic in `rules/point.stet` as given, and say nothing of how an island is made.
-- A way home counts only the open crossings, and not the places just past them, which the page never
-  offers.
-- Otherwise they don't cover `game.stet`, `records.stet`, `kept.stet` or the views, which pass the
-  rules their values.
+- They take the arithmetic in `rules/point.stet` as given. They say nothing of how an island is made,
+  or of whether a day has enough light for its lap.
+- The advice, the audit and walking on count only the open crossings, and not the places just past
+  them, which the page never offers.
+- They don't cover how a press gets to the rules: that the point comes round to each open crossing,
+  that a press picks the nearest, or that each kind of move is handed to the right rule.
+- They don't cover what the page shows, such as the book's words or which audit is on show. Nor,
+  apart from discarding, do they cover `game.stet`, `records.stet` or `kept.stet`.
 
 These are only **tested**:
 
@@ -222,7 +244,9 @@ These are only **tested**:
   and is played out on all 999 islands.
 - The page saves its journal after every move. That's checked after each event of every page test,
   but not in a release.
-- Each island keeps its steps while the tab visits others.
+- Each island keeps its steps while the tab visits others. **The tests miss a known bug:** the
+  browser's Back button can bring back an older state of a survey, and a move there erases the later
+  ones. REVIEWS.md has the steps.
 - Every move is kept for other tabs, and which survey a tab comes to. Three tabs play, leave and
   close at random, and each arrival is compared with a plain model.
 - A finished survey's pay is noted as a best, and tabs that are open together keep each other's.
