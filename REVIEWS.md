@@ -53,3 +53,40 @@ README.md names the first three. Each of these was seen.
   changes, in seven sizes of window.
 
 No other browser and no real phone was tried, and nobody listened to the sounds.
+
+## 2027-01-09, of 85ed05a
+
+No new bug was found. The program is the same as in the review above, so its Back bug is still open.
+This one looked elsewhere, in Chromium on the built site.
+
+### For the owner to decide
+
+Each of these was seen, and neither SPEC.md nor README.md plainly rules it out. The first four make a
+move that the player may not have meant, and no move can be taken back.
+
+- **An unhurried double click is two presses.** On island 3 at Steady, three steps into lap 2 by the
+  short cuts, click the chart twice, 0.22 s apart. That's a step and then "A slip! That's back the way
+  you came." At 0.15 s it's one step. The page's test of a double click has no pause in it.
+- **A double click on Carry on plants the point.** At 1280 × 800, choose New island during a lap, and
+  double click Carry on. The dialog closes, and the second click takes a step on the chart behind it.
+- **On a phone, a double tap on Begin the survey can walk a whole lap.** Walk on appears under the
+  finger. On island 10 at 390 × 844 and By hand, two taps on the button's middle, a quarter of a
+  second or more apart, went from the opening page to "Home before dark".
+- **A pen plants the point as it lands on the chart,** where a finger waits to see if it's scrolling.
+- **A worker that neither loads nor fails leaves the audit undone.** With its request never answered,
+  a finished chart still said "Awaiting the audit" after 45 seconds. The pay was shown as usual.
+
+### What else was tried, with nothing wrong
+
+- The short cuts, the auditors' route and the scenery of all 999 islands, natively, and the first
+  moves on 125 of them in the page. Nothing panicked.
+- A worker that's missing, is served as HTML, or comes late, after Survey it again. Each audit was of
+  the survey on show.
+- The report after 0, 1, 2 and 3 laps, and after a fourth on day 5. The ticket's case 7, and the
+  text that Challenge a friend copies.
+- Space and Enter held down, presses just after a survey's last step, and a dialog's backdrop.
+- Scrolling and pinching on the chart, turning the phone in a lap, and right and middle clicks.
+- Settings changed in another tab, and the bests when two islands are finished either side of Back.
+- The buttons in ten sizes of window, a zoomed chart that's resized, a large font and forced colors.
+
+Touch and the pen were emulated. No other browser was tried, and nobody listened to the sounds.
