@@ -3,25 +3,13 @@ import random
 import test_tabs { BrowserTab, css, open_tab, wait }
 import ./island/island { IslandNumber }
 import ./playing {
-  is_walking, open_muted, restore, set_out, sleep_on_it, slip, step, step_by_hand, walk_lap_by_hand,
+  Shown, carrying_on, is_finished, is_walking, on_day_one, open_muted, opening_page, progress,
+  restore, set_out, shown, sleep_on_it, slip, step, step_by_hand, walk_lap_by_hand,
 }
 import ./rules/journal { Journal }
 import ./voyages { before_last_move, played }
 
 with test_tabs
-
-const carrying_on = "Carrying on where you left off."
-
-// The day and lap, the miles measured, and the light that's left.
-fn progress(tab: BrowserTab) -> List<Text> {
-  tab.texts(css(".today h2"))
-    + tab.texts(css("dl div:last-child dd"))
-    + tab.texts(css(".today figcaption span:first-child"))
-}
-
-fn on_day_one(miles: Int, light: Int) -> List<Text> {
-  ["Day 1 of 5 Lap 1 of 4", "{miles} miles", "Light for {light} more steps"]
-}
 
 fn break_off_on_island_3() {
   tab = set_out(3)
@@ -210,17 +198,6 @@ test "the book says so if a move can't be kept, and the next one that can be bri
   expect not tab.is_visible(warning)
   expect_island_3_taken_up(open_tab("/?island=3"))
 }
-
-// All that the book says of a survey: its laps, day, place, light and pay.
-type Shown = List<Text>
-
-fn shown(tab: BrowserTab) -> Shown {
-  tab.texts(css(".field-book :is(h2, figcaption, dd, .sum, .ledger td, .pay)"))
-}
-
-const opening_page: Shown = ["How long is this coast?"]
-
-fn is_finished(tab: BrowserTab) -> Bool { tab.is_visible("Survey it again") }
 
 // A plain model of what's saved. It holds what was shown after the last move at each address,
 // and the kept ones are in the order of those moves.

@@ -82,6 +82,30 @@ pub fn sleep_on_it(tab: BrowserTab) {
   tab.press("space")
 }
 
+pub const carrying_on = "Carrying on where you left off."
+
+// The day and lap, the miles measured, and the light that's left.
+pub fn progress(tab: BrowserTab) -> List<Text> {
+  tab.texts(css(".today h2"))
+    + tab.texts(css("dl div:last-child dd"))
+    + tab.texts(css(".today figcaption span:first-child"))
+}
+
+pub fn on_day_one(miles: Int, light: Int) -> List<Text> {
+  ["Day 1 of 5 Lap 1 of 4", "{miles} miles", "Light for {light} more steps"]
+}
+
+// All that the book says of a survey: its laps, day, place, light and pay.
+pub type Shown = List<Text>
+
+pub fn shown(tab: BrowserTab) -> Shown {
+  tab.texts(css(".field-book :is(h2, figcaption, dd, .sum, .ledger td, .pay)"))
+}
+
+pub const opening_page: Shown = ["How long is this coast?"]
+
+pub fn is_finished(tab: BrowserTab) -> Bool { tab.is_visible("Survey it again") }
+
 // The corners of a polyline, in miles.
 pub fn corners(tab: BrowserTab, selector: Str) -> List<(F64, F64)> {
   points = tab.attribute(css(selector), "points") else panic("{selector} has no points")
