@@ -5,7 +5,7 @@ for every mile that you measure. Each lap halves your ruler, and the same coast 
 
     stet run --watch    # serves it at http://127.0.0.1:8080
     stet test           # checks the code and runs its tests
-    stet test --scripts # also checks the islands as JavaScript
+    stet test --scripts # also checks the islands as JavaScript, and Back in Chromium
     stet prove          # proves its claims
     slow/no_jumps.sh    # checks the proofs' condition on every island
     stet release        # writes the site to site/dist
@@ -120,6 +120,7 @@ tab. A move is a step, a slip, making camp or setting out on a new day.
   a random one if none is kept. If the tab has moves of its own there, they still come first.
 - A tab keeps its own moves on each island through a reload or a link to another, until you choose
   **New island** or **Survey it again**.
+- A page that Back or Forward brings back shows the survey that a reload there would.
 - **Only one survey of an island is kept.** Two tabs may go their own ways, and the one that moved
   last is kept, even if the other has got farther. Closing the other loses its moves.
 - Finishing a survey, or answering **Abandon it**, discards that island's kept survey, whichever tab
@@ -244,9 +245,8 @@ These are only **tested**:
   and is played out on all 999 islands.
 - The page saves its journal after every move. That's checked after each event of every page test,
   but not in a release.
-- Each island keeps its steps while the tab visits others. **The tests miss a known bug:** the
-  browser's Back button can bring back an older state of a survey, and a move there erases the later
-  ones. REVIEWS.md has the steps.
+- Each island keeps its steps while the tab visits others. A page that comes out of the browser's
+  cache is compared with a fresh one, on drawn surveys, and a script presses Back in Chromium.
 - Every move is kept for other tabs, and which survey a tab comes to. Three tabs play, leave and
   close at random, and each arrival is compared with a plain model.
 - A finished survey's pay is noted as a best, and tabs that are open together keep each other's.

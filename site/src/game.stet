@@ -106,6 +106,16 @@ task keep_address {
   address.show(@number)
 }
 
+// Back or Forward can bring this page out of the browser's cache, after others have played on.
+task come_back {
+  loop {
+    await Window.wait_for(["pagehide"])
+    await Window.wait_for(["pageshow"])
+    records.read_again()
+    show(voyage_on(@number))
+  }
+}
+
 task follow_pace {
   restart on settings.pace
 
@@ -129,7 +139,7 @@ task keep_swinging {
 // worker can't be loaded, and the page has to do their work itself, no swing is stalled.
 task audit_laps {
   run while @scene is :evening | :final_chart
-  restart on @number
+  restart on @journal
 
   workdays = @survey.workdays
   for index, workday in reverse workdays {
@@ -221,12 +231,16 @@ pub fn sail_elsewhere() {
 fn switch_to(take next: Voyage) {
   if @has_just_finished { return }
   records.save(Journal { island: @number })
+  show(next)
+}
+
+fn show(take next: Voyage) {
+  if next.journal != @journal { @audits.clear() }
   @voyage = next
   @is_carrying_on = is_taken_up(@journal)
   @has_begun = not @journal.moves.is_empty()
   @verdict = none
   @walked_on = none
-  @audits.clear()
   @picked = none
   settle.stop()
   restart_swing()

@@ -23,6 +23,12 @@ pub fn journal_for(number: IslandNumber) -> Journal {
   Journal { island: number, moves: @set_aside.value.get(number) else [] }
 }
 
+// Another page of this tab may have saved since this one last looked.
+pub fn read_again() {
+  @latest.read_again()
+  @set_aside.read_again()
+}
+
 pub fn save(journal: Journal) {
   if @latest.found is some(left) and left.island != journal.island {
     @set_aside.change(it => it[left.island] = left.moves)
