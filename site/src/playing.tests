@@ -82,6 +82,19 @@ pub fn sleep_on_it(tab: BrowserTab) {
   tab.press("space")
 }
 
+// Closes some laps by the short cuts, in as few presses as it can.
+pub fn hurry_through(tab: BrowserTab, laps: Int) {
+  tab.click("By hand")
+  tab.set_frame_rate(10)
+  for _ in 0..laps {
+    if not is_walking(tab) { sleep_on_it(tab) }
+    while is_walking(tab) {
+      is_at_choice = tab.attribute("Walk on", "aria-disabled") == "true"
+      if is_at_choice { step_by_hand(tab, "short_cut") } else { tab.press("w") }
+    }
+  }
+}
+
 pub const carrying_on = "Carrying on where you left off."
 
 // The day and lap, the miles measured, and the light that's left.

@@ -1,0 +1,59 @@
+// A tab that's behind its island's kept survey takes it up.
+import test_tabs { BrowserTab, css, open_tab }
+import ./playing {
+  carrying_on, findings, hurry_through, on_day_one, open_muted, progress, set_out, slip, step,
+}
+
+with test_tabs
+
+fn at_first_choice() -> BrowserTab {
+  tab = set_out(3)
+  tab.press("w")
+  tab
+}
+
+test "a tab takes up the laps that another has closed, whether it was there or has just come" {
+  set_time_limit(2m)
+  (has_moved, was_elsewhere) = (each(false, true), each(false, true))
+  idle = if has_moved { at_first_choice() } else { open_muted(3) }
+  if was_elsewhere { idle.visit("/?island=1") }
+  player = open_muted(3)
+  hurry_through(player, 2)
+  audit = findings(player)
+  player.close()
+  if was_elsewhere { idle.visit("/?island=3") }
+  expect idle.is_visible("Home before dark") and idle.texts(css(".pay strong")) == ["£398.39"]
+  expect findings(idle) == audit and audit[0].starts_with("This lap could have paid £2")
+  expect idle.is_visible(carrying_on)
+}
+
+test "two tabs that take turns play one survey" {
+  first = at_first_choice()
+  second = open_muted(3)
+  step(first, "short_cut")
+  slip(second)
+  for tab in [first, second] { expect progress(tab) == on_day_one(96, 3) }
+  expect first.is_visible(carrying_on) and not second.is_visible(carrying_on)
+  expect first.count(css(".slip, .flash")) == 0
+  for tab in [first, second] { tab.reload() }
+  for tab in [first, second, open_tab("/?island=3")] { expect progress(tab) == on_day_one(96, 3) }
+}
+
+test "where two surveys really differ, each tab keeps its own, and the last to move is kept" {
+  first = at_first_choice()
+  first.visit("/?island=1")
+  second = open_muted(3)
+  for label in ["New island", "Abandon it"] { second.click(label) }
+  second.visit("/?island=3")
+  second.click("Begin the survey")
+  slip(second)
+  second.press("w")
+  first.visit("/?island=3")
+  expect progress(first) == on_day_one(64, 5) and progress(second) == on_day_one(64, 4)
+  step(first, "short_cut")
+  expect progress(second) == on_day_one(64, 4)
+  for tab in [first, second] { tab.reload() }
+  expect progress(first) == on_day_one(96, 4) and progress(second) == on_day_one(64, 4)
+  expect not first.is_visible(carrying_on) and not second.is_visible(carrying_on)
+  expect progress(open_tab("/?island=3")) == on_day_one(96, 4)
+}
