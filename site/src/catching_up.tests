@@ -1,8 +1,11 @@
 // A tab that's behind its island's kept survey takes it up.
-import test_tabs { BrowserTab, css, open_tab }
+import json
+import test_tabs { BrowserTab, css, open_tab, wait }
 import ./playing {
-  carrying_on, findings, hurry_through, on_day_one, open_muted, progress, set_out, slip, step,
+  carrying_on, findings, hurry_through, on_day_one, open_muted, open_saved, progress, set_out,
+  shown, slip, step,
 }
+import ./voyages { pressed }
 
 with test_tabs
 
@@ -56,4 +59,34 @@ test "where two surveys really differ, each tab keeps its own, and the last to m
   expect progress(first) == on_day_one(96, 4) and progress(second) == on_day_one(64, 4)
   expect not first.is_visible(carrying_on) and not second.is_visible(carrying_on)
   expect progress(open_tab("/?island=3")) == on_day_one(96, 4)
+}
+
+const kept_key = "paid-by-the-mile.kept.3"
+
+// A tab that's frozen hears nothing of what the others save.
+test "a tab that has missed another's moves catches up at any press, and doesn't make that move" {
+  set_time_limit(5m)
+  (own, more, target) = each(
+    ("", "SS", "Begin the survey"),
+    ("S", "x", "Plant the point"),
+    ("S", "SL", "Walk on"),
+    ("SS", "SSS/S", css(".board")),
+    ("xxx", "S", "Make camp"),
+    ("SSSSS", "/SS", "Set out on day 2"),
+  )
+  is_by_key = each(false, true)
+  tab = open_saved(pressed(3, own).journal)
+  wait(1s)
+  ahead = json.encode(pressed(3, own + more).journal)
+  tab.store(:local, kept_key, ahead, is_heard: false)
+  if not is_by_key {
+    tab.click(target)
+  } else if target == css(".board") {
+    tab.press("space")
+  } else {
+    tab.press_in(target, "enter")
+  }
+
+  expect tab.stored(:local, kept_key) == ahead
+  expect tab.is_visible(carrying_on) and shown(tab) == shown(open_tab("/?island=3"))
 }

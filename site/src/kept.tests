@@ -6,7 +6,7 @@ import ./playing {
   Shown, carrying_on, is_finished, is_walking, on_day_one, open_muted, opening_page, progress,
   restore, set_out, shown, sleep_on_it, slip, step, step_by_hand, walk_lap_by_hand,
 }
-import ./rules/journal { Journal }
+import ./rules/journal { Journal, Move }
 import ./voyages { before_last_move, played }
 
 with test_tabs
@@ -199,33 +199,78 @@ test "the book says so if a move can't be kept, and the next one that can be bri
   expect_island_3_taken_up(open_tab("/?island=3"))
 }
 
-// A plain model of what's saved. It holds what was shown after the last move at each address,
-// and the kept ones are in the order of those moves.
-type Surveys = Map<Text, Shown>
-data Player { tab: BrowserTab, own: Surveys = Map() }
+// A plain model of a survey is its moves, with what the book showed after the last of them.
+data Seen { moves: List<Move> = [], book: Shown = opening_page }
 
-fn Player.expect_on_arrival(self, kept: Surveys) {
-  here = @tab.address()
-  expect (here, shown(@tab)) == (here, @own.get(here) else kept.get(here) else opening_page)
-  expect @tab.is_visible(carrying_on) == (kept.has(here) and not @own.has(here))
+fn goes_beyond(ahead: Seen, behind: Seen) -> Bool {
+  var moves = copy ahead.moves
+  while moves.pop() is not none {
+    if moves == behind.moves { return true }
+  }
+
+  false
 }
 
-fn Player.play_on(edit self, edit kept: Surveys, kind: Str) {
+// These go by address, and the kept ones are in the order of their last moves.
+type Surveys = Map<Text, Seen>
+
+data Player {
+  tab: BrowserTab,
+  own: Surveys = Map(),
+  showing: Seen = Seen {},
+  is_carrying_on: Bool = false,
+  is_starting_over: Bool = false,
+}
+
+fn Player.arrive(edit self) {
+  @showing = @own.get(@tab.address()) else Seen {}
+  @is_carrying_on = false
+  @is_starting_over = false
+}
+
+fn Player.catch_up(edit self, kept: Surveys) {
+  here = @tab.address()
+  ahead = kept.get(here) else return
+  if @is_starting_over or not goes_beyond(ahead, @showing) { return }
+  @showing = ahead
+  @is_carrying_on = true
+  if @own.has(here) { @own[here] = ahead }
+}
+
+fn moves_in(text: Text?) -> List<Move> { json.try_decode<Journal>(text else "")?.moves else [] }
+
+fn Player.kept_moves(self) -> List<Move> {
+  (_, some(island)) = @tab.address().cut('=') else panic("the address has no island")
+  moves_in(@tab.stored(:local, "paid-by-the-mile.kept.{island}"))
+}
+
+// Returns whether it made a move.
+fn Player.play_on(edit self, edit kept: Surveys, kind: Str) -> Bool {
   here = @tab.address()
   if is_finished(@tab) {
     wait(2s)
     @tab.click("Survey it again")
     _ = @own.swap_remove(here)
-    expect shown(@tab) == opening_page
-  } else {
-    if shown(@tab) == opening_page { @tab.click("Begin the survey") }
-    if is_walking(@tab) { step_by_hand(@tab, kind) } else { sleep_on_it(@tab) }
-    @own[here] = shown(@tab)
-    kept.retain((address, _) => address != here)
-    if not is_finished(@tab) { kept[here] = shown(@tab) }
+    @arrive()
+    @is_starting_over = true
+    return false
   }
 
-  expect not @tab.is_visible(carrying_on)
+  // A move never erases a survey that had only gone farther along the same way.
+  expect @is_starting_over or not goes_beyond(Seen { moves: @kept_moves() }, @showing)
+
+  if shown(@tab) == opening_page { @tab.click("Begin the survey") }
+  if is_walking(@tab) { step_by_hand(@tab, kind) } else { sleep_on_it(@tab) }
+
+  // It adds one move to those that the tab showed, and none of another tab's.
+  moves = moves_in(@tab.stored(:tab, "paid-by-the-mile.journal"))
+  expect moves[..moves.size - 1] == @showing.moves
+
+  @own[here] = Seen { moves, book: shown(@tab) }
+  @arrive()
+  kept.retain((address, _) => address != here)
+  if not is_finished(@tab) { kept[here] = @showing }
+  true
 }
 
 fn Player.sail_elsewhere(edit self, edit kept: Surveys) {
@@ -242,45 +287,77 @@ fn Player.sail_elsewhere(edit self, edit kept: Surveys) {
 }
 
 // Few random surveys would ever finish, so this gives the tab one that's a step from its end.
-fn Player.skip_ahead(edit self, edit kept: Surveys, island: IslandNumber) {
-  // `restore` overwrites the tab's latest journal, so that has to be this island's.
-  @tab.visit("/?island={island}")
-  @play_on(edit kept, "short_cut")
-  restore(@tab, before_last_move(played(island, [:hasty])))
-  @own[@tab.address()] = shown(@tab)
+fn Player.skip_ahead(edit self, island: IslandNumber) {
+  journal = before_last_move(played(island, [:hasty]))
+  restore(@tab, journal)
+  @own[@tab.address()] = Seen { moves: journal.moves, book: shown(@tab) }
+  @arrive()
 }
 
-test "whatever three tabs do, each comes to its own survey, or else to the last one played" {
+// One player goes somewhere, by a way that's drawn.
+fn Player.wander(edit self, edit kept: Surveys, edit rng: random.Rng) {
+  island = 3 + rng.below(2)
+  match rng.below(6) {
+    0 => @tab.reload()
+    1 => @tab.visit("/?island={island}")
+    2 => {
+      @tab.visit("/")
+      if kept.keys().last() is some(latest) { expect @tab.address() == latest }
+    }
+    3 | 4 => {
+      @tab.close()
+      self = Player { tab: open_muted(island) }
+    }
+    else => @sail_elsewhere(edit kept)
+  }
+
+  @arrive()
+}
+
+fn take_turn(edit players: List<Player>, turn: Int, edit kept: Surveys, kind: Str) {
+  if players[turn].play_on(edit kept, kind) {
+    here = players[turn].tab.address()
+    for edit player in players {
+      if player.tab.address() == here { player.is_starting_over = false }
+    }
+  }
+
+  expect_all_caught_up(edit players, kept)
+}
+
+fn expect_all_caught_up(edit players: List<Player>, kept: Surveys) {
+  for edit player in players {
+    player.catch_up(kept)
+    here = player.tab.address()
+    expect (here, shown(player.tab)) == (here, player.showing.book)
+    expect player.tab.is_visible(carrying_on) == player.is_carrying_on
+    expect player.kept_moves() == (kept.get(here)?.moves else [])
+  }
+}
+
+test "whatever three tabs do, each shows its survey as far as it's been kept, and loses no move" {
   set_time_limit(5m)
   var rng = random.new(each(1, 2, 3)), kept = Surveys()
   var players = List.filled_by(3, _ => Player { tab: open_muted(3) })
   players[0].tab.click("By hand")
   for _ in 0..60 {
-    edit player = players[rng.below(3)]
-    island: IslandNumber = 3 + rng.below(2)
+    turn = rng.below(3)
     match rng.below(12) {
-      0..=4 => {
-        player.play_on(edit kept, if rng.below(2) == 0 { "long_way" } else { "short_cut" })
-        continue
+      0..=4 => take_turn(edit players, turn, edit kept, ["long_way", "short_cut"][rng.below(2)])
+      5..=10 => {
+        players[turn].wander(edit kept, edit rng)
+        expect_all_caught_up(edit players, kept)
       }
-      5 => player.tab.reload()
-      6 => player.tab.visit("/?island={island}")
-      7 => {
-        player.tab.visit("/")
-        if kept.keys().last() is some(latest) { expect player.tab.address() == latest }
-      }
-      8 | 9 => {
-        player.tab.close()
-        player = Player { tab: open_muted(island) }
-      }
-      10 => player.sail_elsewhere(edit kept)
       else => {
-        player.skip_ahead(edit kept, island)
-        player.play_on(edit kept, "short_cut")
-        continue
+        // `restore` overwrites the tab's latest journal, so that has to be this island's.
+        island: IslandNumber = 3 + rng.below(2)
+        players[turn].tab.visit("/?island={island}")
+        players[turn].arrive()
+        expect_all_caught_up(edit players, kept)
+        take_turn(edit players, turn, edit kept, "short_cut")
+        players[turn].skip_ahead(island)
+        take_turn(edit players, turn, edit kept, "short_cut")
       }
     }
-
-    player.expect_on_arrival(kept)
   }
 }
