@@ -113,18 +113,27 @@ audited." Its most still counts toward the verdict.
 For each island, the browser keeps the unfinished survey in which a move was last made, in whichever
 tab. A move is a step, a slip, making camp or setting out on a new day.
 
-- A tab that comes to an island where it has no moves of its own takes up the kept survey, whether it
-  comes by an address, a reload or **New island**. Until the next move, the book says "Carrying on
-  where you left off."
+- A tab is **behind** if its island's kept survey begins with all the moves that the tab shows, in
+  order, and has more. A tab that shows no moves is behind any kept survey.
+- A tab that's behind takes up the kept survey by itself, whether it's already there or has just come
+  by an address, a reload or **New island**. Until the next move, the book says "Carrying on where you
+  left off." Catching up isn't a move. It makes no sound, and changes no kept survey.
+- A tab that the browser has frozen catches up when it's next shown. A press that finds a tab still
+  behind catches it up, and makes no move.
 - An address that names no island opens the island whose kept survey was most recently moved in, or
-  a random one if none is kept. If the tab has moves of its own there, they still come first.
+  a random one if none is kept.
 - A tab keeps its own moves on each island through a reload or a link to another, until you choose
-  **New island** or **Survey it again**.
+  **New island** or **Survey it again**. What it catches up with there becomes its own, so after a
+  reload the book no longer says that it's carrying on. A tab that has only looked on has no moves of
+  its own, and a reload shows whatever is kept.
 - A page that Back or Forward brings back shows the survey that a reload there would.
-- **Only one survey of an island is kept.** Two tabs may go their own ways, and the one that moved
-  last is kept, even if the other has got farther. Closing the other loses its moves.
+- **Only one survey of an island is kept.** Where two really differ, each tab keeps its own, and the
+  one that moved last is kept, even if the other has got farther. Closing the other loses its moves.
+- **Survey it again** always shows the opening page, which stays until another tab next moves on that
+  island. A move of your own before then replaces the kept survey. A reload counts as coming to the
+  island afresh, and so takes that up.
 - Finishing a survey, or answering **Abandon it**, discards that island's kept survey, whichever tab
-  played it. Nothing else does. **Survey it again** always shows the opening page.
+  played it. Nothing else does. A tab that was following it stays where it had got to.
 - A kept survey that can't be read is ignored, and costs no best and no other island's survey.
 - If the browser won't store a move, as when it's full, the book says so, and what was kept before
   stays. A browser that's killed, and not closed, can lose its last minute of saves.
@@ -193,15 +202,18 @@ Of saved surveys and bests:
 - A journal that's written as text and read back gives the very same survey, with the same laps, day,
   place, light and pay.
 - Whatever text is found in place of a kept survey, it's either ignored or taken up as an unfinished
-  survey of the island that was asked for.
+  survey of the island that was asked for. That has just the moves in the text, and they begin with
+  all those that the tab showed.
+- Given the text of an unfinished survey that a tab is behind, the rule for taking it up gives the
+  very same survey, with no more light or pay and no less.
+- Catching up plays no sound, and stores nothing but the tab's own survey. This one is in `game.stet`.
 - Noting a pay makes that island's best the greater of the old best and that pay, and changes no
   other island's. No rule lowers or forgets a best.
 - The page discards a kept survey only at a move, or after the player has said yes in a dialog. This
   one is proved in `app.stet`. That the move has to finish the survey is only tested.
 
-**It isn't proved that saved work is never lost.** Storing a survey or a best, and choosing which
-survey to open, are only tested. A move can write over the island's kept survey, even one that had
-got farther.
+**It isn't proved that saved work is never lost.** Storing a survey or a best, choosing which
+survey to open, and catching up before each move are only tested.
 
 These are **proved on one condition**, `has_no_jumps`. It says that a distance is the same from
 either end, is 0 from a place to itself, and changes by at most one when an end moves one unit along
@@ -226,7 +238,7 @@ The proofs stop at these points:
 - They don't cover how a press gets to the rules: that the point comes round to each open crossing,
   that a press picks the nearest, or that each kind of move is handed to the right rule.
 - They don't cover what the page shows, such as the book's words or which audit is on show. Nor,
-  apart from discarding, do they cover `game.stet`, `records.stet` or `kept.stet`.
+  apart from discarding and catching up, do they cover `game.stet`, `records.stet` or `kept.stet`.
 
 These are only **tested**:
 
@@ -247,8 +259,11 @@ These are only **tested**:
   but not in a release.
 - Each island keeps its steps while the tab visits others. A page that comes out of the browser's
   cache is compared with a fresh one, on drawn surveys, and a script presses Back in Chromium.
-- Every move is kept for other tabs, and which survey a tab comes to. Three tabs play, leave and
-  close at random, and each arrival is compared with a plain model.
+- Every move is kept for other tabs, and which survey a tab shows. Three tabs play, leave and close
+  at random, and all are compared with a plain model after each step.
+- Except after Survey it again, no move erases a saved survey that had only gone farther along the
+  same way, and the moves of two tabs are never mixed. That's checked at each of those tabs' moves,
+  and for each control in a tab that has heard nothing from the others.
 - A finished survey's pay is noted as a best, and tabs that are open together keep each other's.
   Saved bests that can't be read are ignored, and the next finished survey starts them afresh.
 - The finished chart opens with all of the shore and every outline in view, clear of the key and the

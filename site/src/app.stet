@@ -14,6 +14,9 @@ import ./kept
 claim before game.abandon() { dialog.confirm returned true }
 claim never uses kept.discard except [game.abandon, kept.note_move]
 
+// No move gets round the checks in `game.play`.
+claim never uses kept.note_move except [game.play]
+
 type Key = press | move_on | walk_on
 
 const commands: List<Command<Key>> = [
@@ -33,9 +36,9 @@ fn press_key(event: KeyEvent) {
   key = @listener.press(event, commands) else return
   if event.repeat { return }
   match key {
-    :press => game.press()
+    :press => game.play(:press)
     :move_on => game.move_on()
-    :walk_on => game.walk_on()
+    :walk_on => game.play(:walk_on)
   }
 }
 

@@ -1,11 +1,13 @@
 // A tab that's behind its island's kept survey takes it up.
 import json
 import test_tabs { BrowserTab, css, open_tab, wait }
+import ./island/island { IslandNumber }
 import ./playing {
-  carrying_on, findings, hurry_through, on_day_one, open_muted, open_saved, progress, set_out,
-  shown, slip, step,
+  carrying_on, findings, hurry_through, on_day_one, open_muted, open_saved, opening_page, progress,
+  set_out, shown, slip, step,
 }
-import ./voyages { pressed }
+import ./rules/journal { Journal, Move }
+import ./voyages { played, pressed }
 
 with test_tabs
 
@@ -89,4 +91,78 @@ test "a tab that has missed another's moves catches up at any press, and doesn't
 
   expect tab.stored(:local, kept_key) == ahead
   expect tab.is_visible(carrying_on) and shown(tab) == shown(open_tab("/?island=3"))
+}
+
+test "a tab that has missed another's moves catches up as soon as it's looked at" {
+  tab = at_first_choice()
+  tab.hide()
+  tab.store(:local, kept_key, json.encode(pressed(3, "SSSx").journal), is_heard: false)
+  tab.show()
+  expect progress(tab) == on_day_one(96, 3) and tab.is_visible(carrying_on)
+}
+
+test "New island catches up on an island where the tab has moves of its own" {
+  set_time_limit(2m)
+  tab = open_muted(3)
+  others = List.filled_by(999, i => IslandNumber(i + 1)).filter(island => island != 3)
+  tab.store(
+    :tab,
+    "paid-by-the-mile.set-aside",
+    json.encode(others.map(it => (it, [Move.make_camp]))),
+  )
+  for island in others {
+    ahead = Journal { island, moves: [:make_camp, :begin_next_day] }
+    tab.store(:local, "paid-by-the-mile.kept.{island}", json.encode(ahead), is_heard: false)
+  }
+
+  tab.reload()
+  tab.click("New island")
+  expect progress(tab)[0] == "Day 2 of 5 Lap 1 of 4" and tab.is_visible(carrying_on)
+}
+
+test "catching up changes nothing that's kept, and an old evening's audit gives way to the new" {
+  tab = open_saved(pressed(3, "SSSSS").journal)
+  expect findings(tab)[0] == "This lap could have paid £185.81."
+  ahead = pressed(3, "SSSSS/" + "S".repeat(13)).journal
+  tab.store(:local, "paid-by-the-mile.last-played", "[4,3]")
+  tab.store(:local, kept_key, json.encode(ahead))
+  expect tab.texts(css(".pay strong")) == ["£398.39"]
+  expect findings(tab) == findings(open_tab("/?island=3"))
+  expect tab.stored(:local, kept_key) == json.encode(ahead)
+  expect tab.stored(:local, "paid-by-the-mile.last-played") == "[4,3]"
+}
+
+test "a tab that has played keeps what it has caught up with, though that's no longer kept" {
+  first = at_first_choice()
+  second = open_muted(3)
+  step(second, "short_cut")
+  for label in ["New island", "Abandon it"] { second.click(label) }
+  first.reload()
+  expect progress(first) == on_day_one(96, 4)
+}
+
+test "after Survey it again, the opening page stays until another tab moves on that island" {
+  set_time_limit(2m)
+  again = open_saved(played(3, [:hasty]).journal)
+  other = at_first_choice()
+  again.click("Survey it again")
+  step(set_out(30), "short_cut")
+  again.hide()
+  again.show()
+  wait(5s)
+  expect shown(again) == opening_page
+  if each(false, true) { again.click("Begin the survey") }
+  step(other, "short_cut")
+  expect progress(again) == on_day_one(96, 4) and again.is_visible(carrying_on)
+}
+
+test "after Survey it again, a move starts the kept survey afresh, and the tab can be behind again" {
+  again = open_saved(played(3, [:hasty]).journal)
+  at_first_choice().close()
+  for label in ["Survey it again", "Begin the survey"] { again.click(label) }
+  step(again, "short_cut")
+  other = open_muted(3)
+  for tab in [again, other] { expect progress(tab) == on_day_one(32, 6) }
+  step(other, "short_cut")
+  expect progress(again) == on_day_one(64, 5)
 }

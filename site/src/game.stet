@@ -14,6 +14,9 @@ import ./sound
 
 pub type Scene = briefing | walking | evening | final_chart
 
+// The controls that can make a move.
+pub type Control = press | walk_on | make_camp
+
 var voyage =
   voyage_on(address.island_number() else kept.latest_island() else Random.below(island_count) + 1)
 
@@ -22,8 +25,14 @@ pub live survey = @voyage.survey
 pub var swing = Swing.of(@survey.lap, settings.pace)
 var has_begun = not @journal.moves.is_empty()
 
-// A kept survey has been taken up. It becomes the tab's own at the next move.
+// A kept survey has been taken up, and the tab hasn't moved in it yet.
 pub var is_carrying_on = is_taken_up(@journal)
+
+// What was kept when the player chose to survey the island again. It isn't to be taken up.
+var passed_over: Text? = none
+
+// The page is in the browser's cache, where what it holds goes out of date.
+var is_away = false
 
 // What came of the latest move, if that was planting the point.
 pub var verdict: Verdict? = none
@@ -71,9 +80,9 @@ pub live island_most: Int? = if @audits.size == lap_count {
 // An audit that has no miss adds nothing to the chart.
 pub live drawn_audit = if @audit?.listed().is_empty() == false { @audit } else { none }
 
-// After each event, a reload would find the journal that the page has, if that's the tab's own.
-tested claim records.journal_for(@number)
-  == if @is_carrying_on { Journal { island: @number } } else { @journal }
+// After each event, a reload would find the journal that the page has, unless the tab has only
+// looked on.
+tested claim records.journal_for(@number) == @journal or (@is_carrying_on and is_taken_up(@journal))
 
 // Each audit is of a lap that has closed in this survey, and not in one that the tab has left.
 tested claim every index, found in @audits {
@@ -110,10 +119,40 @@ task keep_address {
 task come_back {
   loop {
     await Window.wait_for(["pagehide"])
+    @is_away = true
     await Window.wait_for(["pageshow"])
     records.read_again()
     show(voyage_on(@number))
+    @is_away = false
   }
+}
+
+// A hidden tab may be frozen, and hear nothing of what the others store.
+task keep_up {
+  run while not @is_away
+  restart on @number
+
+  loop {
+    _ = catch_up()
+    await Window.wait_for(["storage", "visibilitychange"])
+  }
+}
+
+// Takes up the island's kept survey if the tab is behind it, and returns whether it was.
+fn catch_up() -> Bool {
+  // It isn't a move, so it's silent, and changes no kept survey and no best.
+  claim never uses sound.play
+  claim never uses Storage.set except [records.save]
+
+  text = kept.text_of(@number)
+  if text == @passed_over { return false }
+  @passed_over = none
+  show(Voyage.from_kept(@journal, text else return false) else return false)
+  @is_carrying_on = true
+
+  // A tab that has played here keeps these moves too, whatever becomes of the kept survey.
+  if not is_taken_up(@journal) { records.save(@journal) }
+  true
 }
 
 task follow_pace {
@@ -149,8 +188,19 @@ task audit_laps {
   }
 }
 
+// Every move comes this way. A tab that turns out to be behind only catches up, since the player
+// hasn't seen where the survey has got to.
+pub fn play(control: Control) {
+  if catch_up() { return }
+  match control {
+    :press => press()
+    :walk_on => walk_on()
+    :make_camp => make(:make_camp)
+  }
+}
+
 // The game has one button, which does whatever comes next.
-pub fn press() {
+fn press() {
   match @scene {
     :briefing => begin()
     :walking => plant()
@@ -170,7 +220,7 @@ fn plant() {
   play_sound(crossing.kind)
 }
 
-pub fn walk_on() {
+fn walk_on() {
   if not @can_walk_on { return }
   @walked_on = @voyage.walk_on()
   @verdict = none
@@ -191,8 +241,6 @@ pub fn move_on() {
   if @can_move_on and edit @swing is some(waiting) { waiting.move_on() }
 }
 
-pub fn make_camp() { make(:make_camp) }
-
 fn make(move: Move) {
   @verdict = @voyage.make(move)
   @walked_on = none
@@ -202,6 +250,7 @@ fn make(move: Move) {
 // Does all that comes after a move, or after a whole run of them.
 fn follow_move() {
   @is_carrying_on = false
+  @passed_over = none
   records.save(@journal)
   kept.note_move(@voyage)
   if @survey.is_over() { records.note_pay(@number, @survey.pay()) }
@@ -216,7 +265,10 @@ pub fn pick(index: Int) {
   @picked = if @picked == index { none } else { index }
 }
 
-pub fn start_over() { switch_to(Voyage(Journal { island: @number })) }
+pub fn start_over() {
+  switch_to(Voyage(Journal { island: @number }))
+  @passed_over = kept.text_of(@number)
+}
 
 pub fn abandon() {
   kept.discard(@number)
@@ -238,6 +290,7 @@ fn show(take next: Voyage) {
   if next.journal != @journal { @audits.clear() }
   @voyage = next
   @is_carrying_on = is_taken_up(@journal)
+  @passed_over = none
   @has_begun = not @journal.moves.is_empty()
   @verdict = none
   @walked_on = none

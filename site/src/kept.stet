@@ -14,8 +14,10 @@ pub var has_failed = false
 // Each island has a key of its own, so one that's damaged costs no other its survey.
 fn key_of(number: IslandNumber) -> Text { "paid-by-the-mile.kept.{number}" }
 
+pub fn text_of(number: IslandNumber) -> Text? { Storage.get(:local, key_of(number)) }
+
 pub fn survey_of(number: IslandNumber) -> Voyage? {
-  Voyage.from_kept(number, try Storage.get(:local, key_of(number)))
+  Voyage.from_kept(Journal { island: number }, try text_of(number))
 }
 
 // The island whose kept survey was most recently moved in.

@@ -3,8 +3,8 @@ import random
 import test_tabs { BrowserTab, css, open_tab, wait }
 import ./island/island { IslandNumber }
 import ./playing {
-  Shown, carrying_on, is_finished, is_walking, on_day_one, open_muted, opening_page, progress,
-  restore, set_out, shown, sleep_on_it, slip, step, step_by_hand, walk_lap_by_hand,
+  Shown, carrying_on, is_finished, is_walking, on_day_one, open_muted, open_saved, opening_page,
+  progress, restore, set_out, shown, sleep_on_it, slip, step, step_by_hand, walk_lap_by_hand,
 }
 import ./rules/journal { Journal, Move }
 import ./voyages { before_last_move, played }
@@ -85,32 +85,23 @@ test "the note is in sight and clear of the chart, and the button doesn't move w
   expect not tab.is_visible(carrying_on) and tab.bounding_box("Plant the point") == button
 }
 
-test "two tabs go their own ways, and the one that moved last is kept" {
-  first = set_out(3)
-  for _ in 0..2 { step(first, "long_way") }
-  second = open_muted(3)
-  step(first, "long_way")
-  slip(second)
-  for tab in [first, second] { tab.reload() }
-  expect progress(first) == on_day_one(96, 4) and progress(second) == on_day_one(64, 4)
-  expect not first.is_visible(carrying_on) and not second.is_visible(carrying_on)
-  expect_island_3_taken_up(open_tab("/?island=3"))
-}
-
-test "a tab that has only looked at a survey takes up its newer moves at a reload" {
+test "a tab that has only looked at a survey follows it, and has none of its own afterward" {
   player = set_out(3)
   step(player, "long_way")
   onlooker = open_muted(3)
   step(player, "long_way")
-  expect progress(onlooker) == on_day_one(32, 6)
+  expect progress(onlooker) == on_day_one(64, 5)
   onlooker.reload()
   expect progress(onlooker) == on_day_one(64, 5) and onlooker.is_visible(carrying_on)
+  for label in ["New island", "Abandon it"] { player.click(label) }
+  onlooker.reload()
+  expect shown(onlooker) == opening_page
 }
 
 test "New island discards the kept survey only if it asks, and is told to" {
-  idle = open_muted(3)
+  idle = open_saved(played(3, [:hasty]).journal)
   break_off_on_island_3()
-  idle.click("New island")
+  for label in ["Survey it again", "New island"] { idle.click(label) }
   tab = open_tab("/?island=3")
   expect_island_3_taken_up(tab)
   tab.click("New island")

@@ -116,8 +116,8 @@ test "New island takes up a survey that was left on the island that it picks" {
 }
 
 // Opens an island on the last morning of a survey in which nothing has been charted.
-fn open_on_last_day(island: IslandNumber = 3) -> BrowserTab {
-  var journal = Journal { island }
+fn open_on_last_day(island: IslandNumber = 3, first_moves: List<Move> = []) -> BrowserTab {
+  var journal = Journal { island, moves: first_moves }
   for _ in 0..4 { journal.moves.extend([:make_camp, :begin_next_day]) }
   open_saved(journal)
 }
@@ -147,7 +147,10 @@ test "only a better survey replaces an island's best" {
 
 test "tabs that are open together keep each other's bests, and those of an earlier release" {
   set_time_limit(2m)
-  (greedy, hasty, elsewhere) = (open_on_last_day(), open_on_last_day(), open_on_last_day(island: 4))
+  (greedy, elsewhere) = (open_on_last_day(), open_on_last_day(island: 4))
+
+  // This one began with a slip, so it doesn't follow the greedy one.
+  hasty = open_on_last_day(first_moves: [:plant(0)])
   greedy.store(:local, "paid-by-the-mile.bests", `{"pay":[[3,100],[5,126225]]}`)
   walk_lap_by_hand(greedy, "long_way")
   walk_lap_by_hand(elsewhere, "short_cut")

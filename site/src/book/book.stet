@@ -18,7 +18,7 @@ pub view FieldBook() {
         verdict={game.verdict}
         walked_on={game.walked_on}
         outlook={game.outlook}
-        on.make_camp={game.make_camp()}
+        on.make_camp={game.play(:make_camp)}
       />
       :evening => <Evening survey={game.survey}/>
       :final_chart => <Report survey={game.survey}/>
@@ -56,7 +56,7 @@ view MainButton() {
     class="primary"
     aria-label={@label}
     aria-disabled={game.is_settling}
-    on.click={game.press()}
+    on.click={game.play(:press)}
   >
     <span>{@label}</span>
     <KeyCaps keys="space"/>
@@ -69,7 +69,7 @@ view WalkOnButton() {
     aria-label="Walk on"
     aria-disabled={not game.can_walk_on}
     on.mousedown.prevent={Window.focus("main-button")}
-    on.click={game.walk_on()}
+    on.click={game.play(:walk_on)}
   >
     <span>"Walk on"</span>
     <KeyCaps keys="w"/>

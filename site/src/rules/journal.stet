@@ -24,6 +24,21 @@ pub fn Journal.replay(self) -> Survey {
   survey
 }
 
+// Whether the other has gone farther along the same way.
+pub fn Journal.is_behind(self, other: Journal) -> Bool {
+  claim result == goes_beyond(other, self)
+
+  @island == other.island
+    and @moves.size < other.moves.size
+    and other.moves[..@moves.size] == @moves
+}
+
+spec fn goes_beyond(ahead: Journal, behind: Journal) -> Bool {
+  ahead.island == behind.island
+    and ahead.moves.size > behind.moves.size
+    and every i, move in behind.moves { ahead.moves[i] == move }
+}
+
 // A survey and its journal. They can only change together, so neither is ever a move behind.
 pub type Voyage { pub readonly journal: Journal, pub readonly survey: Survey }
   claim identical(some(@survey), replayed(@journal.island, @journal.moves))
@@ -83,23 +98,29 @@ spec fn plantings(places: [Int]) -> [Move] { places.map(place => Move.plant(plac
 
 pub fn Voyage.is_under_way(self) -> Bool { not @journal.moves.is_empty() and not @survey.is_over() }
 
-// The unfinished survey of this island whose journal was kept as `text`, if that's what it is.
-pub fn Voyage.from_kept(number: IslandNumber, text: Str) -> Voyage? {
+// The unfinished survey whose journal was kept as `text`, if that's what it is, and if a tab that
+// shows `shown` is behind it.
+pub fn Voyage.from_kept(shown: Journal, text: Str) -> Voyage? {
+  // It has just the moves that were kept, so it has no light or pay that they didn't earn. It loses
+  // none of the moves that the tab showed.
   claim if result is some(found) {
-    json.try_decode<Journal>(text) == found.journal and found.journal.island == number
+    json.try_decode<Journal>(text) == found.journal and goes_beyond(found.journal, shown)
   }
 
   // Nobody is handed a finished survey, which has been paid for already.
   claim if result is some(found) { not found.survey.is_over() }
 
-  voyage = Voyage(try json.try_decode<Journal>(text))
-  if voyage.journal.island == number and voyage.is_under_way() { voyage } else { none }
+  journal = try json.try_decode<Journal>(text)
+  if not shown.is_behind(journal) { return none }
+  voyage = Voyage(journal)
+  if voyage.survey.is_over() { none } else { voyage }
 }
 
-// An unfinished survey is taken up with the very laps, day, place, light and pay that it had.
-pub proof fn taking_up_changes_nothing(voyage: Voyage) {
-  require not voyage.journal.moves.is_empty() and not voyage.survey.is_over()
-  claim if Voyage.from_kept(voyage.journal.island, json.encode(voyage.journal)) returns taken {
+// A tab that's behind an unfinished survey takes it up with the very laps, day, place, light and
+// pay that it had.
+pub proof fn taking_up_changes_nothing(shown: Journal, voyage: Voyage) {
+  require goes_beyond(voyage.journal, shown) and not voyage.survey.is_over()
+  claim if Voyage.from_kept(shown, json.encode(voyage.journal)) returns taken {
     taken is some(found)
       and found.journal == voyage.journal
       and identical(found.survey, voyage.survey)
