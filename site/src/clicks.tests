@@ -1,5 +1,9 @@
+import random
 import test_tabs { BoundingBox, BrowserTab, css, open_blank_tab, wait }
-import ./playing { on_day_one, open_saved, progress, set_out, wait_for }
+import ./playing {
+  is_finished, is_walking, on_day_one, open_muted, open_saved, opening_page, progress, set_out,
+  shown, wait_for,
+}
 import ./voyages { pressed }
 
 with test_tabs
@@ -74,4 +78,96 @@ test "on a phone, a double tap on Begin the survey doesn't walk on" {
   wait(1s)
   tab.tap("Walk on")
   expect tab.is_visible("Home before dark") and tab.texts(css(".sum strong")) == ["206.07 miles"]
+}
+
+type Hand = mouse | finger | keyboard
+
+fn work(tab: BrowserTab, target: Str, hand: Hand) {
+  match hand {
+    :mouse => tab.click(target)
+    :finger => tab.tap(target)
+    :keyboard => if target == css(".board") {
+      tab.press_in(css("#main-button"), "space")
+    } else {
+      tab.press_in(target, "enter")
+    }
+  }
+}
+
+// The chart, and each button in the book that isn't dimmed, so that a new one is tried too.
+fn targets(tab: BrowserTab) -> List<Text> {
+  buttons = ".field-book button:not([aria-disabled=true])"
+  [css(".board")] + tab.texts(css(buttons)).map(text => css(buttons, text: text))
+}
+
+fn saved(tab: BrowserTab) -> Text? { tab.stored(:tab, "paid-by-the-mile.journal") }
+
+// Whether a press there is for a move, and the page is ready for one.
+fn is_for_a_move(tab: BrowserTab, target: Str) -> Bool {
+  if shown(tab) == opening_page or target.contains("Next") { return false }
+  if not is_walking(tab) {
+    return tab.attribute(css("#main-button"), "aria-disabled") != "true"
+  }
+
+  target.contains("Walk on") or target.contains("Make camp") or tab.count(css(".current")) == 1
+}
+
+test "whatever is pressed, a move is made unless it's by a click within 0.4 s of one that counted" {
+  set_time_limit(5m)
+  (seed, pace) = each((1, "By hand"), (2, "By hand"), (3, "Steady"), (4, "Brisk"))
+  var rng = random.new(seed), since_click = 1s
+  tab = open_muted(3)
+  tab.click(pace)
+  for _ in 0..80 {
+    if is_finished(tab) {
+      wait(2s)
+      tab.click("Survey it again")
+    }
+
+    pause = [0ms, 100ms, 220ms, 350ms, 390ms, 410ms, 600ms][rng.below(7)]
+    wait(pause)
+    since_click += pause
+    (hand, before) = (Hand.all[rng.below(3)], saved(tab))
+    var counted = true
+    if before?.contains("plant") == true and rng.below(8) == 0 {
+      tab.press_in("New island", "enter")
+      work(tab, ["Carry on", "Carry on", "Abandon it"][rng.below(3)], hand)
+    } else {
+      choices = targets(tab)
+      target = choices[rng.below(choices.size)]
+      moves = is_for_a_move(tab, target) and (hand == :keyboard or since_click >= 400ms)
+      counted = moves or shown(tab) == opening_page
+      work(tab, target, hand)
+      expect (target, hand, since_click, saved(tab) != before) == (target, hand, since_click, moves)
+      expect shown(tab) != opening_page
+    }
+
+    if counted and hand != :keyboard { since_click = 0s }
+  }
+}
+
+test "Next works at once after a click that has made a move, and starts no wait of its own" {
+  tab = set_out(3)
+  tab.click("By hand")
+  wait(1s)
+  tab.click("Walk on")
+  wait(250ms)
+  expect tab.count(css(".current.long_way")) == 1
+  tab.click("Next crossing")
+  expect tab.count(css(".current.short_cut")) == 1
+  wait(200ms)
+  tab.click("Plant the point")
+  expect progress(tab) == on_day_one(96, 4)
+}
+
+test "Make camp waits too, and a click that's ignored doesn't make the wait longer" {
+  tab = open_saved(pressed(3, "xxx").journal)
+  wait_for(tab, ".rest")
+  tab.click("Plant the point")
+  wait(300ms)
+  tab.click("Make camp")
+  expect progress(tab) == on_day_one(32, 3)
+  wait(150ms)
+  tab.click("Make camp")
+  expect tab.is_visible("Caught by the dark")
 }
