@@ -58,6 +58,11 @@ point.
 Walking on never makes a choice for you, and never slips. A run is saved as its steps, so a lap has
 the same outline, pay and audit whether they were walked on or planted one by one.
 
+**For 0.4 seconds after a click or tap that makes a move, begins the survey or closes a dialog,
+another click or tap makes no move.** One that's ignored uses no light, and doesn't start the wait
+again. The keys and **Next** never wait. So a slower double click is two presses, and of two quick
+clicks that were both meant, the second is lost.
+
 With the pace set to **By hand**, the point waits until you move it on with → or Next. That's the
 default on a device that asks for less motion. If you tab to a button, Space works that button.
 
@@ -271,6 +276,8 @@ These are only **tested**:
 - The current crossing's mark is in the frame with nothing over it. That's tried at the outermost
   crossings of one island's first two laps, in three sizes of window.
 - Space plants the point from no button but the main one.
+- The second half of a double click or tap makes no move. The chart, the book's buttons and the
+  dialog are pressed at random by mouse, finger and key, and each press is checked against the rule.
 - When the Walk on button and W work, and what the book says of a run. The button is in sight with
   Next and the main one, and clear of the chart, in eight sizes of window, with and without touch.
 - No two soundings overlap.
@@ -298,6 +305,7 @@ longest run by the short cuts on any island is 36 steps, on island 292, and take
 | island/ | Makes an island, its name and its scenery from a number |
 | game.stet | The page's state, and what a player can do to it |
 | records.stet, kept.stet | The bests and a tab's own surveys, and those that are kept for every tab |
+| clicks.stet | The wait after a click |
 | chart/ | The SVG chart, the dividers, the auditors' marks and the final overlay |
 | book/ | The field book beside the chart |
 

@@ -36,9 +36,9 @@ fn press_key(event: KeyEvent) {
   key = @listener.press(event, commands) else return
   if event.repeat { return }
   match key {
-    :press => game.play(:press)
+    :press => game.play(:press, :key)
     :move_on => game.move_on()
-    :walk_on => game.play(:walk_on)
+    :walk_on => game.play(:walk_on, :key)
   }
 }
 

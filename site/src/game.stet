@@ -1,6 +1,7 @@
 // What the page knows, and the things that a player can do to it.
 import worker
 import ./address
+import ./clicks { Input }
 import ./island/island { IslandNumber, island_count }
 import ./kept
 import ./records
@@ -188,15 +189,21 @@ task audit_laps {
   }
 }
 
-// Every move comes this way. A tab that turns out to be behind only catches up, since the player
-// hasn't seen where the survey has got to.
-pub fn play(control: Control) {
-  if catch_up() { return }
-  match control {
-    :press => press()
-    :walk_on => walk_on()
-    :make_camp => make(:make_camp)
+// Every move comes this way.
+pub fn play(control: Control, input: Input) {
+  if @scene != :briefing and clicks.is_too_soon(input) { return }
+  before = (@scene, @journal.moves.size)
+
+  // A tab that was behind only catches up, since the player hasn't seen where that leaves them.
+  if not catch_up() {
+    match control {
+      :press => press()
+      :walk_on => walk_on()
+      :make_camp => make(:make_camp)
+    }
   }
+
+  if (@scene, @journal.moves.size) != before { clicks.start_wait(input) }
 }
 
 // The game has one button, which does whatever comes next.
@@ -256,7 +263,7 @@ fn follow_move() {
   if @survey.is_over() { records.note_pay(@number, @survey.pay()) }
   if @survey.stage() != :walking { settle() }
 
-  // After a slip the point starts over too, so that one fumbled double click is only one slip.
+  // After a slip the point starts over too, so that one fumbled double press is only one slip.
   restart_swing()
 }
 

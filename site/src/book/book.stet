@@ -1,5 +1,6 @@
 // The surveyor's field book, beside the chart. It says what's happening and what to do next.
 import widgets/shortcuts { KeyCaps }
+import ../clicks
 import ../game
 import ../kept
 import ../settings
@@ -18,7 +19,7 @@ pub view FieldBook() {
         verdict={game.verdict}
         walked_on={game.walked_on}
         outlook={game.outlook}
-        on.make_camp={game.play(:make_camp)}
+        on.make_camp={game.play(:make_camp, value)}
       />
       :evening => <Evening survey={game.survey}/>
       :final_chart => <Report survey={game.survey}/>
@@ -56,7 +57,7 @@ view MainButton() {
     class="primary"
     aria-label={@label}
     aria-disabled={game.is_settling}
-    on.click={game.play(:press)}
+    on.click={game.play(:press, clicks.input_of(event))}
   >
     <span>{@label}</span>
     <KeyCaps keys="space"/>
@@ -69,7 +70,7 @@ view WalkOnButton() {
     aria-label="Walk on"
     aria-disabled={not game.can_walk_on}
     on.mousedown.prevent={Window.focus("main-button")}
-    on.click={game.play(:walk_on)}
+    on.click={game.play(:walk_on, clicks.input_of(event))}
   >
     <span>"Walk on"</span>
     <KeyCaps keys="w"/>

@@ -1,6 +1,7 @@
 // The controls that aren't moves in the game.
 import icons { Icon }
 import widgets/dialog
+import ../clicks
 import ../game
 import ../rules/swing { Pace }
 import ../settings
@@ -55,5 +56,8 @@ pub view Options() {
       <Icon name={icons.sailboat}/>"New island"
     </button>
   </div>
-  <dialog.ConfirmDialog/>
+  // The click that closes a dialog never leaves it, but the lifting of its pointer does.
+  <div role="presentation" on.pointerup={clicks.start_wait(:click(event.time_stamp))}>
+    <dialog.ConfirmDialog/>
+  </div>
 }

@@ -1,5 +1,6 @@
 // What the field book says before the survey, during each day and at the end of one.
 import ../chart/step { Mark }
+import ../clicks { Input }
 import ../rules/lap { Lap, Verdict }
 import ../rules/outlook { Outlook }
 import ../rules/survey { Survey, day_count, lap_count, ruler_after }
@@ -25,7 +26,7 @@ pub view Briefing() {
   </section>
 }
 
-pub view Today(survey: Survey, verdict: Verdict?, walked_on: Int?, outlook: Outlook, on.make_camp) {
+pub view Today(survey: Survey, verdict: Verdict?, walked_on: Int?, outlook: Outlook, on.make_camp: Input) {
   live lap = survey.lap
 
   <section class="today">
@@ -49,7 +50,7 @@ pub view Today(survey: Survey, verdict: Verdict?, walked_on: Int?, outlook: Outl
       {advice(outlook)}
       if outlook is :another_way | :too_late {
         " "
-        <button class="link" on.click={on.make_camp()}>"Make camp"</button>
+        <button class="link" on.click={on.make_camp(clicks.input_of(event))}>"Make camp"</button>
       }
     </p>
   </section>

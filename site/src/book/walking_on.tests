@@ -189,8 +189,10 @@ test "a click on the dimmed button does nothing, and it has stayed in its place"
   tab.set_frame_rate(10)
   tab.click("Begin the survey")
   place = tab.bounding_box("Walk on")
+  wait(1s)
   tab.click("Walk on")
   expect tab.bounding_box("Walk on") == place
+  wait(1s)
   wait_for(tab, ".current")
   tab.point_at("Walk on", 10.0, 10.0)
   tab.pointer_down()

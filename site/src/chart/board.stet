@@ -24,12 +24,12 @@ fn camera_over(lap: Lap) -> Camera {
 }
 
 fn press_mouse(event: PointerEvent) {
-  if event.button == 0 and not event.touch { game.play(:press) }
+  if event.button == 0 and not event.touch { game.play(:press, :click(event.time_stamp)) }
 }
 
 // A finger counts only as it lifts, since it may have come down to scroll the page.
 fn lift_finger(event: PointerEvent) {
-  if event.touch { game.play(:press) }
+  if event.touch { game.play(:press, :click(event.time_stamp)) }
 }
 
 pub view Board() {
