@@ -88,7 +88,7 @@ class Tab:
     def load(self, method, **params):
         self.run("window.wasLeft = true")
         self.call(method, **params)
-        self.wait_until(lambda: self.book() and not self.run("window.wasLeft"), "a new page")
+        self.wait_until(lambda: not self.run("window.wasLeft") and self.book(), "a new page")
 
     def visit(self, address):
         self.load("Page.navigate", url=os.environ["URL"] + address)
