@@ -3,7 +3,7 @@
 import json
 import random
 import test_tabs { BrowserTab, css, open_blank_tab }
-import ./playing { findings, open_muted, shown }
+import ./playing { findings, open_muted, open_saved, shown }
 import ./rules/journal { Journal }
 import ./voyages { played, pressed }
 
@@ -53,4 +53,15 @@ fn after_reload(tab: BrowserTab) -> List<Text> {
   seen = survey_and_audit(twin)
   twin.close()
   seen
+}
+
+test "a page doesn't come back asking about the survey that it was left with" {
+  tab = open_saved(pressed(3, "SS").journal)
+  tab.click("New island")
+  expect tab.is_visible("Abandon this survey?")
+  for event in ["pagehide", "pageshow"] {
+    tab.fire_event(css(if tab.count(css("dialog")) == 1 { "dialog" } else { "main" }), event)
+  }
+
+  expect not tab.is_visible("Abandon this survey?") and tab.address() == "/?island=3"
 }
