@@ -22,6 +22,14 @@ action leave_island() {
   }
 }
 
+// If Back or Forward brings the page back, it may be to another survey than the one asked about.
+task withdraw_question {
+  loop {
+    await Window.wait_for(["pagehide"])
+    leave_island.stop()
+  }
+}
+
 pub view Options() {
   // A click hands the focus back, so that Space goes on planting the point.
   <div
