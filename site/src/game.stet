@@ -101,7 +101,7 @@ fn voyage_on(island: IslandNumber) -> Voyage {
 }
 
 fn is_taken_up(journal: Journal) -> Bool {
-  not journal.moves.is_empty() and records.journal_for(journal.island).moves.is_empty()
+  not journal.moves.is_empty() and not records.has_moves_on(journal.island)
 }
 
 fn scene_of(survey: Survey, has_begun: Bool) -> Scene {
@@ -148,11 +148,13 @@ fn catch_up() -> Bool {
   text = kept.text_of(@number)
   if text == @passed_over { return false }
   @passed_over = none
-  show(Voyage.from_kept(@journal, text else return false) else return false)
+  found = text else return false
+  ahead = Voyage.from_kept(@journal, found) else return false
+  show(ahead)
   @is_carrying_on = true
 
   // A tab that has played here keeps these moves too, whatever becomes of the kept survey.
-  if not is_taken_up(@journal) { records.save(@journal) }
+  if records.has_moves_on(@number) { records.save(@journal) }
   true
 }
 

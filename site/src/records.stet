@@ -23,6 +23,8 @@ pub fn journal_for(number: IslandNumber) -> Journal {
   Journal { island: number, moves: @set_aside.value.get(number) else [] }
 }
 
+pub fn has_moves_on(number: IslandNumber) -> Bool { not journal_for(number).moves.is_empty() }
+
 // Another page of this tab may have saved since this one last looked.
 pub fn read_again() {
   @latest.read_again()
