@@ -12,6 +12,13 @@ for every mile that you measure. Each lap halves your ruler, and the same coast 
 
 It's written in Stet, whose pages are experimental. It has been tried only in Chromium.
 
+## Open questions
+
+- Should the opening page that **Survey it again** shows outlast a reload? Here it doesn't. A reload
+  counts as coming to the island afresh, and so takes up any kept survey.
+- Should a tab that's following another's survey follow it to the finished chart? Here it doesn't,
+  since a finished survey isn't kept. It stops short of the last move, and can be finished from there.
+
 ## How to play
 
 One point of the dividers stays planted, while the other swings around and rests at each crossing of
@@ -60,8 +67,7 @@ the same outline, pay and audit whether they were walked on or planted one by on
 
 **For 0.4 seconds after a click or tap that makes a move, begins the survey or closes a dialog,
 another click or tap makes no move.** One that's ignored uses no light, and doesn't start the wait
-again. The keys and **Next** never wait. So a slower double click is two presses, and of two quick
-clicks that were both meant, the second is lost.
+again. The keys and **Next** never wait.
 
 With the pace set to **By hand**, the point waits until you move it on with → or Next. That's the
 default on a device that asks for less motion. If you tab to a button, Space works that button.
@@ -135,14 +141,29 @@ tab. A move is a step, a slip, making camp or setting out on a new day.
 - **Only one survey of an island is kept.** Where two really differ, each tab keeps its own, and the
   one that moved last is kept, even if the other has got farther. Closing the other loses its moves.
 - **Survey it again** always shows the opening page, which stays until another tab next moves on that
-  island. A move of your own before then replaces the kept survey. A reload counts as coming to the
-  island afresh, and so takes that up.
+  island. Before then, a move of your own replaces the kept survey, and a reload takes it up.
 - Finishing a survey, or answering **Abandon it**, discards that island's kept survey, whichever tab
-  played it. Nothing else does. A tab that was following it stays where it had got to.
+  played it. Nothing else does.
 - A kept survey that can't be read is ignored, and costs no best and no other island's survey.
 - If the browser won't store a move, as when it's full, the book says so, and what was kept before
   stays. A browser that's killed, and not closed, can lose its last minute of saves.
 - A survey that an earlier release saved in a tab opens there, and is kept from its next move.
+
+## Limits
+
+- A double click whose halves are 0.4 seconds or more apart is two presses. Of two quicker clicks
+  that were both meant, the second is lost.
+- A pen plants the point as it lands on the chart, where a finger waits to see if it's scrolling.
+- W does nothing with Shift held, or on a layout that has no W, such as a Russian one. The button
+  still works.
+- **Abandon it** discards the kept survey even if that's a different one, whose laps the tab has never
+  shown.
+- A browser has no lock on its storage. If two tabs move within a few milliseconds of each other,
+  neither sees the other's move first, and they may go their own ways.
+- With storage full, a reload drops the warning that a move won't be kept, though it still isn't.
+- One damaged best costs all the others.
+- If the worker's request is never answered, and so neither loads nor fails, no audit is made, and
+  the verdict stays "Awaiting the audit". The pay is shown as usual.
 
 ## The rules that it keeps
 
@@ -295,6 +316,7 @@ Nothing tests how the sounds sound, or how soon the advice or an audit comes. Ti
 desktop, the advice's largest search takes about 40 ms, at the start of lap 4 on island 952. The
 audit without its worker was also tried only by hand, and so was a run's having just one sound. The
 longest run by the short cuts on any island is 36 steps, on island 292, and takes 10 to 50 ms.
+Catching up takes about 70 ms, on lap 4 of island 952.
 
 ## The code
 
