@@ -18,6 +18,10 @@ class Site(http.server.SimpleHTTPRequestHandler):
         pass
 
 
+site = functools.partial(Site, directory=os.environ["SITE"])
+server = http.server.ThreadingHTTPServer(("127.0.0.1", 0), site)
+
+
 class Browser:
     """An empty Chromium, which is driven by its DevTools protocol."""
 
@@ -91,7 +95,7 @@ class Tab:
         self.wait_until(lambda: not self.run("window.wasLeft") and self.book(), "a new page")
 
     def visit(self, address):
-        self.load("Page.navigate", url=os.environ["URL"] + address)
+        self.load("Page.navigate", url=f"http://127.0.0.1:{server.server_port}{address}")
 
     def back(self):
         page = self.run("performance.timeOrigin")
@@ -143,14 +147,8 @@ def back_shows_a_survey_as_finished(browser, tab):
     Tab(browser, "/?island=3").expect("Begin the survey", "Your best on this island is £1,108.16.")
 
 
-def serve():
-    handler = functools.partial(Site, directory=os.environ["SITE"])
-    server = http.server.ThreadingHTTPServer(("127.0.0.1", int(os.environ["PORT"])), handler)
-    threading.Thread(target=server.serve_forever, daemon=True).start()
-
-
 if __name__ == "__main__":
-    serve()
+    threading.Thread(target=server.serve_forever, daemon=True).start()
     for test in [back_shows_the_laps_that_have_closed_since, back_shows_a_survey_as_finished]:
         with Browser() as browser:
             tab = Tab(browser, "/?island=3")
