@@ -64,6 +64,7 @@ pub view Options() {
       <Icon name={icons.sailboat}/>"New island"
     </button>
   </div>
+
   // The click that closes a dialog never leaves it, but the lifting of its pointer does.
   <div role="presentation" on.pointerup={clicks.start_wait(:click(event.time_stamp))}>
     <dialog.ConfirmDialog/>

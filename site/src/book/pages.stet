@@ -26,7 +26,13 @@ pub view Briefing() {
   </section>
 }
 
-pub view Today(survey: Survey, verdict: Verdict?, walked_on: Int?, outlook: Outlook, on.make_camp: Input) {
+pub view Today(
+  survey: Survey,
+  verdict: Verdict?,
+  walked_on: Int?,
+  outlook: Outlook,
+  on.make_camp: Input,
+) {
   live lap = survey.lap
 
   <section class="today">
