@@ -1,49 +1,116 @@
 # Paid by the Mile
 
-A game in a web page. You walk a pair of dividers around a ragged island, and the Admiralty pays £1
-for every mile that you measure. Each lap halves your ruler, and the same coast comes out longer.
-
-    stet run --watch    # serves it at http://127.0.0.1:8080
-    stet test           # checks the code and runs its tests
-    stet test --scripts # also checks the islands as JavaScript, and Back in Chromium
-    stet prove          # proves its claims
-    slow/no_jumps.sh    # checks the proofs' condition on every island
-    stet release        # writes the site to site/dist
-
-It's written in Stet, whose pages are experimental. It has been tried only in Chromium.
-
-## Open questions
-
-- Should the opening page that **Survey it again** shows outlast a reload? Here it doesn't. A reload
-  counts as coming to the island afresh, and so takes up any kept survey.
-- Should a tab that's following another's survey follow it to the finished chart? Here it doesn't,
-  since a finished survey isn't kept. It stops short of the last move, and can be finished from there.
+This is a game in a web page, about why a coast has no one length. You walk a pair of dividers
+around a ragged island, and the Admiralty pays £1 for every mile that you measure. Each lap halves
+your ruler, and the same coast usually comes out longer. Going into the inlets earns more but uses up
+daylight, and a lap that's still open at sunset pays nothing.
 
 ## How to play
 
-One point of the dividers stays planted, while the other swings around and rests at each crossing of
-the shore that's open to you. Press Space, the chart or the button to plant it at the crossing that
-it's nearest to. The gold coin is the long way, which often adds miles. The blue diamond is the short cut,
-which saves daylight. Crossings within a third of a ruler along the shore count as one, so that
-there's room to aim, and the circle may meet the shore where there's no mark. A red cross is refused,
-and pressing there is a slip.
+Run `stet run --watch`, and open <http://127.0.0.1:8080/?island=3>.
 
-| Where the red cross is | The book says |
+One point of the dividers stays planted, while the other swings around and rests at each crossing of
+the shore that's open to you. Press Space, the chart or the main button to plant it. The gold coin is
+the long way, which often adds miles. The blue diamond is the short cut, which saves daylight. A red
+cross is refused, and pressing there is a slip. Where there's only one way on, W walks on for you.
+
+Try the first lap of island 3.
+
+1. Choose **Begin the survey**. The book shows a ruler of 32 miles, and light for 7 more steps.
+2. Press W. The book says "Walked on 2 steps.", and there's now a choice.
+3. Press Space while the point rests on the blue diamond.
+4. Press W. The book says "Walked on 1 step."
+5. Press Space on the blue diamond again. The lap closes, and the book says "5 steps × 32 miles + a
+   gap of 15.09 = 175.09 miles". The auditors add that it could have paid £185.81.
+
+You have five days for four laps, with rulers of 32, 16, 8 and 4 miles. The final chart lays all
+your outlines over the island. If the swing is too quick, choose **By hand**, and the point waits
+until you move it on with → or **Next**.
+
+## What's proved, and what's only tested
+
+Stet's compiler **proves** these for every input.
+
+- **Steps.** A step is accepted exactly when it's one ruler long, lands farther along the shore and
+  short of the flag, and skips no more than the allowed stretch. A refused step leaves the lap as it
+  was, and the reason for it is true. Every place is on the shoreline, at the right distance along it.
+- **Laps.** A lap closes on the first step that leaves the flag within one ruler and the allowed
+  stretch. Its length is its steps times the ruler plus one closing gap, which is also the length of
+  its outline. Each closed lap halves the ruler, and the coast never changes.
+- **Days and pay.** Every step or slip uses daylight, and none is made after dark. A survey is over
+  exactly when four laps have closed or the fifth day has ended. The pay starts at nothing and rises
+  only by a lap's length, on the step that closes it. No move takes a lap off the chart.
+- **Crossings.** A step to an open crossing is accepted, and the point rests at no other. The long way
+  is the nearest along the shore, and the short cut is the farthest.
+- **The advice** follows its table below. If you take any open crossing when there's light to spare,
+  and the short cut when it'll be close, you're never caught by the dark. Once it says that no way
+  gets you home, no open crossing does, and until then there's always one that keeps a way home.
+- **The audit.** The auditors' route can really be walked in the day's light, and no lap on open
+  crossings in that light is longer. Such a lap's misses are as the rules below define them, and
+  add up exactly to its most less its length.
+- **Walking on** never slips or chooses, and stops only at a choice or the day's end. It gives the
+  very same survey as planting its steps one by one.
+- **Saving.** A survey that's written as text and read back is the very same survey. Whatever text is
+  kept, it's either ignored or taken up as an unfinished survey of that island, with just its own
+  moves, which begin with all that the tab showed. Catching up is silent, and stores nothing but the
+  tab's own survey. Noting a pay keeps the greater of it and that island's best, and changes no other.
+  A kept survey is discarded only at a move, or after the player has said yes in a dialog.
+
+Three more are **proved on one condition**, `has_no_jumps`, which says that rounding never makes a
+distance jump. `slow/no_jumps.sh` checks it on all 999 islands, and that each has room for a step.
+
+- Any step that would be accepted is to an open crossing, or at most a third of a ruler past one.
+- Until a lap closes, some crossing is open.
+- Every open crossing has a mark, and a mark is a red cross exactly when a press there would slip.
+
+The proofs say nothing of a call that panics or never ends, and they take the arithmetic in
+`rules/point.stet` as given. The rest is **only tested**.
+
+- **It isn't proved that saved work is never lost.** Storing, choosing which survey to show, catching
+  up before a move and discarding only a finished survey are tested. Three tabs play at random against
+  a plain model, and a script presses Back in Chromium.
+- All 999 islands match recorded checksums, natively and as JavaScript. On each, the shore never
+  touches itself, and no player is stranded. The short cuts close four laps in four days, with the
+  last longer than the first. Heeding the advice closes all four too, and taking every long way doesn't.
+- The way from a press to a move is tested, which covers the swing, the keys and the guards against
+  stray presses. So are the Admiralty's verdict and the settings.
+- Page tests play whole surveys and read back the book and the chart. In many sizes of window, they
+  check that the buttons, the current crossing, the misses' numbers and the final chart are in sight.
+
+Nothing tests the sounds or the speed. Timed by hand on a desktop, the longest wait was 0.3 seconds,
+for all four audits of island 952. Only Chromium has been tried, and Stet's pages are experimental.
+
+## The rules
+
+SPEC.md has the rules of a step and a lap. A **move** is a step, a slip, making camp or setting out on
+a new day.
+
+### What must always hold
+
+- All that's proved above stays true.
+- **The 999 islands never change,** in name, coast, stretch or daylight. Saved surveys, bests and
+  links such as `/?island=12` name an island by its number alone.
+- **Whatever an earlier release saved still opens.** A tab's old survey is kept from its next move.
+- **No move erases a saved survey that had only gone farther along the same way,** except after
+  **Survey it again**. The moves of two tabs are never mixed.
+
+### Steps and daylight
+
+A press plants the point at the crossing that it's nearest to. Crossings within a third of a ruler
+along the shore count as one, so the circle may meet the shore where there's no mark.
+
+| Where a red cross is | The book says |
 |-|-|
 | At the flag or through it, no more than half the coast's length on along the shore | That's past the flag. |
 | Short of the flag and no more than half the coast on, but beyond the yellow stretch | That skips too much shore. |
 | More than half the coast on, so that going back is the shorter way there | That's back the way you came. |
 
-You have five days for four laps, with rulers of 32, 16, 8 and 4 miles. Every step or slip uses the
-same amount of daylight, and waiting uses none. A lap that's still open at sunset pays nothing, and
-is walked again if there's a day left. A lap is whatever its steps come to, and needn't be longer
-than the one before. The final chart lays all the outlines over the island.
-The report beside it compares your pay with all four laps by the short cuts, and gives the coast's
-average growth if that's one that a coast could have. For a second and a half after a day ends, no
-stray press can take its result away.
+Every step or slip uses the same amount of daylight, and waiting uses none. A lap that the dark cuts
+short is walked again if there's a day left. A lap needn't be longer than the one before.
 
-The field book's advice on the light is the first of these that's true. A way home is a run of steps
-on open crossings, and may close the lap on the last of the light.
+The book's advice is the first of these that's true. A way home is a run of steps on open crossings,
+and may close the lap on the last of the light. With the first two, **Make camp** gives up the day.
+The chart warns of all but the third.
 
 | When | The book says |
 |-|-|
@@ -52,52 +119,38 @@ on open crossings, and may close the lap on the last of the light.
 | The short cuts leave two steps of light, and would still fit after any open crossing | There's light to spare for the long way. |
 | Otherwise | It'll be close. Take the short cuts. |
 
-With the first two, **Make camp** gives up the day. The chart warns of all but the third.
+### The controls
 
-Where just one crossing is open, **Walk on** or W takes that step, and every only way on after it,
-until there's a choice or the lap closes. It takes them at once, with one sound, at any pace and
-wherever the point is. Each step uses its daylight as usual, so a run also ends at sunset, and the
-evening is then "Caught by the dark". At a choice, the book says "Walked on 19 steps." before its
-advice, until the next move or a reload. The button is dimmed there, and neither it nor W does
-anything. Nor does W outside a lap, or in a dialog. A click on the button leaves Space planting the
-point.
+- **Walk on** or W takes every only way on until a choice, the flag or sunset. It takes them at once,
+  with one sound, at any pace and wherever the point is. The book counts them until the next move or a
+  reload. At a choice the button is dimmed, and W does nothing there, outside a lap or in a dialog.
+- For 0.4 seconds after a click or tap that makes a move, begins the survey or closes a dialog, no
+  other makes a move. One that's ignored doesn't start the wait again. The keys and **Next** never wait.
+- For a second and a half after a day ends, no press takes its result away.
+- If you tab to a button, Space works that button. Clicking one leaves Space planting the point.
+- **By hand** is the default on a device that asks for less motion. All tabs share the pace and **Mute**.
 
-Walking on never makes a choice for you, and never slips. A run is saved as its steps, so a lap has
-the same outline, pay and audit whether they were walked on or planted one by one.
+### The audit and the verdict
 
-**For 0.4 seconds after a click or tap that makes a move, begins the survey or closes a dialog,
-another click or tap makes no move.** One that's ignored uses no light, and doesn't start the wait
-again. The keys and **Next** never wait.
-
-With the pace set to **By hand**, the point waits until you move it on with → or Next. That's the
-default on a device that asks for less motion. If you tab to a button, Space works that button.
-
-There are 999 islands, and the address names yours, as in `/?island=12`. The browser keeps your
-settings and your best pay on each island. Damaged bests aren't salvaged, since the game never writes
-them. One entry that can't be read hides them all, and the next finished survey starts them afresh.
-
-## The audit
-
-The Admiralty's auditors go over each lap once it has closed, and never before. Only the day on which
-it closed counts.
+The auditors go over a lap once it has closed, and only the day on which it closed counts.
 
 - A lap's **most** is the greatest length of any way home from the flag within a day's light.
 - A press's **cost** is the most that the lap could still have come to just before it, less the most
-  just after it. A step or slip that costs anything is a **miss**. A lap's misses add up exactly to
-  its most less its length.
+  just after it. A step or slip that costs anything is a **miss**.
 - The **better crossing** at a stop is the open one that keeps the most, with the light then left. Of
   equals, it's the nearest along the shore. The **auditors' route** takes it at every stop.
 
-In the evening the book gives the most and numbers the three dearest misses, with the earlier press
-first in a tie. Any others make one line. Steps count from 1, and slips aren't steps. The chart draws
-the auditors' route in dashes and dots beside your solid outline, and fades the other laps. It rings
-the stop of each numbered miss, ties the number to the ring wherever there's room, and marks the
-better crossing for a step. With no miss, the book says "Not a penny missed." and the chart is left
-alone.
+In the evening, or for a lap that's picked out in the final chart's key, the book gives the most and
+numbers the three dearest misses, with the earlier first in a tie. Any others make one line. Steps
+count from 1, and slips aren't steps. The chart draws the auditors' route in dashes and dots, fades
+the other laps, rings and numbers those misses, and marks the better crossing for each that's a step.
+With no miss, the book says "Not a penny missed." and the chart is left alone. A lap that was edited
+in storage to leave the open crossings can't be audited, but its most still counts.
 
-On the finished chart, picking out a lap in the key shows its audit. If all four laps closed, the
-report gives the sum of their mosts, and the verdict goes by how far your pay got from the short
-cuts' pay to that sum.
+The report compares your pay with all four laps by the short cuts, and gives the coast's average
+growth if that's one that a coast could have. With fewer than four laps, the verdict is "Out of days".
+Otherwise it goes by how far your pay got from the short cuts' pay to the sum of the four mosts, which
+the report also gives.
 
 | Share of the way | Verdict |
 |-|-|
@@ -106,219 +159,56 @@ cuts' pay to that sum.
 | 30% or more | A thorough surveyor |
 | Less | Honest to a fault |
 
-An audit isn't saved, but is worked out again from the survey's moves. The dividers and the main
-button never wait for it, and the book says when it isn't ready. Until all four are, the verdict is
-"Awaiting the audit". The work is done in a worker, and only while the dividers are put away. If the
-worker can't be loaded, the page does it then instead.
+Audits aren't saved. They're worked out while the dividers are put away, in a worker if one can be
+loaded, and no control waits for them. The book says when one isn't ready, and until all four are, the
+verdict is "Awaiting the audit".
 
-**The longest wait that was measured is 0.3 seconds,** for all four audits after a reload of island
-952's finished chart, in Chromium on a desktop. No island's audits took longer than that one's when
-all 999 were timed natively. No phone has been timed.
+### Saved surveys and bests
 
-An edited journal can have a step to a place just past a crossing, which the page never offers. The
-costs have no meaning there, so the book says "This lap left the open crossings, so it can't be
-audited." Its most still counts toward the verdict.
+For each island, the browser **keeps** one unfinished survey, which is the one that was last moved in.
+Each tab also has its **own** survey of every island where it has moved. A tab is **behind** if the
+kept survey begins with all the moves that the tab shows, and has more.
 
-## Breaking off
-
-For each island, the browser keeps the unfinished survey in which a move was last made, in whichever
-tab. A move is a step, a slip, making camp or setting out on a new day.
-
-- A tab is **behind** if its island's kept survey begins with all the moves that the tab shows, in
-  order, and has more. A tab that shows no moves is behind any kept survey.
-- A tab that's behind takes up the kept survey by itself, whether it's already there or has just come
-  by an address, a reload or **New island**. Until the next move, the book says "Carrying on where you
-  left off." Catching up isn't a move. It makes no sound, and changes no kept survey.
-- A tab that the browser has frozen catches up when it's next shown. A press that finds a tab still
-  behind catches it up, and makes no move.
-- An address that names no island opens the island whose kept survey was most recently moved in, or
-  a random one if none is kept.
-- A tab keeps its own moves on each island through a reload or a link to another, until you choose
-  **New island** or **Survey it again**. What it catches up with there becomes its own, so after a
-  reload the book no longer says that it's carrying on. A tab that has only looked on has no moves of
-  its own, and a reload shows whatever is kept.
-- A page that Back or Forward brings back shows the survey that a reload there would.
-- **Only one survey of an island is kept.** Where two really differ, each tab keeps its own, and the
-  one that moved last is kept, even if the other has got farther. Closing the other loses its moves.
-- **Survey it again** always shows the opening page, which stays until another tab next moves on that
-  island. Before then, a move of your own replaces the kept survey, and a reload takes it up.
-- Finishing a survey, or answering **Abandon it**, discards that island's kept survey, whichever tab
-  played it. Nothing else does.
+- A tab's own survey outlasts a reload or a link, until you choose **New island** or **Survey it
+  again**. Back and Forward show what a reload would.
+- A tab that's behind takes up the kept survey, silently, and says "Carrying on where you left off."
+  until the next move. It does so on arriving, when another tab saves, and when it's shown again. A
+  press that finds it still behind catches it up, and makes no move.
+- What a tab catches up with becomes its own only if it had moved there, and then a reload drops that
+  note. A tab that has only looked on shows whatever is kept when it's reloaded.
+- Where two surveys really differ, each tab shows its own, and the last to move is kept even if the
+  other has got farther. Closing the other loses its moves.
+- Only finishing a survey or answering **Abandon it** discards the island's kept survey, whichever tab
+  played it, and even if this tab has never shown it.
+- A tab that's following another's survey stops short of the press that finishes it, since a finished
+  survey isn't kept. It can finish the survey from there.
+- **Survey it again** always shows the opening page, until another tab moves on that island or this
+  one is reloaded. Either takes up any kept survey. Before then, a move of your own replaces it.
+- An address that names no island opens the kept survey that was last moved in, or else a random island.
 - A kept survey that can't be read is ignored, and costs no best and no other island's survey.
-- If the browser won't store a move, as when it's full, the book says so, and what was kept before
-  stays. A browser that's killed, and not closed, can lose its last minute of saves.
-- A survey that an earlier release saved in a tab opens there, and is kept from its next move.
+- If the browser won't store a move, what was kept before stays, and the book warns of it until a reload.
+- The browser keeps your best pay on each island, from finished surveys that earned something. One
+  best that can't be read hides them all, and the next finished survey starts them afresh.
 
-## Limits
+### Limits
 
-- A double click whose halves are 0.4 seconds or more apart is two presses. Of two quicker clicks
-  that were both meant, the second is lost.
+- A double click whose halves are 0.4 seconds apart is two presses. Of two quicker clicks that were
+  both meant, the second is lost.
 - A pen plants the point as it lands on the chart, where a finger waits to see if it's scrolling.
-- W does nothing with Shift held, or on a layout that has no W, such as a Russian one. The button
-  still works.
-- **Abandon it** discards the kept survey even if that's a different one, whose laps the tab has never
-  shown.
-- A browser has no lock on its storage. If two tabs move within a few milliseconds of each other,
-  neither sees the other's move first, and they may go their own ways.
-- With storage full, a reload drops the warning that a move won't be kept, though it still isn't.
-- One damaged best costs all the others.
-- If the worker's request is never answered, and so neither loads nor fails, no audit is made, and
-  the verdict stays "Awaiting the audit". The pay is shown as usual.
-
-## The rules that it keeps
-
-Distances are whole hundredths of a mile. A **place** is a spot on the shore, and a **journal** is
-the list of a survey's moves, which is what gets saved.
-
-These are **proved**, in `rules/`.
-
-Of steps, laps and pay:
-
-- A step is accepted exactly when it's one ruler long, lands farther along the shore and short of the
-  flag, and passes over no more than the allowed stretch. A refused step leaves the lap as it was.
-- The reason for a slip is true. It's "past the flag" exactly when the table of red crosses says so,
-  "back the way you came" only if going back is the shorter way there, and "too much shore" only if
-  it's short of the flag and beyond the stretch.
-- A lap closes on the first step that leaves the flag within one ruler, and within the allowed
-  stretch of shore.
-- A closed lap's length is its whole number of steps times the ruler, plus one closing gap. That's
-  also the sum of the sides of its outline.
-- Every lap of a survey is of the same coast, and each closed lap halves the ruler.
-- Every step or slip uses daylight, and none is made after dark. There are at most five days.
-- A survey begins on day 1 with no pay. It's over exactly when four laps have closed or the fifth day
-  has ended.
-- The pay rises by a lap's length on the step that closes it. No other press changes it, and no move
-  takes a lap off the chart.
-- Every place is on the shoreline, as far along it from the flag as the rules say. Finding a place,
-  or the distance between two, never panics.
-- A step to an open crossing is accepted, and open crossings are more than a third of a ruler apart
-  along the shore.
-- The long way is the nearest open crossing along the shore, and the short cut is the farthest. The
-  point rests only at open crossings.
-
-Of the advice:
-
-- While a lap is open, the survey's advice is the first true row of the table of advice, for its own
-  place and light.
-- After "no way gets you home", no open crossing or slip closes the lap or brings better advice.
-  After any other advice, some open crossing closes the lap or leaves a way home.
-- If you take any open crossing when there's light to spare, or the short cut when it'll be close,
-  then the lap closes, or else there's still light and the advice is one of those two again.
-
-Of the audit:
-
-- An audit's most can really be walked. It's the length of the auditors' route, which closes within
-  the day's light, on open crossings, and takes the better one at every stop. No lap that keeps to
-  open crossings and closes within that light is longer.
-- If a lap keeps to open crossings, its misses are just the presses that cost anything, each with its
-  true cost, step, stop and better crossing. All of them together add up exactly to the lap's most
-  less its length. The three dearest are the numbered ones.
-- Only a lap that has closed can be audited, and only the presses and the light of the day on which
-  it closed count.
-
-Of walking on:
-
-- Walking on never slips, and each of its steps is to the one crossing that was open. It goes on for
-  as long as there's light, an open lap and just one open crossing, and otherwise changes nothing.
-- A run adds its steps to the journal, and nothing else. Planting them one by one gives the very same
-  survey, with the same outlines and pay, and the same days for the auditors to go over.
-
-Of saved surveys and bests:
-
-- A journal that's written as text and read back gives the very same survey, with the same laps, day,
-  place, light and pay.
-- Whatever text is found in place of a kept survey, it's either ignored or taken up as an unfinished
-  survey of the island that was asked for. That has just the moves in the text, and they begin with
-  all those that the tab showed.
-- Given the text of an unfinished survey that a tab is behind, the rule for taking it up gives the
-  very same survey, with no more light or pay and no less.
-- Catching up plays no sound, and stores nothing but the tab's own survey. This one is in `game.stet`.
-- Noting a pay makes that island's best the greater of the old best and that pay, and changes no
-  other island's. No rule lowers or forgets a best.
-- The page discards a kept survey only at a move, or after the player has said yes in a dialog. This
-  one is proved in `app.stet`. That the move has to finish the survey is only tested.
-
-**It isn't proved that saved work is never lost.** Storing a survey or a best, choosing which
-survey to open, and catching up before each move are only tested.
-
-These are **proved on one condition**, `has_no_jumps`. It says that a distance is the same from
-either end, is 0 from a place to itself, and changes by at most one when an end moves one unit along
-the shore. Only rounding could break that, and on some shores it does. `slow/no_jumps.sh` checks that
-it doesn't for any two places on any of the 999 islands. The gate tries one place on each to all the
-rest.
-
-- No crossing is missed. Any step that would be accepted is to an open crossing, or to a place at
-  most a third of a ruler past one, which counts as the same crossing.
-- Until a lap closes, some crossing is open. This also needs some of the shore to be 32 miles or
-  more from the flag, which that script checks too.
-- Every open crossing has a mark, and a mark is a red cross exactly when a press there would be a
-  slip.
-
-The proofs stop at these points:
-
-- They say nothing about a call that panics or never ends.
-- They take the arithmetic in `rules/point.stet` as given. They say nothing of how an island is made,
-  or of whether a day has enough light for its lap.
-- The advice, the audit and walking on count only the open crossings, and not the places just past
-  them, which the page never offers.
-- They don't cover how a press gets to the rules: that the point comes round to each open crossing,
-  that a press picks the nearest, or that each kind of move is handed to the right rule.
-- They don't cover what the page shows, such as the book's words or which audit is on show. Nor,
-  apart from discarding and catching up, do they cover `game.stet`, `records.stet` or `kept.stet`.
-
-These are only **tested**:
-
-- The name, coast, stretch and daylight of all 999 islands, and the greedy and hasty walks round
-  them, match recorded checksums, both natively and as JavaScript. **They must never change**, since
-  saved surveys, bests and shared links name an island by its number alone. A survey and bests in the
-  released game's format still open.
-- On all 999 islands, the shore never crosses or touches itself, and every place is where a plain
-  walk along the shore finds it.
-- On every lap of all 999 islands, some crossing is open at every place that a player can reach.
-  This doesn't rest on the condition above.
-- On all 999 islands, taking every short cut closes four laps in four days, with the last longer than
-  the first, and taking every long way doesn't close all four. A lap is usually longer than the one
-  before it, but that's not a rule: a hasty lap can come out shorter.
-- A player who follows the advice closes every lap. That also needs the short cuts to fit at dawn,
-  and is played out on all 999 islands.
-- The page saves its journal after every move. That's checked after each event of every page test,
-  but not in a release.
-- Each island keeps its steps while the tab visits others. A page that comes out of the browser's
-  cache is compared with a fresh one, on drawn surveys, and a script presses Back in Chromium.
-- Every move is kept for other tabs, and which survey a tab shows. Three tabs play, leave and close
-  at random, and all are compared with a plain model after each step.
-- Except after Survey it again, no move erases a saved survey that had only gone farther along the
-  same way, and the moves of two tabs are never mixed. That's checked at each of those tabs' moves,
-  and for each control in a tab that has heard nothing from the others.
-- A finished survey's pay is noted as a best, and tabs that are open together keep each other's.
-  Saved bests that can't be read are ignored, and the next finished survey starts them afresh.
-- The finished chart opens with all of the shore and every outline in view, clear of the key and the
-  zoom buttons. The square that every island fits is measured in 77 sizes of window.
-- The current crossing's mark is in the frame with nothing over it. That's tried at the outermost
-  crossings of one island's first two laps, in three sizes of window.
-- Space plants the point from no button but the main one.
-- The second half of a double click or tap makes no move. The chart, the book's buttons and the
-  dialog are pressed at random by mouse, finger and key, and each press is checked against the rule.
-- When the Walk on button and W work, and what the book says of a run. The button is in sight with
-  Next and the main one, and clear of the chart, in eight sizes of window, with and without touch.
-- No two soundings overlap.
-- The audit agrees with a plain model that tries every press, on laps 1 and 2 of drawn islands. Each
-  audit that the page holds is of its present survey, which is checked after each event of every page
-  test. The audit's words, its marks on the chart and the island's sum are read back from the page.
-- The misses' numbers are large enough, in the frame, and clear of each other and of the keys. That's
-  measured in 36 sizes of window, on one evening's chart and one finished chart. Where they go is
-  also tried on drawn stops that crowd together.
-- The swing's timing, the Admiralty's verdict, and the saved settings.
-- What the page shows. Page tests play whole surveys, measure the drawn outlines, and compare them
-  with the key, the ledger and the pay.
-
-Nothing tests how the sounds sound, or how soon the advice or an audit comes. Timed by hand on a
-desktop, the advice's largest search takes about 40 ms, at the start of lap 4 on island 952. The
-audit without its worker was also tried only by hand, and so was a run's having just one sound. The
-longest run by the short cuts on any island is 36 steps, on island 292, and takes 10 to 50 ms.
-Catching up takes about 70 ms, on lap 4 of island 952.
+- W does nothing with Shift held, or on a layout that has no W. The button still works.
+- Two tabs that move within a few milliseconds of each other may go their own ways, and a browser
+  that's killed can lose its last minute of saves.
+- If the worker neither loads nor fails, no audit is made.
 
 ## The code
+
+    stet test           # checks the code and runs its tests
+    stet test --scripts # also checks the islands as JavaScript, and Back in Chromium
+    stet prove          # proves the claims
+    stet release        # writes the site to site/dist
+
+Distances are whole hundredths of a mile. A **place** is a spot on the shore, a **journal** is the
+list of a survey's moves, which is what gets saved, and a **voyage** is a survey with its journal.
 
 | In site/src | |
 |-|-|
@@ -332,7 +222,6 @@ Catching up takes about 70 ms, on lap 4 of island 952.
 | book/ | The field book beside the chart |
 
 The page uses Stet's look, data_table, zoomable, dialog, toasts, shortcuts and icons. Only the final
-chart is a `Zoomable`. During a lap the view has to follow the dividers, and a press on the chart has
-to plant the point and not start a drag.
-"Carrying on where you left off." is a line of the book and not a toast, which could cover the chart.
-The misses are a numbered list of sentences and not a data_table, since they have no columns.
+chart is a `Zoomable`, since during a lap the view follows the dividers, and a press has to plant the
+point. The note of carrying on isn't a toast, which could cover the chart. The misses aren't a
+data_table, since they have no columns.
