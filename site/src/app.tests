@@ -1,8 +1,22 @@
 import test_tabs { BrowserTab, css, open_blank_tab, open_tab }
-import ./playing { open_muted, open_saved, slip, wait_for }
+import ./playing { findings, open_muted, open_saved, slip, step, wait_for }
 import ./voyages { played }
 
 with test_tabs
+
+test "the README's example runs as shown" {
+  tab = open_muted(3)
+  tab.click("Begin the survey")
+  expect tab.texts(css("dd"))[0] == "32 miles" and tab.is_visible("Light for 7 more steps")
+  for run in ["Walked on 2 steps.", "Walked on 1 step."] {
+    tab.press("w")
+    expect tab.is_visible(run)
+    step(tab, "short_cut")
+  }
+
+  expect tab.texts(css(".sum")) == ["5 steps × 32 miles + a gap of 15.09 = 175.09 miles"]
+  expect findings(tab)[0] == "This lap could have paid £185.81."
+}
 
 test "the address chooses the island" {
   tab = open_tab("/?island=7")

@@ -3,8 +3,8 @@ import json
 import test_tabs { BrowserTab, css, open_tab, wait }
 import ./island/island { IslandNumber }
 import ./playing {
-  carrying_on, findings, hurry_through, on_day_one, open_muted, open_saved, opening_page, progress,
-  set_out, shown, slip, step,
+  carrying_on, findings, hurry_on, hurry_through, on_day_one, open_muted, open_saved, opening_page,
+  progress, set_out, shown, sleep_on_it, slip, step, step_by_hand,
 }
 import ./rules/journal { Journal, Move }
 import ./voyages { played, pressed }
@@ -165,4 +165,48 @@ test "after Survey it again, a move starts the kept survey afresh, and the tab c
   for tab in [again, other] { expect progress(tab) == on_day_one(32, 6) }
   step(other, "short_cut")
   expect progress(again) == on_day_one(64, 5)
+}
+
+test "after Survey it again, a reload takes up the kept survey" {
+  again = open_saved(played(3, [:hasty]).journal)
+  _ = at_first_choice()
+  again.click("Survey it again")
+  expect shown(again) == opening_page
+  again.reload()
+  expect progress(again) == on_day_one(64, 5) and again.is_visible(carrying_on)
+}
+
+test "a tab that follows a survey stops short of its last step, and can finish it from there" {
+  set_time_limit(5m)
+  player = at_first_choice()
+  onlooker = open_muted(3)
+  hurry_through(player, 3)
+  sleep_on_it(player)
+
+  // The lap ends with a run of nine steps, which W would take as one.
+  while progress(player)[1] != "368 miles" { hurry_on(player) }
+  for _ in 0..9 { step_by_hand(player, "short_cut") }
+  expect progress(onlooker) == ["Day 4 of 5 Lap 4 of 4", "400 miles", "Light for 15 more steps"]
+  if each(true, false) {
+    step_by_hand(onlooker, "short_cut")
+    expect onlooker.count(css(".final-chart")) == 1
+    expect onlooker.texts(css(".pay strong")) == ["£1,108.16"]
+  } else {
+    onlooker.reload()
+    expect shown(onlooker) == opening_page
+    expect onlooker.is_visible("Your best on this island is £1,108.16.")
+  }
+}
+
+test "a tab catches up while it's asking whether to abandon the survey" {
+  asking = at_first_choice()
+  asking.click("New island")
+  other = open_muted(3)
+  hurry_through(other, 1)
+  other.close()
+  asking.click("Carry on")
+  for tab in [asking, open_tab("/?island=3")] {
+    expect tab.is_visible("Home before dark") and tab.is_visible(carrying_on)
+    expect tab.texts(css(".pay strong")) == ["£175.09"]
+  }
 }

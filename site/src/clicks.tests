@@ -171,3 +171,9 @@ test "Make camp waits too, and a click that's ignored doesn't make the wait long
   tab.click("Make camp")
   expect tab.is_visible("Caught by the dark")
 }
+
+test "beginning a survey isn't a move, so it doesn't wait after the click that closed a dialog" {
+  tab = open_saved(pressed(3, "SS").journal)
+  for label in ["New island", "Abandon it", "Begin the survey"] { tab.click(label) }
+  expect is_walking(tab)
+}

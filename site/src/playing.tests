@@ -88,11 +88,14 @@ pub fn hurry_through(tab: BrowserTab, laps: Int) {
   tab.set_frame_rate(10)
   for _ in 0..laps {
     if not is_walking(tab) { sleep_on_it(tab) }
-    while is_walking(tab) {
-      is_at_choice = tab.attribute("Walk on", "aria-disabled") == "true"
-      if is_at_choice { step_by_hand(tab, "short_cut") } else { tab.press("w") }
-    }
+    while is_walking(tab) { hurry_on(tab) }
   }
+}
+
+// One press by hand, which takes the short cut at a choice and otherwise walks on.
+pub fn hurry_on(tab: BrowserTab) {
+  is_at_choice = tab.attribute("Walk on", "aria-disabled") == "true"
+  if is_at_choice { step_by_hand(tab, "short_cut") } else { tab.press("w") }
 }
 
 pub const carrying_on = "Carrying on where you left off."

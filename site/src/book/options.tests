@@ -1,4 +1,4 @@
-import test_tabs { BrowserTab, css, open_blank_tab, wait }
+import test_tabs { BrowserTab, css, open_blank_tab, open_tab, wait }
 import ../playing { corners, length_of, set_out, slip, step, wait_for, walk_lap_by_hand }
 
 with test_tabs
@@ -74,4 +74,23 @@ test "muting is remembered, and a lap plays through with the sound on" {
   slip(tab)
   walk_lap_by_hand(tab, "long_way")
   expect tab.is_visible("Home before dark")
+}
+
+test "a setting that's chosen in one tab is chosen in another at once" {
+  (first, second) = (open_tab("/?island=3"), open_tab("/?island=4"))
+  for label in ["By hand", "Mute"] {
+    expect not is_chosen(second, label)
+    first.click(label)
+    expect is_chosen(second, label)
+  }
+}
+
+test "a click on Next leaves the focus where it was, and any other hands it to the main button" {
+  (clicked, focused) =
+    each(("Next crossing", "Mute"), ("Walk on", "Plant the point"), ("Brisk", "Plant the point"))
+  tab = set_out(3)
+  tab.click("By hand")
+  tab.focus("Mute")
+  tab.click(clicked)
+  expect tab.is_focused(focused)
 }

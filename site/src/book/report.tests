@@ -1,5 +1,8 @@
-import test_tabs { css, wait }
-import ../playing { is_walking, open_saved, restore, wait_for, walk_lap_by_hand }
+import test_tabs { BrowserTab, css, open_tab, wait }
+import ../playing {
+  hurry_through, is_walking, open_muted, open_saved, restore, set_out, sleep_on_it, slip,
+  wait_for, walk_lap_by_hand,
+}
 import ../rules/journal { Journal }
 import ../voyages { before_last_move, faultless, played }
 
@@ -95,4 +98,53 @@ test "the sum comes after what's said of the player's own pay, which it would se
     "That's £154.09 more than the short cuts would have paid.",
     "This island could have paid £1,288.93.",
   ]
+}
+
+test "the report says how fast the coast grew, and how long a yardstick would make it" {
+  tab = open_saved(played(3, [:hasty, :hasty, :hasty, :hasty]).journal)
+  expect tab.has_text(css(".moral"), "it grew about 32% each time")
+  expect tab.texts(css(".moral strong")) == ["1.40", "14,508 miles"]
+}
+
+test "heeding the book on the last lap alone makes a thorough surveyor" {
+  tab = open_saved(played(3, [:hasty, :hasty, :hasty, :greedy]).journal)
+  wait(100ms)
+  expect tab.texts(css(".ledger tr:has(.lap-4) td")) == ["4", "115", "4", "1.45", "461.45"]
+  expect tab.texts(css("h2, .pay strong")) == ["A thorough surveyor", "£1,164.16"]
+  expect tab.is_visible("That's £56.00 more than the short cuts would have paid.")
+}
+
+fn after_lost_days(count: Int) -> BrowserTab {
+  tab = set_out(3)
+  for _ in 0..count {
+    for _ in 0..3 { slip(tab) }
+    tab.click("Make camp")
+    sleep_on_it(tab)
+  }
+
+  tab
+}
+
+test "a lost day costs no pay, if four laps close on the others" {
+  set_time_limit(5m)
+  tab = after_lost_days(1)
+  hurry_through(tab, 4)
+  wait(100ms)
+  expect tab.texts(css("h2, .pay strong")) == ["Honest to a fault", "£1,108.16"]
+  expect tab.is_visible("This island could have paid £1,288.93.")
+}
+
+test "a survey that runs out of days still sets a best" {
+  set_time_limit(5m)
+  tab = after_lost_days(2)
+  hurry_through(tab, 3)
+  expect tab.is_visible("Out of days") and tab.is_visible("You closed 3 of the 4 laps.")
+  expect open_tab("/?island=3").texts(css(".best")) == ["Your best on this island is £702.71."]
+}
+
+test "five lost days set no best" {
+  set_time_limit(2m)
+  tab = after_lost_days(5)
+  expect tab.is_visible("Out of days") and tab.count(css(".best")) == 0
+  expect open_tab("/?island=3").count(css(".best")) == 0
 }
