@@ -1,6 +1,8 @@
 import test_tabs { BrowserTab, css, open_blank_tab, open_tab }
-import ./playing { findings, open_muted, open_saved, slip, step, wait_for }
-import ./voyages { played }
+import ./testing/playing { open_muted, open_saved, slip, step, wait_for }
+import ./testing/reading { findings }
+import ./testing/stored { count_presses, saved_journal }
+import ./testing/voyages { played }
 
 with test_tabs
 
@@ -63,11 +65,6 @@ const other_buttons: List<Text> = [
   "Make camp",
 ]
 
-fn presses_saved(tab: BrowserTab) -> Int {
-  journal = tab.stored(:tab, "paid-by-the-mile.journal") else panic("nothing was saved")
-  journal.split_text("plant").list().size - 1
-}
-
 test "Space never plants the point while any other button has the focus" {
   set_time_limit(2m)
 
@@ -77,16 +74,17 @@ test "Space never plants the point while any other button has the focus" {
   while not tab.is_visible("Make camp") { slip(tab) }
   tab.press_in("By hand", "enter")
   wait_for(tab, ".current")
-  expect tab.count(css("button")) == other_buttons.size + 1 and presses_saved(tab) == 3
+  expect tab.count(css("button")) == other_buttons.size + 1
+    and count_presses(saved_journal(tab)) == 3
 
   // Space works Walk on, whose run is of two steps. Then it's dimmed, and is tried with the rest.
   tab.press_in("Walk on", "space")
-  expect tab.is_visible("Walked on 2 steps.") and presses_saved(tab) == 5
+  expect tab.is_visible("Walked on 2 steps.") and count_presses(saved_journal(tab)) == 5
 
   for label in other_buttons {
     wait_for(tab, ".current")
     tab.press_in(label, "space")
-    expect (label, presses_saved(tab)) == (label, 5)
+    expect (label, count_presses(saved_journal(tab))) == (label, 5)
     if label == "New island" { tab.click("Carry on") }
   }
 

@@ -2,20 +2,16 @@
 import json
 import test_tabs { BrowserTab, css, open_tab, wait }
 import ./island/island { IslandNumber }
-import ./playing {
-  carrying_on, findings, hurry_on, hurry_through, on_day_one, open_muted, open_saved, opening_page,
-  progress, set_out, shown, sleep_on_it, slip, step, step_by_hand,
-}
 import ./rules/journal { Journal, Move }
-import ./voyages { played, pressed }
+import ./testing/playing {
+  at_first_choice, hurry_on, hurry_through, open_muted, open_saved, set_out, sleep_on_it, slip,
+  step, step_by_hand,
+}
+import ./testing/reading { carrying_on, findings, on_day_one, opening_page, progress, shown }
+import ./testing/stored { keep_elsewhere, kept_key, last_played_key, set_aside_elsewhere }
+import ./testing/voyages { played, pressed }
 
 with test_tabs
-
-fn at_first_choice() -> BrowserTab {
-  tab = set_out(3)
-  tab.press("w")
-  tab
-}
 
 test "a tab takes up the laps that another has closed, whether it was there or has just come" {
   set_time_limit(2m)
@@ -63,8 +59,6 @@ test "where two surveys really differ, each tab keeps its own, and the last to m
   expect progress(open_tab("/?island=3")) == on_day_one(96, 4)
 }
 
-const kept_key = "paid-by-the-mile.kept.3"
-
 // A tab that's frozen hears nothing of what the others save.
 test "a tab that has missed another's moves catches up at any press, and doesn't make that move" {
   set_time_limit(5m)
@@ -80,7 +74,7 @@ test "a tab that has missed another's moves catches up at any press, and doesn't
   tab = open_saved(pressed(3, own).journal)
   wait(1s)
   ahead = json.encode(pressed(3, own + more).journal)
-  tab.store(:local, kept_key, ahead, is_heard: false)
+  tab.store(:local, kept_key(3), ahead, is_heard: false)
   if not is_by_key {
     tab.click(target)
   } else if target == css(".board") {
@@ -89,14 +83,14 @@ test "a tab that has missed another's moves catches up at any press, and doesn't
     tab.press_in(target, "enter")
   }
 
-  expect tab.stored(:local, kept_key) == ahead
+  expect tab.stored(:local, kept_key(3)) == ahead
   expect tab.is_visible(carrying_on) and shown(tab) == shown(open_tab("/?island=3"))
 }
 
 test "a tab that has missed another's moves catches up as soon as it's looked at" {
   tab = at_first_choice()
   tab.hide()
-  tab.store(:local, kept_key, json.encode(pressed(3, "SSSx").journal), is_heard: false)
+  tab.store(:local, kept_key(3), json.encode(pressed(3, "SSSx").journal), is_heard: false)
   tab.show()
   expect progress(tab) == on_day_one(96, 3) and tab.is_visible(carrying_on)
 }
@@ -104,17 +98,8 @@ test "a tab that has missed another's moves catches up as soon as it's looked at
 test "New island catches up on an island where the tab has moves of its own" {
   set_time_limit(2m)
   tab = open_muted(3)
-  others = List.filled_by(999, i => IslandNumber(i + 1)).filter(island => island != 3)
-  tab.store(
-    :tab,
-    "paid-by-the-mile.set-aside",
-    json.encode(others.map(it => (it, [Move.make_camp]))),
-  )
-  for island in others {
-    ahead = Journal { island, moves: [:make_camp, :begin_next_day] }
-    tab.store(:local, "paid-by-the-mile.kept.{island}", json.encode(ahead), is_heard: false)
-  }
-
+  set_aside_elsewhere(tab, [:make_camp])
+  keep_elsewhere(tab, [:make_camp, :begin_next_day])
   tab.reload()
   tab.click("New island")
   expect progress(tab)[0] == "Day 2 of 5 Lap 1 of 4" and tab.is_visible(carrying_on)
@@ -124,12 +109,12 @@ test "catching up changes nothing that's kept, and an old evening's audit gives 
   tab = open_saved(pressed(3, "SSSSS").journal)
   expect findings(tab)[0] == "This lap could have paid £185.81."
   ahead = pressed(3, "SSSSS/" + "S".repeat(13)).journal
-  tab.store(:local, "paid-by-the-mile.last-played", "[4,3]")
-  tab.store(:local, kept_key, json.encode(ahead))
+  tab.store(:local, last_played_key, "[4,3]")
+  tab.store(:local, kept_key(3), json.encode(ahead))
   expect tab.texts(css(".pay strong")) == ["£398.39"]
   expect findings(tab) == findings(open_tab("/?island=3"))
-  expect tab.stored(:local, kept_key) == json.encode(ahead)
-  expect tab.stored(:local, "paid-by-the-mile.last-played") == "[4,3]"
+  expect tab.stored(:local, kept_key(3)) == json.encode(ahead)
+  expect tab.stored(:local, last_played_key) == "[4,3]"
 }
 
 test "a tab that has played keeps what it has caught up with, though that's no longer kept" {

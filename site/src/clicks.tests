@@ -1,10 +1,9 @@
 import random
 import test_tabs { BoundingBox, BrowserTab, css, open_blank_tab, wait }
-import ./playing {
-  is_finished, is_walking, on_day_one, open_muted, open_saved, opening_page, progress, set_out,
-  shown, wait_for,
-}
-import ./voyages { pressed }
+import ./testing/playing { at_first_choice, open_muted, open_saved, set_out, wait_for }
+import ./testing/reading { is_finished, is_walking, on_day_one, opening_page, progress, shown }
+import ./testing/stored { count_presses, saved_journal }
+import ./testing/voyages { pressed }
 
 with test_tabs
 
@@ -49,8 +48,7 @@ fn middle_within(tab: BrowserTab, target: Str, box: BoundingBox) -> (F64, F64) {
 
 test "a double click on Carry on takes no step on the chart behind it" {
   set_time_limit(2m)
-  tab = set_out(3)
-  tab.press("w")
+  tab = at_first_choice()
   wait(1s)
   tab.click("New island")
   wait(1s)
@@ -100,8 +98,6 @@ fn targets(tab: BrowserTab) -> List<Text> {
   [css(".board")] + tab.texts(css(buttons)).map(text => css(buttons, text: text))
 }
 
-fn saved(tab: BrowserTab) -> Text? { tab.stored(:tab, "paid-by-the-mile.journal") }
-
 // Whether a press there is for a move, and the page is ready for one.
 fn is_for_a_move(tab: BrowserTab, target: Str) -> Bool {
   if shown(tab) == opening_page or target.contains("Next") { return false }
@@ -127,9 +123,9 @@ test "whatever is pressed, a move is made unless it's by a click within 0.4 s of
     pause = [0ms, 100ms, 220ms, 350ms, 390ms, 410ms, 600ms][rng.below(7)]
     wait(pause)
     since_click += pause
-    (hand, before) = (Hand.all[rng.below(3)], saved(tab))
+    (hand, before) = (Hand.all[rng.below(3)], saved_journal(tab))
     var counted = true
-    if before?.contains("plant") == true and rng.below(8) == 0 {
+    if count_presses(before) > 0 and rng.below(8) == 0 {
       tab.press_in("New island", "enter")
       work(tab, ["Carry on", "Carry on", "Abandon it"][rng.below(3)], hand)
     } else {
@@ -138,7 +134,8 @@ test "whatever is pressed, a move is made unless it's by a click within 0.4 s of
       moves = is_for_a_move(tab, target) and (hand == :keyboard or since_click >= 400ms)
       counted = moves or shown(tab) == opening_page
       work(tab, target, hand)
-      expect (target, hand, since_click, saved(tab) != before) == (target, hand, since_click, moves)
+      has_moved = saved_journal(tab) != before
+      expect (target, hand, since_click, has_moved) == (target, hand, since_click, moves)
       expect shown(tab) != opening_page
     }
 

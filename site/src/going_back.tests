@@ -3,9 +3,11 @@
 import json
 import random
 import test_tabs { BrowserTab, css, open_blank_tab }
-import ./playing { findings, open_muted, open_saved, shown }
 import ./rules/journal { Journal }
-import ./voyages { played, pressed }
+import ./testing/playing { open_muted, open_saved }
+import ./testing/reading { findings, shown }
+import ./testing/stored { journal_key, kept_key, set_aside_key }
+import ./testing/voyages { played, pressed }
 
 with test_tabs
 
@@ -19,9 +21,9 @@ fn journals() -> List<Journal> {
 fn store_drawn(tab: BrowserTab, journals: [Journal], edit rng: random.Rng) {
   (own, kept) = (journals[rng.below(journals.size)], journals[rng.below(journals.size)])
   latest = if rng.below(2) == 0 { own } else { pressed(4, "S").journal }
-  tab.store(:tab, "paid-by-the-mile.journal", json.encode(latest), is_heard: false)
-  tab.store(:tab, "paid-by-the-mile.set-aside", json.encode([(3, own.moves)]), is_heard: false)
-  tab.store(:local, "paid-by-the-mile.kept.3", json.encode(kept), is_heard: false)
+  tab.store(:tab, journal_key, json.encode(latest), is_heard: false)
+  tab.store(:tab, set_aside_key, json.encode([(3, own.moves)]), is_heard: false)
+  tab.store(:local, kept_key(3), json.encode(kept), is_heard: false)
 }
 
 fn survey_and_audit(tab: BrowserTab) -> List<Text> { findings(tab) + shown(tab) }

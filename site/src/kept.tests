@@ -2,12 +2,17 @@ import json
 import random
 import test_tabs { BrowserTab, css, open_tab, wait }
 import ./island/island { IslandNumber }
-import ./playing {
-  Shown, carrying_on, is_finished, is_walking, on_day_one, open_muted, open_saved, opening_page,
-  progress, restore, set_out, shown, sleep_on_it, slip, step, step_by_hand, walk_lap_by_hand,
-}
 import ./rules/journal { Journal, Move }
-import ./voyages { before_last_move, played }
+import ./testing/playing {
+  open_muted, open_saved, restore, set_out, sleep_on_it, slip, step, step_by_hand, walk_lap_by_hand,
+}
+import ./testing/reading {
+  Shown, carrying_on, is_finished, is_walking, on_day_one, opening_page, progress, shown,
+}
+import ./testing/stored {
+  bests_key, keep_elsewhere, kept_journal, kept_key, last_played_key, saved_journal,
+}
+import ./testing/voyages { before_last_move, played }
 
 with test_tabs
 
@@ -67,9 +72,9 @@ test "that address still finds a survey if the latest one, or their order, can't
   break_off_on_island_3()
   tab = set_out(4)
   step(tab, "long_way")
-  tab.store(:local, "paid-by-the-mile.kept.4", "[")
+  tab.store(:local, kept_key(4), "[")
   expect_island_3_taken_up(open_tab("/"))
-  tab.store(:local, "paid-by-the-mile.last-played", "[")
+  tab.store(:local, last_played_key, "[")
   expect_island_3_taken_up(open_tab("/"))
 }
 
@@ -145,11 +150,7 @@ test "leaving a finished chart doesn't discard a survey that another tab has beg
 test "New island takes up the kept survey of the island that it picks" {
   set_time_limit(2m)
   tab = open_muted(3)
-  for island in 1..=999 {
-    if island == 3 { continue }
-    tab.store(:local, key_of(island), json.encode(Journal { island, moves: [:make_camp] }))
-  }
-
+  keep_elsewhere(tab, [:make_camp])
   tab.click("New island")
   expect tab.is_visible("Caught by the dark") and tab.is_visible(carrying_on)
 }
@@ -166,8 +167,8 @@ test "a kept survey that can't be read costs no best and no other island's surve
   )
   break_off_on_island_3()
   tab = open_muted(4)
-  tab.store(:local, "paid-by-the-mile.bests", `{"pay":[[4,100]]}`)
-  tab.store(:local, "paid-by-the-mile.kept.4", damaged)
+  tab.store(:local, bests_key, `{"pay":[[4,100]]}`)
+  tab.store(:local, kept_key(4), damaged)
   tab.reload()
   expect shown(tab) == opening_page and not tab.is_visible(carrying_on)
   expect tab.is_visible("Your best on this island is £1.00.")
@@ -228,11 +229,9 @@ fn Player.catch_up(edit self, kept: Surveys) {
   if @own.has(here) { @own[here] = ahead }
 }
 
-fn moves_in(text: Text?) -> List<Move> { json.try_decode<Journal>(text else "")?.moves else [] }
-
 fn Player.kept_moves(self) -> List<Move> {
   (_, some(island)) = @tab.address().cut('=') else panic("the address has no island")
-  moves_in(@tab.stored(:local, "paid-by-the-mile.kept.{island}"))
+  kept_journal(@tab, island.to_int() else panic("{island} isn't a number"))?.moves else []
 }
 
 // Returns whether it made a move.
@@ -254,7 +253,7 @@ fn Player.play_on(edit self, edit kept: Surveys, kind: Str) -> Bool {
   if is_walking(@tab) { step_by_hand(@tab, kind) } else { sleep_on_it(@tab) }
 
   // It adds one move to those that the tab showed, and none of another tab's.
-  moves = moves_in(@tab.stored(:tab, "paid-by-the-mile.journal"))
+  moves = saved_journal(@tab)?.moves else panic("the move wasn't saved")
   expect moves[..moves.size - 1] == @showing.moves
 
   @own[here] = Seen { moves, book: shown(@tab) }

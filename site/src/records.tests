@@ -1,10 +1,11 @@
-import json
 import random
 import test_tabs { BrowserTab, css, open_tab, wait }
-import ./playing {
-  corners, is_walking, open_muted, open_saved, set_out, sleep_on_it, slip, step, step_by_hand,
-  walk_lap_by_hand,
+import ./testing/geometry { corners }
+import ./testing/playing {
+  open_muted, open_saved, set_out, sleep_on_it, slip, step, step_by_hand, walk_lap_by_hand,
 }
+import ./testing/reading { is_walking }
+import ./testing/stored { bests_key, journal_key, set_aside_elsewhere }
 
 with test_tabs
 
@@ -13,7 +14,7 @@ const released_journal: Str = embed "golden/journal.json"
 
 test "a survey that an earlier release saved still opens, with the same laps and pay" {
   tab = open_tab("/?island=3")
-  tab.store(:tab, "paid-by-the-mile.journal", released_journal)
+  tab.store(:tab, journal_key, released_journal)
   tab.reload()
   expect tab.texts(css(".ledger tbody td:last-child")) == ["185.26", "255.22", "360.32", "461.45"]
   expect tab.texts(css(".pay strong")) == ["£1,262.25"]
@@ -108,8 +109,7 @@ test "wherever a tab goes, each island keeps its steps until they're abandoned" 
 
 test "New island takes up a survey that was left on the island that it picks" {
   tab = open_muted(3)
-  camps = List.filled_by(999, i => (i + 1, [Move.make_camp])).filter(it => it.0 != 3)
-  tab.store(:tab, "paid-by-the-mile.set-aside", json.encode(camps))
+  set_aside_elsewhere(tab, [:make_camp])
   tab.reload()
   tab.click("New island")
   expect tab.address() != "/?island=3" and tab.is_visible("Caught by the dark")
@@ -151,7 +151,7 @@ test "tabs that are open together keep each other's bests, and those of an earli
 
   // This one began with a slip, so it doesn't follow the greedy one.
   hasty = open_on_last_day(first_moves: [:plant(0)])
-  greedy.store(:local, "paid-by-the-mile.bests", `{"pay":[[3,100],[5,126225]]}`)
+  greedy.store(:local, bests_key, `{"pay":[[3,100],[5,126225]]}`)
   walk_lap_by_hand(greedy, "long_way")
   walk_lap_by_hand(elsewhere, "short_cut")
   walk_lap_by_hand(hasty, "short_cut")
@@ -172,15 +172,15 @@ test "a challenge has the pay and a link to the island" {
 
 test "storage that can't be read is ignored" {
   tab = open_tab("/?island=3")
-  tab.store(:tab, "paid-by-the-mile.journal", `{"island": 0}`)
-  tab.store(:local, "paid-by-the-mile.bests", "[")
+  tab.store(:tab, journal_key, `{"island": 0}`)
+  tab.store(:local, bests_key, "[")
   tab.reload()
   expect tab.is_visible("Begin the survey")
 }
 
 test "a finished survey starts the bests afresh if they can't be read" {
   tab = open_on_last_day()
-  tab.store(:local, "paid-by-the-mile.bests", "[")
+  tab.store(:local, bests_key, "[")
   walk_lap_by_hand(tab, "short_cut")
   expect open_tab("/?island=3").is_visible("Your best on this island is £175.09.")
 }

@@ -1,14 +1,14 @@
 // What the book and the chart say of the light, on laps where it's a near thing.
 import test_tabs { BrowserTab, css }
-import ../playing { set_out, sleep_on_it, step_by_hand, walk_lap_by_hand }
+import ../testing/playing { set_out, sleep_on_it, step_by_hand, walk_lap_by_hand }
 
 with test_tabs
 
 data Advice { book: Text, chart: List<Text> }
 
-const to_spare = Advice { book: "There's light to spare for the long way.", chart: [] }
+const ample = Advice { book: "There's light to spare for the long way.", chart: [] }
 
-const close = Advice {
+const tight = Advice {
   book: "It'll be close. Take the short cuts.",
   chart: ["The sun is gaining. Take the short cuts."],
 }
@@ -41,18 +41,18 @@ fn second_lap(island: Int, forced_steps: Int) -> BrowserTab {
 
 test "there's no light to spare for a long way that costs more than is spare" {
   tab = second_lap(122, 3)
-  expect reading(tab) == (14, close)
+  expect reading(tab) == (14, tight)
   step_by_hand(tab, "short_cut")
-  expect reading(tab) == (13, to_spare)
+  expect reading(tab) == (13, ample)
   walk_lap_by_hand(tab, "short_cut")
   expect tab.texts(css(".sum")) == ["15 steps × 16 miles + a gap of 2.53 = 242.53 miles"]
 }
 
 test "there's light to spare for a long way that gets home on the last ray" {
   tab = second_lap(27, 0)
-  expect reading(tab) == (15, to_spare)
+  expect reading(tab) == (15, ample)
   step_by_hand(tab, "long_way")
-  expect reading(tab) == (14, close)
+  expect reading(tab) == (14, tight)
   walk_lap_by_hand(tab, "short_cut")
   expect tab.is_visible("Home on the last ray")
   expect tab.texts(css(".sum")) == ["15 steps × 16 miles + a gap of 4.64 = 244.64 miles"]
@@ -69,7 +69,7 @@ test "it's too late once the quickest way home takes one step more than the ligh
 // Walks to a place on island 738 where the long way gets home sooner than the short cut.
 fn past_the_short_cuts() -> BrowserTab {
   tab = second_lap(738, 4)
-  expect reading(tab) == (11, close)
+  expect reading(tab) == (11, tight)
   step_by_hand(tab, "long_way")
   expect reading(tab) == (10, another_way)
   step_by_hand(tab, "only_way")
@@ -82,7 +82,7 @@ test "it isn't too late while another way gets home, and a reload says the same"
   tab.reload()
   expect reading(tab) == (9, another_way)
   step_by_hand(tab, "long_way")
-  expect reading(tab) == (8, close)
+  expect reading(tab) == (8, tight)
   walk_lap_by_hand(tab, "short_cut")
   expect tab.texts(css(".sum")) == ["14 steps × 16 miles + a gap of 11.28 = 235.28 miles"]
 }

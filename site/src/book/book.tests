@@ -1,8 +1,7 @@
 import test_tabs { BrowserTab, css, open_tab, role, wait }
-import ../playing {
-  corners, distance, is_walking, length_of, number, set_out, sleep_on_it, slip, step, wait_for,
-  walk_lap,
-}
+import ../testing/geometry { corners, distance, length_of, number }
+import ../testing/playing { set_out, sleep_on_it, slip, step, wait_for, walk_lap }
+import ../testing/reading { is_walking }
 
 with test_tabs
 

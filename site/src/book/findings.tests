@@ -1,11 +1,11 @@
-import json
 import test_tabs { css, wait }
-import ../island/island { IslandNumber, island_count }
-import ../playing {
-  findings, open_muted, open_saved, restore, set_out, sleep_on_it, slip, step, wait_for, walk_lap,
-}
 import ../rules/journal { Journal }
-import ../voyages { before_last_move, edited, played, pressed }
+import ../testing/playing {
+  open_muted, open_saved, restore, set_out, sleep_on_it, slip, step, walk_lap,
+}
+import ../testing/reading { findings }
+import ../testing/stored { keep_elsewhere }
+import ../testing/voyages { edited, played, pressed }
 
 with test_tabs
 
@@ -132,11 +132,7 @@ test "an audit doesn't push the report's buttons out of sight" {
 test "an audit that's under way doesn't follow the player to another island's evening" {
   set_time_limit(2m)
   tab = open_muted(3)
-  for count in 1..=island_count {
-    lost_day = Journal { island: IslandNumber(count), moves: [:make_camp] }
-    tab.store(:local, "paid-by-the-mile.kept.{count}", json.encode(lost_day))
-  }
-
+  keep_elsewhere(tab, [:make_camp])
   restore(tab, pressed(3, "SSSSS").journal)
   tab.click("New island")
   expect tab.is_visible("The audit isn't ready yet.")

@@ -1,5 +1,6 @@
 import test_tabs { BrowserTab, css, open_blank_tab, open_tab, wait }
-import ../playing { corners, length_of, set_out, slip, step, wait_for, walk_lap_by_hand }
+import ../testing/geometry { corners, length_of }
+import ../testing/playing { set_out, slip, step, wait_for, walk_lap_by_hand }
 
 with test_tabs
 

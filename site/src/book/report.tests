@@ -1,10 +1,10 @@
 import test_tabs { BrowserTab, css, open_tab, wait }
-import ../playing {
-  hurry_through, is_walking, open_muted, open_saved, restore, set_out, sleep_on_it, slip,
-  wait_for, walk_lap_by_hand,
-}
 import ../rules/journal { Journal }
-import ../voyages { before_last_move, faultless, played }
+import ../testing/playing {
+  hurry_through, open_saved, restore, set_out, sleep_on_it, slip, wait_for, walk_lap_by_hand,
+}
+import ../testing/reading { is_walking }
+import ../testing/voyages { before_last_move, faultless, played }
 
 with test_tabs
 

@@ -1,10 +1,10 @@
 import test_tabs { BrowserTab, css }
 import ../chart/drawing { pair }
 import ../island/island { IslandNumber }
-import ../playing { open_saved, wait_for }
 import ../rules/journal { Journal, Voyage }
 import ../rules/lap { Lap }
 import ../rules/terms { Habit }
+import ../testing/playing { open_saved, wait_for }
 
 with test_tabs
 

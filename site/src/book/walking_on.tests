@@ -1,9 +1,11 @@
 import test_tabs { BrowserTab, css, open_blank_tab, open_tab, role, wait }
-import ../playing {
-  corners, findings, is_walking, open_muted, open_saved, set_out, sleep_on_it, slip, step,
-  step_by_hand, wait_for,
+import ../testing/geometry { corners }
+import ../testing/playing {
+  at_first_choice, hurry_on, open_muted, open_saved, set_out, sleep_on_it, slip, step, wait_for,
 }
-import ../voyages { pressed }
+import ../testing/reading { can_walk_on, findings, is_walking, on_day_one, progress }
+import ../testing/stored { kept_key, saved_journal }
+import ../testing/voyages { pressed }
 
 with test_tabs
 
@@ -11,38 +13,30 @@ const to_spare = "There's light to spare for the long way."
 
 fn remark(tab: BrowserTab) -> Text { tab.texts(css(".remark"))[0] }
 
-// The light that's left, how far round the point is, and the miles measured.
-fn progress(tab: BrowserTab) -> List<Text> {
-  tab.texts(css("figcaption span, dl div:last-child dd"))
+fn is_at_first_choice(tab: BrowserTab) -> Bool {
+  progress(tab) == on_day_one(64, 5) and tab.is_visible("28% round")
 }
 
-const at_first_choice: List<Text> = ["Light for 5 more steps", "28% round", "64 miles"]
-
-fn is_dimmed(tab: BrowserTab) -> Bool { tab.attribute("Walk on", "aria-disabled") == "true" }
-
-fn saved(tab: BrowserTab) -> Text? { tab.stored(:tab, "paid-by-the-mile.journal") }
-
 fn expect_w_does_nothing(tab: BrowserTab) {
-  shown = ".field-book :is(h2, figcaption, dd, .remark, .note)"
-  before = (tab.texts(css(shown)), saved(tab))
+  lines = ".field-book :is(h2, figcaption, dd, .remark, .note)"
+  before = (tab.texts(css(lines)), saved_journal(tab))
   tab.press("w")
-  expect (tab.texts(css(shown)), saved(tab)) == before
+  expect (tab.texts(css(lines)), saved_journal(tab)) == before
 }
 
 test "W walks on to the next choice at once, at every pace, and does nothing there" {
   tab = set_out(3)
   tab.click(each("Steady", "Brisk", "By hand"))
-  expect not is_dimmed(tab) and remark(tab) == to_spare
+  expect can_walk_on(tab) and remark(tab) == to_spare
   tab.press("w")
-  expect remark(tab) == "Walked on 2 steps. {to_spare}" and progress(tab) == at_first_choice
-  expect is_dimmed(tab)
+  expect remark(tab) == "Walked on 2 steps. {to_spare}" and is_at_first_choice(tab)
+  expect not can_walk_on(tab)
   wait_for(tab, ".current.resting.long_way")
   expect_w_does_nothing(tab)
 }
 
 test "a lap with runs in it has its usual pay and audit" {
-  tab = set_out(3)
-  tab.press("w")
+  tab = at_first_choice()
   step(tab, "short_cut")
   expect remark(tab) == to_spare
   tab.click("Walk on")
@@ -65,7 +59,7 @@ test "a click doesn't slip while the point is at a red cross, and leaves Space p
   expect remark(tab) == "Walked on 2 steps. It'll be close. Take the short cuts."
   expect tab.is_visible("Light for 4 more steps") and tab.count(css(".slip, .flash")) == 0
   step(tab, "short_cut")
-  expect tab.is_visible("Light for 3 more steps") and progress(tab)[2] == "96 miles"
+  expect tab.is_visible("Light for 3 more steps") and progress(tab)[1] == "96 miles"
 }
 
 test "a run that closes the lap brings the usual evening, which W doesn't end" {
@@ -96,7 +90,7 @@ test "W doesn't begin the survey, or choose at the flag" {
   expect_w_does_nothing(tab)
   expect tab.is_visible("Begin the survey") and not tab.is_visible(role(:button, "Walk on"))
   tab.press("space")
-  expect is_dimmed(tab)
+  expect not can_walk_on(tab)
   expect_w_does_nothing(tab)
   expect tab.is_visible("Light for 7 more steps")
 }
@@ -106,23 +100,21 @@ test "W does nothing on the opening page, though there's only one way on from th
 }
 
 test "a run is saved and kept, but the book's word of it isn't" {
-  tab = set_out(3)
-  tab.press("w")
+  tab = at_first_choice()
   tab.click("Brisk")
   expect remark(tab) == "Walked on 2 steps. {to_spare}"
   tab.reload()
-  expect remark(tab) == to_spare and progress(tab) == at_first_choice
+  expect remark(tab) == to_spare and is_at_first_choice(tab)
   tab.close()
 
   next = open_tab("/?island=3")
-  expect remark(next) == to_spare and progress(next) == at_first_choice
+  expect remark(next) == to_spare and is_at_first_choice(next)
   expect_w_does_nothing(next)
   expect next.is_visible("Carrying on where you left off.")
 }
 
 test "the book's word of a run doesn't outlast a slip, or follow to another island" {
-  tab = set_out(3)
-  tab.press("w")
+  tab = at_first_choice()
   if each(true, false) {
     slip(tab)
   } else {
@@ -143,8 +135,8 @@ test "a whole survey takes 75 presses, and a run can finish it" {
     var count = 0
     while is_walking(tab) {
       if (lap, count) == (4, 3) { expect tab.is_visible("Walked on 19 steps.") }
-      if (lap, count) == (4, 33) { expect progress(tab)[2] == "{(101 - 9) * 4} miles" }
-      if is_dimmed(tab) { step_by_hand(tab, "short_cut") } else { tab.press("w") }
+      if (lap, count) == (4, 33) { expect progress(tab)[1] == "{(101 - 9) * 4} miles" }
+      hurry_on(tab)
       count += 1
     }
 
@@ -156,7 +148,7 @@ test "a whole survey takes 75 presses, and a run can finish it" {
   expect [1, 2, 3, 4].map(lap => corners(tab, ".lap-{lap} .steps").size - 1) == [5, 13, 38, 101]
   expect tab.texts(css(".pay strong")) == ["£1,108.16"]
   expect_w_does_nothing(tab)
-  expect tab.stored(:local, "paid-by-the-mile.kept.3") is none
+  expect tab.stored(:local, kept_key(3)) is none
   tab.click("Survey it again")
   expect tab.has_text(css(".field-book"), "£1,108.16")
 }
@@ -165,7 +157,7 @@ test "W does nothing in a dialog, wherever the focus is" {
   set_time_limit(2m)
   tab = open_saved(pressed(3, "x").journal)
   tab.click("New island")
-  before = saved(tab)
+  before = saved_journal(tab)
   tab.press("w")
   tab.click(css("dialog h2"))
   tab.press("w")
@@ -174,7 +166,7 @@ test "W does nothing in a dialog, wherever the focus is" {
   tab.point_at(css("dialog"), -50.0, -50.0)
   tab.pointer_down()
   tab.press("w")
-  expect saved(tab) == before and tab.is_visible("Abandon it")
+  expect saved_journal(tab) == before and tab.is_visible("Abandon it")
   tab.pointer_up()
   if tab.is_visible("Carry on") { tab.click("Carry on") }
   tab.press("w")
@@ -197,7 +189,7 @@ test "a click on the dimmed button does nothing, and it has stayed in its place"
   tab.point_at("Walk on", 10.0, 10.0)
   tab.pointer_down()
   tab.pointer_up()
-  expect remark(tab) == "Walked on 2 steps. {to_spare}" and progress(tab) == at_first_choice
+  expect remark(tab) == "Walked on 2 steps. {to_spare}" and is_at_first_choice(tab)
   step(tab, "short_cut")
   expect tab.is_visible("Light for 4 more steps")
 }

@@ -1,8 +1,8 @@
 import test_tabs { BrowserTab, css, wait }
-import ../playing {
-  corners, distance, expect_readable_numbers, findings, length_of, number, open_saved, sleep_on_it,
-}
-import ../voyages { before_last_move, faultless, played, pressed }
+import ../testing/geometry { corners, distance, length_of, number }
+import ../testing/playing { open_saved, sleep_on_it }
+import ../testing/reading { findings }
+import ../testing/voyages { before_last_move, faultless, played, pressed }
 
 with test_tabs
 
@@ -14,6 +14,26 @@ fn ring_at(tab: BrowserTab, ring: Int) -> (F64, F64) {
   }
 
   (number(x) / 100.0, number(y) / 100.0)
+}
+
+// In each window, the three misses' numbers are large enough, in the frame, and clear of each other
+// and of the keys and buttons.
+fn expect_readable_numbers(tab: BrowserTab) {
+  for width in [320, 390, 667, 760, 761, 844, 1001, 1280, 2560] {
+    for height in [390, 568, 800, 1440] {
+      tab.resize(width, height)
+      wait(100ms)
+      (tags, frame) = (tab.bounding_boxes(css(".number-tag")), tab.bounding_box(css(".frame")))
+      covers = tab.bounding_boxes(css(".route-key, .key, .zoomable-buttons"))
+      expect tags.size == 3
+      for i, tag in tags {
+        expect tag.width >= 17.0 and covers.all(cover => not cover.overlaps(tag))
+        expect frame.x < tag.x and tag.x + tag.width < frame.x + frame.width
+        expect frame.y < tag.y and tag.y + tag.height < frame.y + frame.height
+        expect tags[..i].all(other => distance((other.x, other.y), (tag.x, tag.y)) > tag.width)
+      }
+    }
+  }
 }
 
 test "the route parts from the outline at the ring, and goes to the better crossing" {

@@ -1,11 +1,10 @@
 import math { tau }
 import test_tabs { BrowserTab, css, open_blank_tab, wait }
 import ../island/island { IslandNumber }
-import ../playing {
-  corners, distance, restore, set_out, sleep_on_it, slip, step, wait_for, walk_lap_by_hand,
-}
 import ../rules/journal { Journal, Voyage }
 import ../rules/terms { Habit }
+import ../testing/geometry { corners, distance }
+import ../testing/playing { restore, set_out, sleep_on_it, slip, step, wait_for, walk_lap_by_hand }
 
 with test_tabs
 

@@ -1,11 +1,9 @@
 import test_tabs { BoundingBox, BrowserTab, css, open_blank_tab }
 import ../island/island { IslandNumber }
-import ../playing {
-  corners, distance, length_of, number, open_saved, restore, set_out, sleep_on_it, slip,
-  walk_lap_by_hand,
-}
 import ../rules/journal { Journal }
 import ../rules/terms { Habit }
+import ../testing/geometry { corners, distance, length_of, number }
+import ../testing/playing { open_saved, restore, set_out, sleep_on_it, slip, walk_lap_by_hand }
 
 with test_tabs
 

@@ -1,6 +1,6 @@
 import random
 import ../island/island { IslandNumber }
-import ../voyages { edited, faultless, played, pressed }
+import ../testing/voyages { edited, faultless, played, pressed }
 import ./journal { Voyage }
 import ./survey { Survey }
 import ./swing { Swing }

@@ -1,5 +1,5 @@
 import random
-import ../voyages { pressed }
+import ../testing/voyages { pressed }
 import ./audit { Audit, Miss }
 import ./survey { Stage }
 import ./swing { Swing }

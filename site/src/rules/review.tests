@@ -1,5 +1,5 @@
 import ../island/island { IslandNumber }
-import ../voyages { played }
+import ../testing/voyages { played }
 import ./audit { Audit }
 import ./lap { Reach }
 import ./outlook { Outlook }

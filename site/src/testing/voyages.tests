@@ -1,9 +1,9 @@
 // Surveys that have already been played, for a test that begins near the end of one.
-import ./island/island { IslandNumber }
-import ./rules/journal { Journal, Voyage }
-import ./rules/prospects { Prospects }
-import ./rules/survey { day_count, lap_count }
-import ./rules/terms { Habit }
+import ../island/island { IslandNumber }
+import ../rules/journal { Journal, Voyage }
+import ../rules/prospects { Prospects }
+import ../rules/survey { day_count, lap_count }
+import ../rules/terms { Habit }
 
 // A finished survey that closes one lap by each of these habits. If there are too few, the days
 // before them are lost. A greedy lap takes the long way only while there's light to spare.
