@@ -1,11 +1,10 @@
 import test_tabs { css, wait }
-import ../rules/journal { Journal }
 import ../testing/playing {
   open_muted, open_saved, restore, set_out, sleep_on_it, slip, step, walk_lap,
 }
 import ../testing/reading { findings }
 import ../testing/stored { keep_elsewhere }
-import ../testing/voyages { edited, played, pressed }
+import ../testing/voyages { after_days, edited, played, pressed }
 
 with test_tabs
 
@@ -63,8 +62,7 @@ test "nor does a lost day show the audit of the lap before" {
 }
 
 test "the misses after the third make one line" {
-  moves = played(3, [:greedy, :greedy, :greedy, :greedy]).journal.moves
-  tab = open_saved(Journal { island: 3, moves: moves[..22] })
+  tab = open_saved(after_days(3, [:by_the_book, :by_the_book]).journal)
   expect findings(tab) == [
     "This lap could have paid £271.90.",
     "Step 9 cost £16.08. The long way was better.",
@@ -121,7 +119,7 @@ test "a new survey shows nothing of the last one's audits" {
 
 test "an audit doesn't push the report's buttons out of sight" {
   set_time_limit(2m)
-  tab = open_saved(played(3, [:greedy, :greedy, :greedy, :greedy]).journal)
+  tab = open_saved(played(3, [:by_the_book, :by_the_book, :by_the_book, :by_the_book]).journal)
   tab.resize(1280, 680)
   tab.click(css(".key .lap-2"))
   expect findings(tab).size == 5

@@ -10,7 +10,7 @@ with test_tabs
 
 test "one click too many on the button doesn't wipe the finished chart" {
   set_time_limit(2m)
-  tab = open_saved(before_last_move(played(3, [:greedy])))
+  tab = open_saved(before_last_move(played(3, [:by_the_book])))
   tab.resize(1280, 800)
   wait_for(tab, ".current.resting:is(.long_way, .only_way)")
   tab.point_at("Plant the point", 60.0, 15.0)
@@ -45,10 +45,10 @@ test "just after a day ends, no button on the page takes its result away" {
 test "a survey that ran out of days isn't said to beat the short cuts, which pay more" {
   tab = open_saved(played(3, [:hasty, :hasty, :hasty, :hasty]).journal)
   expect tab.texts(css(".pay strong")) == ["£1,108.16"]
-  restore(tab, played(3, [:greedy, :greedy, :greedy, :hasty]).journal)
+  restore(tab, played(3, [:by_the_book, :by_the_book, :by_the_book, :hasty]).journal)
   expect tab.texts(css(".pay strong")) == ["£1,206.25"]
   expect tab.is_visible("That's £98.09 more than the short cuts would have paid.")
-  restore(tab, played(3, [:greedy, :greedy, :greedy]).journal)
+  restore(tab, played(3, [:by_the_book, :by_the_book, :by_the_book]).journal)
   expect tab.texts(css(".pay strong")) == ["£800.80"]
   expect not tab.has_text(css(".field-book"), "more than the short cuts")
 }
@@ -60,7 +60,7 @@ test "a coast that shrank on one lap is only said to have grown on average" {
 }
 
 test "a lap that's over twice as long as the one before gives no fractal dimension" {
-  tab = open_saved(played(104, [:hasty, :greedy]).journal)
+  tab = open_saved(played(104, [:hasty, :by_the_book]).journal)
   expect tab.texts(css(".key strong")) == ["121.92", "246.96"]
   expect tab.texts(css(".moral")) == []
 }
@@ -76,7 +76,7 @@ test "the verdict goes by the way from the short cuts' pay to what the island co
   set_time_limit(2m)
   hasty = played(1, [:hasty, :hasty, :hasty, :hasty])
   expect_verdict(hasty.journal, "£1,049.77", "Honest to a fault", "£1,370.37")
-  by_the_book = played(3, [:greedy, :greedy, :greedy, :greedy])
+  by_the_book = played(3, [:by_the_book, :by_the_book, :by_the_book, :by_the_book])
   expect_verdict(by_the_book.journal, "£1,262.25", "Master of the long way", "£1,288.93")
   expect_verdict(faultless(3).journal, "£1,288.93", "Terror of the Treasury", "£1,288.93")
 }
@@ -92,7 +92,7 @@ test "there's no verdict or sum until every lap is audited, but the buttons don'
 }
 
 test "the sum comes after what's said of the player's own pay, which it would seem to be about" {
-  tab = open_saved(played(3, [:greedy, :greedy, :greedy, :greedy]).journal)
+  tab = open_saved(played(3, [:by_the_book, :by_the_book, :by_the_book, :by_the_book]).journal)
   wait(100ms)
   expect tab.texts(css(".ledger ~ p"))[..2] == [
     "That's £154.09 more than the short cuts would have paid.",
@@ -107,7 +107,7 @@ test "the report says how fast the coast grew, and how long a yardstick would ma
 }
 
 test "heeding the book on the last lap alone makes a thorough surveyor" {
-  tab = open_saved(played(3, [:hasty, :hasty, :hasty, :greedy]).journal)
+  tab = open_saved(played(3, [:hasty, :hasty, :hasty, :by_the_book]).journal)
   wait(100ms)
   expect tab.texts(css(".ledger tr:has(.lap-4) td")) == ["4", "115", "4", "1.45", "461.45"]
   expect tab.texts(css("h2, .pay strong")) == ["A thorough surveyor", "£1,164.16"]

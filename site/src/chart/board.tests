@@ -1,10 +1,10 @@
 import math { tau }
 import test_tabs { BrowserTab, css, open_blank_tab, wait }
 import ../island/island { IslandNumber }
-import ../rules/journal { Journal, Voyage }
-import ../rules/terms { Habit }
+import ../rules/journal { Voyage }
 import ../testing/geometry { corners, distance }
 import ../testing/playing { restore, set_out, sleep_on_it, slip, step, wait_for, walk_lap_by_hand }
+import ../testing/voyages { Style, after_days, begin_day }
 
 with test_tabs
 
@@ -100,12 +100,8 @@ type EarlyLap = Int where 1 <= it <= 2
 
 // One way to each place where a player can stand on this lap.
 fn every_stand(island: IslandNumber, lap_number: EarlyLap) -> List<Voyage> {
-  var dawn = Voyage(Journal { island })
-  while dawn.survey.lap_number() < lap_number {
-    _ = dawn.make(:plant(Habit.hasty.choice(dawn.survey.lap) else panic("no crossing is open")))
-    if dawn.survey.stage() == :home { _ = dawn.make(:begin_next_day) }
-  }
-
+  var dawn = after_days(island, List.filled(lap_number - 1, Style.hasty))
+  begin_day(edit dawn)
   var stands: List<Voyage> = [dawn], reached = Set<Int>(), tried = 0
   while tried < stands.size {
     for place in stands[tried].survey.lap.open_crossings() {

@@ -1,9 +1,7 @@
 import test_tabs { BoundingBox, BrowserTab, css, open_blank_tab }
-import ../island/island { IslandNumber }
-import ../rules/journal { Journal }
-import ../rules/terms { Habit }
 import ../testing/geometry { corners, distance, length_of, number }
 import ../testing/playing { open_saved, restore, set_out, sleep_on_it, slip, walk_lap_by_hand }
+import ../testing/voyages { after_days, begin_day, lose_day, played }
 
 with test_tabs
 
@@ -85,22 +83,9 @@ test "five lost days leave an empty chart and no pay" {
     and tab.count(css(".outline, .key, .moral")) == 0
 }
 
-fn finished(island: IslandNumber) -> Journal {
-  var journal = Journal { island }
-  var survey = journal.replay()
-  while not survey.is_over() {
-    place = Habit.hasty.choice(survey.lap) else panic("the dividers are stranded")
-    _ = survey.plant(place)
-    survey.begin_next_day()
-    journal.moves.extend([:plant(place), :begin_next_day])
-  }
-
-  journal
-}
-
 test "each bar in the key is as long as its lap, in proportion, and all four fit a phone" {
   set_time_limit(2m)
-  tab = open_saved(finished(3))
+  tab = open_saved(played(3, [:hasty, :hasty, :hasty, :hasty]).journal)
   bars = tab.bounding_boxes(css(".bar")).map(bar => bar.width)
   lengths = tab.texts(css(".key strong")).map(text => number(text))
   for i in 0..4 {
@@ -132,7 +117,7 @@ fn expect_four_lengths(tab: BrowserTab) {
 
 test "the key and the zoom buttons cover no shore and no outline, on a desktop or a phone" {
   set_time_limit(2m)
-  tab = open_saved(finished(each(122, 27)))
+  tab = open_saved(played(each(122, 27), [:hasty, :hasty, :hasty, :hasty]).journal)
   for width in [1280, 390] {
     tab.resize(width, 800)
     tab.reload()
@@ -161,7 +146,7 @@ test "in a window of any shape, all that an island could fill is in view" {
   tab = open_blank_tab()
   if each(false, true) { tab.add_touch_screen() }
   tab.visit("/?island=122")
-  restore(tab, finished(122))
+  restore(tab, played(122, [:hasty, :hasty, :hasty, :hasty]).journal)
   for width in [320, 390, 600, 667, 760, 761, 844, 1024, 1280, 1920, 2560] {
     for height in [320, 390, 568, 650, 800, 1080, 1440] {
       tab.resize(width, height)
@@ -173,11 +158,13 @@ test "in a window of any shape, all that an island could fill is in view" {
 
 test "the chart opens in view on a phone that was scrolled down to make camp" {
   set_time_limit(2m)
-  var journal = finished(122)
-  journal.moves.truncate(journal.moves.size - 2)
-  journal.moves.extend([:make_camp, :begin_next_day])
-  journal.moves.grow_by(60, :plant(0))
-  tab = open_saved(journal)
+
+  // Making camp ends a survey only on day 5, and the book offers it only when the light is short.
+  var voyage = after_days(122, [:hasty, :hasty, :hasty])
+  lose_day(edit voyage)
+  begin_day(edit voyage)
+  while voyage.survey.outlook() != :too_late { _ = voyage.make(:plant(0)) }
+  tab = open_saved(voyage.journal)
   tab.resize(360, 640)
   tab.hover("New island")
   expect tab.bounding_box(css(".frame")).y < -100.0

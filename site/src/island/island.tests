@@ -1,20 +1,11 @@
 import random
 import ../rules/lap { Reach }
 import ../rules/shapes { coast_through, inlet, square }
-import ../rules/survey { Survey, lap_count, ruler_after }
-import ../rules/terms { Habit, Terms }
+import ../rules/survey { lap_count, ruler_after }
+import ../rules/terms { Terms }
+import ../testing/voyages { played_out, unplayed }
 
 expect coast_of(7) == coast_of(7) and coast_of(7) != coast_of(8)
-
-fn play(coast: Coast, habit: Habit) -> Survey {
-  var survey = Survey(coast)
-  while not survey.is_over() {
-    survey.begin_next_day()
-    _ = survey.plant(habit.choice(survey.lap) else panic("the dividers are stranded"))
-  }
-
-  survey
-}
 
 // There are few enough islands to try every one.
 fn every_island() -> List<IslandNumber> {
@@ -24,14 +15,15 @@ fn every_island() -> List<IslandNumber> {
 test "every island fits its chart and can be surveyed in time, but not by pure greed" {
   set_time_limit(10m)
   for number in every_island() {
-    coast = coast_of(number)
+    dawn = unplayed(number)
+    coast = dawn.survey.coast
     expect coast.corners.all(corner => max(corner.x.abs(), corner.y.abs()) <= radius + 0.01)
     expect area(coast.corners) > 0.0
 
-    hasty = play(coast, :hasty)
+    hasty = played_out(dawn, :hasty).survey
     expect hasty.day == 4 and hasty.charted.size == 4
     expect hasty.charted[3].length() > hasty.charted[0].length()
-    expect play(coast, :greedy).charted.size < 4
+    expect played_out(dawn, :greedy).survey.charted.size < 4
   }
 }
 

@@ -1,8 +1,7 @@
 import ../island/island { IslandNumber }
-import ../testing/voyages { played }
+import ../testing/voyages { Style, played, played_out, unplayed }
 import ./audit { Audit }
 import ./lap { Reach }
-import ./outlook { Outlook }
 import ./shapes { coast_through, wide_square }
 
 test "the rank rises with the share of the extra pay that was won" {
@@ -10,37 +9,27 @@ test "the rank rises with the share of the extra pay that was won" {
   expect ranks == [:honest, :honest, :thorough, :thorough, :creative, :creative, :ruinous, :ruinous]
 }
 
-// Plays a survey, taking the long way for as long as the outlook is `bold_while`.
-fn play(bold_while: Outlook?) -> Survey {
-  var survey = Survey(island.coast_of(3))
-  while not survey.is_over() {
-    survey.begin_next_day()
-    habit = if survey.outlook() == bold_while { Habit.greedy } else { Habit.hasty }
-    _ = survey.plant(habit.choice(survey.lap) else panic("the dividers are stranded"))
-  }
-
-  survey
-}
-
 fn audited_rank(survey: Survey) -> Rank? {
   rank(survey, survey.workdays.sum(workday => Audit.of(workday).most()))
 }
 
 test "short cuts alone are honest, and using the spare light does much better" {
-  expect audited_rank(play(none)) == :honest and play(none).pay() == hasty_pay(play(:ample))
-  expect audited_rank(play(:ample)) == :creative and rank(play(:ample), none) is none
+  hasty = played_out(unplayed(3), :hasty).survey
+  by_the_book = played_out(unplayed(3), :by_the_book).survey
+  expect audited_rank(hasty) == :honest and hasty.pay() == hasty_pay(by_the_book)
+  expect audited_rank(by_the_book) == :creative and rank(by_the_book, none) is none
 }
 
 expect rank(Survey(wide_square()), none) == :unfinished
 
-type Habits = List<Habit> where it.size <= lap_count
+type Styles = List<Style> where it.size <= lap_count
 
 test "whatever a player did, the short cuts' pay is what taking them all would earn" (
   number: IslandNumber,
-  habits: Habits,
+  styles: Styles,
 ) {
   set_time_limit(2m)
-  expect hasty_pay(played(number, habits).survey)
+  expect hasty_pay(played(number, styles).survey)
     == played(number, [:hasty, :hasty, :hasty, :hasty]).survey.pay()
 }
 
