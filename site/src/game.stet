@@ -7,7 +7,7 @@ import ./kept
 import ./records
 import ./rules/audit { Audit }
 import ./rules/journal { Journal, Move, Voyage }
-import ./rules/lap { Verdict }
+import ./rules/lap { Judgment }
 import ./rules/survey { Survey, lap_count }
 import ./rules/swing { Kind, Swing }
 import ./settings
@@ -36,7 +36,7 @@ var passed_over: Text? = none
 var is_away = false
 
 // What came of the latest move, if that was planting the point.
-pub var verdict: Verdict? = none
+pub var judgment: Judgment? = none
 
 // How many steps the latest move took, if that was walking on.
 pub var walked_on: Int? = none
@@ -232,7 +232,7 @@ fn plant() {
 fn walk_on() {
   if not @can_walk_on { return }
   @walked_on = @voyage.walk_on()
-  @verdict = none
+  @judgment = none
   follow_move()
   play_sound(:only_way)
 }
@@ -251,7 +251,7 @@ pub fn move_on() {
 }
 
 fn make(move: Move) {
-  @verdict = @voyage.make(move)
+  @judgment = @voyage.make(move)
   @walked_on = none
   follow_move()
 }
@@ -301,7 +301,7 @@ fn show(take next: Voyage) {
   @is_carrying_on = is_taken_up(@journal)
   @passed_over = none
   @has_begun = not @journal.moves.is_empty()
-  @verdict = none
+  @judgment = none
   @walked_on = none
   @picked = none
   settle.stop()

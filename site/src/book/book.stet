@@ -7,7 +7,7 @@ import ../settings
 import ../words { whole_miles }
 import ./findings { Findings }
 import ./ledger { BestPay, Ledger }
-import ./pages { Briefing, Evening, Legend, Today, meaning }
+import ./pages { Briefing, Evening, Legend, Today, name_of }
 import ./report { Report }
 
 pub view FieldBook() {
@@ -16,7 +16,7 @@ pub view FieldBook() {
       :briefing => <Briefing/>
       :walking => <Today
         survey={game.survey}
-        verdict={game.verdict}
+        judgment={game.judgment}
         walked_on={game.walked_on}
         outlook={game.outlook}
         on.make_camp={game.play(:make_camp, value)}
@@ -92,7 +92,7 @@ view NextButton() {
   <p class="sr-only" aria-live="polite">
     if game.current is some(crossing) {
       ahead = crossing.place - game.survey.lap.pivot()
-      "{meaning(crossing.kind).0}, {whole_miles(ahead)} along the shore"
+      "{name_of(crossing.kind)}, {whole_miles(ahead)} along the shore"
     }
   </p>
 }

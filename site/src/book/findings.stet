@@ -1,7 +1,7 @@
 // What the field book says of a lap's audit.
 import ../rules/audit { Audit, Miss }
 import ../words { pounds }
-import ./pages { meaning }
+import ./pages { name_of }
 
 // There's no audit until the auditors have finished.
 pub view Findings(audit: Audit?) {
@@ -35,5 +35,5 @@ view Account(audit: Audit) {
 
 fn line_for(miss: Miss) -> Text {
   better = miss.better else return "A slip before step {miss.step} cost {pounds(miss.cost)}."
-  "Step {miss.step} cost {pounds(miss.cost)}. {meaning(better.kind).0} was better."
+  "Step {miss.step} cost {pounds(miss.cost)}. {name_of(better.kind)} was better."
 }

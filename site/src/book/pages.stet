@@ -1,7 +1,7 @@
 // What the field book says before the survey, during each day and at the end of one.
 import ../chart/step { Mark }
 import ../clicks { Input }
-import ../rules/lap { Lap, Verdict }
+import ../rules/lap { Lap, Judgment }
 import ../rules/outlook { Outlook }
 import ../rules/survey { Survey, day_count, lap_count, ruler_after }
 import ../rules/swing { Kind }
@@ -28,7 +28,7 @@ pub view Briefing() {
 
 pub view Today(
   survey: Survey,
-  verdict: Verdict?,
+  judgment: Judgment?,
   walked_on: Int?,
   outlook: Outlook,
   on.make_camp: Input,
@@ -47,7 +47,7 @@ pub view Today(
       <div><dt>"Measured"</dt><dd>{whole_miles(@lap.length())}</dd></div>
     </dl>
     <p role="status" class="remark {outlook.name}">
-      if verdict is some(slip) and slip != :accepted {
+      if judgment is some(slip) and slip != :accepted {
         <span class="slip">"{reason_for(slip)} "</span>
       }
       if walked_on is some(steps) {
@@ -69,7 +69,7 @@ table advice(outlook: Outlook) -> Str {
   :too_late    => "No way gets you home before dark."
 }
 
-table reason_for(verdict: Verdict) -> Str {
+table reason_for(judgment: Judgment) -> Str {
   :accepted      => ""
   :behind        => "A slip! That's back the way you came."
   :past_flag     => "A slip! That's past the flag."
@@ -107,21 +107,29 @@ view Sum(lap: Lap) {
   </p>
 }
 
-pub table meaning(kind: Kind) -> (Str, Str) {
-  :long_way   => ("The long way", "hugs the shore, often for more miles.")
-  :short_cut  => ("The short cut", "skips the most, and saves light.")
-  :middle_way => ("A middle way", "does a little of each.")
-  :only_way   => ("The only way on", "leaves you no choice. Walk on takes a run of them.")
-  :refused    => ("Refused", "is behind, or past the flag or the yellow stretch.")
+pub table name_of(kind: Kind) -> Str {
+  :long_way   => "The long way"
+  :short_cut  => "The short cut"
+  :middle_way => "A middle way"
+  :only_way   => "The only way on"
+  :refused    => "Refused"
+}
+
+// The legend's sentence goes on from the name.
+table note_on(kind: Kind) -> Str {
+  :long_way   => "hugs the shore, often for more miles."
+  :short_cut  => "skips the most, and saves light."
+  :middle_way => "does a little of each."
+  :only_way   => "leaves you no choice. Walk on takes a run of them."
+  :refused    => "is behind, or past the flag or the yellow stretch."
 }
 
 pub view Legend() {
   <ul class="legend" aria-label="Kinds of crossing">
     for kind in [Kind.long_way, :short_cut, :middle_way, :only_way, :refused] {
-      (name, note) = meaning(kind)
       <li>
         <svg viewBox="-13 -13 26 26" aria-hidden="true"><Mark kind={kind}/></svg>
-        <span><strong>{name}</strong>" {note}"</span>
+        <span><strong>{name_of(kind)}</strong>" {note_on(kind)}"</span>
       </li>
     }
   </ul>

@@ -19,13 +19,13 @@ action copy_challenge(pay: Int) {
 }
 
 pub view Report(survey: Survey) {
-  live rank = review.rank(survey, game.island_most)
+  live verdict = review.verdict(survey, game.island_most)
   live extra = survey.pay() - review.hasty_pay(survey)
 
   <section>
     <div role="status">
       <p class="kicker">"The Admiralty's verdict"</p>
-      <h2>{@rank?.title else "Awaiting the audit"}</h2>
+      <h2>{@verdict?.title else "Awaiting the audit"}</h2>
     </div>
     if game.audited is some(index) {
       <div class="audit lap-{index + 1}">
@@ -36,7 +36,7 @@ pub view Report(survey: Survey) {
       <p class="hint">"Pick out a lap in the key to see its audit."</p>
     }
     <Ledger laps={survey.charted} pay={survey.pay()}/>
-    if @rank == :unfinished {
+    if @verdict == :unfinished {
       <p>"You closed {survey.charted.size} of the {lap_count} laps."</p>
     }
     if @extra > 0 {
@@ -44,7 +44,7 @@ pub view Report(survey: Survey) {
     }
     if game.island_most is some(most) {
       <p>"This island could have paid {pounds(most)}."</p>
-    } else if @rank is none {
+    } else if @verdict is none {
       <p class="hint">"The island's audit isn't ready yet."</p>
     }
     if review.growth(survey.charted) is some(growth) {

@@ -52,7 +52,8 @@ fn named_waters(shore: [Point], edit rng: Rng) -> List<Landmark> {
   for _ in 0..400 {
     at = Point { x: rng.float() - 0.5, y: rng.float() - 0.5 } * (2.0 * island.radius)
 
-    // The northwest corner is left bare.
+    // No name goes in the northwest, where the final chart's key once lay. The key has moved, but
+    // without this the names would move too, and so would all the scenery that's drawn after them.
     if at.x < -1000.0 and at.y < -2100.0 { continue }
     if found.any(other => is_beside(other.at, at, 2400.0, 1900.0)) { continue }
     clearance = [-560.0, -280.0, 0.0, 280.0, 560.0].map(x => -inland(shore, at + Point { x })).min()

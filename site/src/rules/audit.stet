@@ -1,7 +1,6 @@
 // What the Admiralty's auditors find when they go over a closed lap.
 import ./coast { Coast }
-import ./lap { Lap, Reach }
-import ./outlook { look_around }
+import ./lap { Lap, Reach, look_around }
 import ./prospects {
   Prospects, could_come_to, every_way_is_counted, is_better, is_offered, more_light_never_pays_less,
   no_step_beats_the_most, takes_better_crossings, true_most,

@@ -2,7 +2,7 @@
 // found in storage has to get past the same rules as a player.
 import json { Json }
 import ../island/island { IslandNumber }
-import ./lap { Lap, Verdict }
+import ./lap { Lap, Judgment }
 import ./survey { Survey }
 
 pub type Move = plant(Int) | make_camp | begin_next_day
@@ -50,13 +50,13 @@ pub fn Voyage.new(take journal: Journal) -> Voyage {
   Voyage { journal, survey }
 }
 
-// Only a press has a verdict.
-pub fn Voyage.make(edit self, move: Move) -> Verdict? {
+// Only a press has a judgment.
+pub fn Voyage.make(edit self, move: Move) -> Judgment? {
   claim @journal == Journal { ..old @journal, moves: old @journal.moves + [move] }
 
-  verdict = apply(edit @survey, move)
+  judgment = apply(edit @survey, move)
   @journal.moves.push(move)
-  verdict
+  judgment
 }
 
 // Takes the only way on for as long as there is one, and returns how many steps that was.
@@ -150,7 +150,7 @@ fn after_walking_on(take voyage: Voyage) -> Voyage {
   voyage
 }
 
-fn apply(edit survey: Survey, move: Move) -> Verdict? {
+fn apply(edit survey: Survey, move: Move) -> Judgment? {
   match move {
     :plant(place) => return survey.plant(place)
     :make_camp => survey.make_camp()

@@ -14,7 +14,21 @@ pub fn Reach.closes_at(self, coast: Coast, place: Int) -> Bool {
   place > 0 and coast.length - place <= @stretch and coast.span(place, 0) <= @ruler
 }
 
-pub type Verdict = accepted | behind | past_flag | too_far | off_the_ruler
+// Whether a lap closes at `place`, and the crossings that are open from there if it doesn't. The
+// claims of the advice and of the audit are built on this.
+//
+// It never returns none. But finding the crossings isn't proved never to panic, and to a proof,
+// this is none if that does.
+pub fn look_around(coast: Coast, reach: Reach, place: Int) -> (Bool, List<Int>)? {
+  if reach.closes_at(coast, place) {
+    (true, [])
+  } else {
+    (false, reach.open_crossings(coast, place))
+  }
+}
+
+// What comes of a press. Each but the first is a slip.
+pub type Judgment = accepted | behind | past_flag | too_far | off_the_ruler
 
 pub type Lap {
   pub readonly coast: Frozen<Coast>,
@@ -101,7 +115,7 @@ pub proof fn open_ones_are_on_the_circle(lap: Lap) {
   }
 }
 
-pub fn Lap.judge(self, place: Int) -> Verdict {
+pub fn Lap.judge(self, place: Int) -> Judgment {
   claim (result == :accepted)
     == (@pivot() < place < @coast.length
       and place - @pivot() <= @reach.stretch
@@ -137,7 +151,7 @@ pub fn Lap.judge(self, place: Int) -> Verdict {
 }
 
 // Moves the dividers to `place` if that's accepted. The lap closes once the flag is in reach.
-pub fn Lap.step_to(edit self, place: Int) -> Verdict {
+pub fn Lap.step_to(edit self, place: Int) -> Judgment {
   proved require not @is_closed()
   claim result == (old self).judge(place)
   claim if result == :accepted { @stops == old @stops + [place] } else { identical(self, old self) }
@@ -147,12 +161,12 @@ pub fn Lap.step_to(edit self, place: Int) -> Verdict {
       == (@coast.span(place, 0) <= @reach.ruler and @coast.length - place <= @reach.stretch)
   }
 
-  verdict = @judge(place)
-  if verdict != :accepted { return verdict }
+  judgment = @judge(place)
+  if judgment != :accepted { return judgment }
 
   @stops.push(place)
   if @reach.closes_at(@coast.value, place) { @gap = @coast.span(place, 0) }
-  verdict
+  judgment
 }
 
 // The first `count` sides of a lap's outline, each measured on the chart.

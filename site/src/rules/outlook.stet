@@ -1,6 +1,6 @@
 // How the light that's left compares with the ways home, which is what the page's advice rests on.
 import ./coast { Coast }
-import ./lap { Reach }
+import ./lap { Reach, look_around }
 
 part proofs/outlook
 
@@ -147,13 +147,4 @@ spec fn open_at(coast: Coast, reach: Reach, place: Int) -> [Int] {
 spec fn is_tried(coast: Coast, reach: Reach, place: Int, reached: Set<Int>) -> Bool {
   (is_home, open) = look_around(coast, reach, place) else return true
   not is_home and every next in open { reached.has(next) }
-}
-
-// Finding the crossings isn't proved never to panic. To a proof, this is none if it does.
-pub fn look_around(coast: Coast, reach: Reach, place: Int) -> (Bool, List<Int>)? {
-  if reach.closes_at(coast, place) {
-    (true, [])
-  } else {
-    (false, reach.open_crossings(coast, place))
-  }
 }

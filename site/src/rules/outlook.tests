@@ -1,6 +1,6 @@
 import random
 import ../island/island { IslandNumber, island_count }
-import ./lap { Lap, Verdict }
+import ./lap { Lap, Judgment }
 import ./survey { Survey }
 import ./swing { Swing }
 
@@ -99,7 +99,7 @@ fn compare_after_each_slip(take survey: Survey) {
     expect outlook == modeled_outlook(survey.lap, survey.light_left(), edit known)
     if outlook == :too_late { break }
     is_halfway = 2 * survey.lap.pivot() >= survey.coast.length
-    expect survey.plant(0) == if is_halfway { Verdict.past_flag } else { :behind }
+    expect survey.plant(0) == if is_halfway { Judgment.past_flag } else { :behind }
   }
 }
 

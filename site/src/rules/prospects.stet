@@ -1,7 +1,6 @@
 // The most that's still to be earned on a lap, from any place and with any light.
 import ./coast { Coast }
-import ./lap { Lap, Reach }
-import ./outlook { look_around }
+import ./lap { Lap, Reach, look_around }
 
 part proofs/prospects
 

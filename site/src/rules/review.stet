@@ -4,12 +4,12 @@ import ./lap { Lap }
 import ./survey { Survey, lap_count, ruler_after }
 import ./terms { Habit, Terms }
 
-pub table Rank | title: Str {
-  unfinished   | "Out of days"
-  honest       | "Honest to a fault"
-  thorough     | "A thorough surveyor"
-  creative     | "Master of the long way"
-  ruinous      | "Terror of the Treasury"
+pub table Verdict | title: Str {
+  unfinished      | "Out of days"
+  honest          | "Honest to a fault"
+  thorough        | "A thorough surveyor"
+  creative        | "Master of the long way"
+  ruinous         | "Terror of the Treasury"
 }
 
 // What the whole survey would have paid by every short cut, which always closes all the laps.
@@ -18,13 +18,14 @@ pub fn hasty_pay(survey: Survey) -> Int {
   reaches.sum(reach => Habit.hasty.finish(Lap(survey.coast, reach)).length())
 }
 
-// `most` is the sum of the four laps' mosts. A survey that closed them all has no rank without it.
-pub fn rank(survey: Survey, most: Int?) -> Rank? {
+// `most` is the sum of the four laps' mosts. A survey that closed them all has no verdict without
+// it.
+pub fn verdict(survey: Survey, most: Int?) -> Verdict? {
   if survey.charted.size < lap_count { return :unfinished }
-  rank_between(survey.pay(), hasty_pay(survey), try most)
+  verdict_between(survey.pay(), hasty_pay(survey), try most)
 }
 
-fn rank_between(pay: Int, least: Int, most: Int) -> Rank {
+fn verdict_between(pay: Int, least: Int, most: Int) -> Verdict {
   percent = (pay - least) * 100 / max(most - least, 1)
   if percent >= 95 { return :ruinous }
   if percent >= 70 { return :creative }

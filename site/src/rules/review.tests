@@ -4,23 +4,25 @@ import ./audit { Audit }
 import ./lap { Reach }
 import ./shapes { coast_through, wide_square }
 
-test "the rank rises with the share of the extra pay that was won" {
-  ranks = [900, 1029, 1030, 1069, 1070, 1094, 1095, 1200].map(pay => rank_between(pay, 1000, 1100))
-  expect ranks == [:honest, :honest, :thorough, :thorough, :creative, :creative, :ruinous, :ruinous]
+test "the verdict rises with the share of the extra pay that was won" {
+  verdicts =
+    [900, 1029, 1030, 1069, 1070, 1094, 1095, 1200].map(pay => verdict_between(pay, 1000, 1100))
+  expect verdicts
+    == [:honest, :honest, :thorough, :thorough, :creative, :creative, :ruinous, :ruinous]
 }
 
-fn audited_rank(survey: Survey) -> Rank? {
-  rank(survey, survey.workdays.sum(workday => Audit.of(workday).most()))
+fn audited_verdict(survey: Survey) -> Verdict? {
+  verdict(survey, survey.workdays.sum(workday => Audit.of(workday).most()))
 }
 
 test "short cuts alone are honest, and using the spare light does much better" {
   hasty = played_out(unplayed(3), :hasty).survey
   by_the_book = played_out(unplayed(3), :by_the_book).survey
-  expect audited_rank(hasty) == :honest and hasty.pay() == hasty_pay(by_the_book)
-  expect audited_rank(by_the_book) == :creative and rank(by_the_book, none) is none
+  expect audited_verdict(hasty) == :honest and hasty.pay() == hasty_pay(by_the_book)
+  expect audited_verdict(by_the_book) == :creative and verdict(by_the_book, none) is none
 }
 
-expect rank(Survey(wide_square()), none) == :unfinished
+expect verdict(Survey(wide_square()), none) == :unfinished
 
 type Styles = List<Style> where it.size <= lap_count
 

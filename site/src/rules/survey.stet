@@ -1,6 +1,6 @@
 // The whole commission: four laps of one coast, with a day for each and one day to spare.
 import ./coast { Coast, mile }
-import ./lap { Lap, Verdict }
+import ./lap { Lap, Judgment }
 import ./outlook { Outlook, true_outlook }
 import ./terms { Terms, always_has_a_step, can_be_walked }
 import ./workday { Workday, leads_to }
@@ -130,8 +130,8 @@ pub fn Survey.only_way(self) -> Int? {
 }
 
 // Tries to plant the free point at `place`. A slip takes as long as a step. Once the day has ended,
-// a press does nothing and has no verdict.
-pub fn Survey.plant(edit self, place: Int) -> Verdict? {
+// a press does nothing and has no judgment.
+pub fn Survey.plant(edit self, place: Int) -> Judgment? {
   claim if old @stage() == :walking {
     result == (old @lap).judge(place) and @presses == old @presses + 1
   } else {
@@ -158,14 +158,14 @@ pub fn Survey.plant(edit self, place: Int) -> Verdict? {
 
   if @stage() != :walking { return none }
   @presses += 1
-  verdict = @lap.step_to(place)
+  judgment = @lap.step_to(place)
   @progress.push(@lap.steps())
   if @lap.is_closed() {
     @charted.push(@lap)
     @workdays.push(Workday(@lap, @daylight, @progress))
   }
 
-  verdict
+  judgment
 }
 
 // Lets the rest of the day's light go, for a lap that can't be saved.

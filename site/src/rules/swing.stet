@@ -2,7 +2,7 @@
 import json { Json }
 import math { pi, tau }
 import ./coast { has_no_jumps }
-import ./lap { Lap, Verdict, open_ones_are_on_the_circle }
+import ./lap { Lap, Judgment, open_ones_are_on_the_circle }
 import ./point { Point }
 
 // By hand, the point stays at each crossing until it's moved on, so there's no timing to get right.
