@@ -8,7 +8,7 @@ import ./chart/board { Board }
 import ./chart/final_chart { FinalChart }
 import ./game
 import ./island/names
-import ./kept
+import ./saving/kept
 
 // A kept survey is discarded only by a move, or by the player's yes to abandoning it.
 claim before game.abandon() { dialog.confirm returned true }

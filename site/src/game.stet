@@ -3,13 +3,15 @@ import worker
 import ./address
 import ./clicks { Input }
 import ./island/island { IslandNumber, island_count }
-import ./kept
-import ./records
 import ./rules/audit { Audit }
-import ./rules/journal { Journal, Move, Voyage }
+import ./rules/journal { Move, Voyage }
 import ./rules/lap { Judgment }
 import ./rules/survey { Survey, lap_count }
 import ./rules/swing { Kind, Swing }
+import ./saving/best_pay
+import ./saving/choice { Choice }
+import ./saving/kept
+import ./saving/own
 import ./settings
 import ./sound
 
@@ -18,28 +20,29 @@ pub type Scene = briefing | walking | evening | final_chart
 // The controls that can make a move.
 pub type Control = press | walk_on | make_camp
 
-var voyage =
-  voyage_on(address.island_number() else kept.latest_island() else Random.below(island_count) + 1)
+// What the book has to tell of the last thing that happened, until the next move.
+pub type News = taken_up | slipped(Judgment) | walked_on(steps: Int)
 
-live journal = @voyage.journal
-pub live survey = @voyage.survey
+// The survey on show. A survey has begun once the player is past its opening page.
+data Showing { voyage: Voyage, has_begun: Bool, news: News? }
+
+fn Showing.of(take chosen: Choice) -> Showing {
+  Showing {
+    has_begun: not chosen.voyage.journal.moves.is_empty(),
+    news: if chosen.is_taken_up { :taken_up } else { none },
+    voyage: chosen.voyage,
+  }
+}
+
+var showing = Showing.of(choice.on_arriving(first_island()))
+
+live journal = @showing.voyage.journal
+pub live survey = @showing.voyage.survey
+pub live news = @showing.news
 pub var swing = Swing.of(@survey.lap, settings.pace)
-var has_begun = not @journal.moves.is_empty()
-
-// A kept survey has been taken up, and the tab hasn't moved in it yet.
-pub var is_carrying_on = is_taken_up(@journal)
-
-// What was kept when the player chose to survey the island again. It isn't to be taken up.
-var passed_over: Text? = none
 
 // The page is in the browser's cache, where what it holds goes out of date.
 var is_away = false
-
-// What came of the latest move, if that was planting the point.
-pub var judgment: Judgment? = none
-
-// How many steps the latest move took, if that was walking on.
-pub var walked_on: Int? = none
 
 // The audits of this survey that are ready, by their lap's place on the chart.
 var audits = Map<Int, Audit>()
@@ -48,8 +51,8 @@ var audits = Map<Int, Audit>()
 pub var picked: Int? = none
 
 pub live number = @journal.island
-pub live has_work_to_lose = @voyage.is_under_way()
-pub live scene = scene_of(@survey, @has_begun)
+pub live has_work_to_lose = @showing.voyage.is_under_way()
+pub live scene = scene_of(@survey, @showing.has_begun)
 pub live can_move_on = settings.pace == :by_hand and @crossings.any(it => it.kind == :short_cut)
 pub live can_walk_on = @scene == :walking and @survey.only_way() is not none
 pub live is_settling = settle.running
@@ -83,7 +86,8 @@ pub live drawn_audit = if @audit?.listed().is_empty() == false { @audit } else {
 
 // After each event, a reload would find the journal that the page has, unless the tab has only
 // looked on.
-tested claim records.journal_for(@number) == @journal or (@is_carrying_on and is_taken_up(@journal))
+tested claim own.journal_for(@number) == @journal
+  or (@news == :taken_up and not @journal.moves.is_empty() and not own.has_moves_on(@number))
 
 // Each audit is of a lap that has closed in this survey, and not in one that the tab has left.
 tested claim every index, found in @audits {
@@ -94,14 +98,8 @@ tested claim every index, found in @audits {
     }
 }
 
-// The tab's own survey of an island comes first, then the one that's kept, and then a new one.
-fn voyage_on(island: IslandNumber) -> Voyage {
-  own = records.journal_for(island)
-  if own.moves.is_empty() { kept.survey_of(island) else Voyage(own) } else { Voyage(own) }
-}
-
-fn is_taken_up(journal: Journal) -> Bool {
-  not journal.moves.is_empty() and not records.has_moves_on(journal.island)
+fn first_island() -> IslandNumber {
+  address.island_number() else kept.latest_island() else Random.below(island_count) + 1
 }
 
 fn scene_of(survey: Survey, has_begun: Bool) -> Scene {
@@ -122,8 +120,7 @@ task come_back {
     await Window.wait_for(["pagehide"])
     @is_away = true
     await Window.wait_for(["pageshow"])
-    records.read_again()
-    show(voyage_on(@number))
+    show(choice.on_coming_back(@number))
     @is_away = false
   }
 }
@@ -143,18 +140,10 @@ task keep_up {
 fn catch_up() -> Bool {
   // It isn't a move, so it's silent, and changes no kept survey and no best.
   claim never uses sound.play
-  claim never uses Storage.set except [records.save]
+  claim never uses Storage.set except [own.save]
 
-  text = kept.text_of(@number)
-  if text == @passed_over { return false }
-  @passed_over = none
-  found = text else return false
-  ahead = Voyage.from_kept(@journal, found) else return false
+  ahead = choice.on_catching_up(@journal) else return false
   show(ahead)
-  @is_carrying_on = true
-
-  // A tab that has played here keeps these moves too, whatever becomes of the kept survey.
-  if records.has_moves_on(@number) { records.save(@journal) }
   true
 }
 
@@ -219,7 +208,7 @@ fn press() {
 }
 
 fn begin() {
-  @has_begun = true
+  @showing.has_begun = true
   restart_swing()
 }
 
@@ -231,8 +220,8 @@ fn plant() {
 
 fn walk_on() {
   if not @can_walk_on { return }
-  @walked_on = @voyage.walk_on()
-  @judgment = none
+  steps = @showing.voyage.walk_on()
+  @showing.news = :walked_on(steps)
   follow_move()
   play_sound(:only_way)
 }
@@ -251,18 +240,16 @@ pub fn move_on() {
 }
 
 fn make(move: Move) {
-  @judgment = @voyage.make(move)
-  @walked_on = none
+  judgment = @showing.voyage.make(move)
+  @showing.news = if judgment is some(it) and it != :accepted { :slipped(it) } else { none }
   follow_move()
 }
 
 // Does all that comes after a move, or after a whole run of them.
 fn follow_move() {
-  @is_carrying_on = false
-  @passed_over = none
-  records.save(@journal)
-  kept.note_move(@voyage)
-  if @survey.is_over() { records.note_pay(@number, @survey.pay()) }
+  own.save(@journal)
+  kept.note_move(@showing.voyage)
+  if @survey.is_over() { best_pay.note(@number, @survey.pay()) }
   if @survey.stage() != :walking { settle() }
 
   // After a slip the point starts over too, so that one fumbled double press is only one slip.
@@ -275,8 +262,7 @@ pub fn pick(index: Int) {
 }
 
 pub fn start_over() {
-  switch_to(Voyage(Journal { island: @number }))
-  @passed_over = kept.text_of(@number)
+  if not @has_just_finished { show(choice.on_starting_over(@number)) }
 }
 
 pub fn abandon() {
@@ -285,24 +271,13 @@ pub fn abandon() {
 }
 
 pub fn sail_elsewhere() {
-  switch_to(voyage_on((@number + Random.below(island_count - 1)) % island_count + 1))
+  elsewhere = (@number + Random.below(island_count - 1)) % island_count + 1
+  if not @has_just_finished { show(choice.on_sailing(@number, elsewhere)) }
 }
 
-// Gives up the tab's own survey of this island, and leaves the kept one alone.
-fn switch_to(take next: Voyage) {
-  if @has_just_finished { return }
-  records.save(Journal { island: @number })
-  show(next)
-}
-
-fn show(take next: Voyage) {
-  if next.journal != @journal { @audits.clear() }
-  @voyage = next
-  @is_carrying_on = is_taken_up(@journal)
-  @passed_over = none
-  @has_begun = not @journal.moves.is_empty()
-  @judgment = none
-  @walked_on = none
+fn show(take chosen: Choice) {
+  if chosen.voyage.journal != @journal { @audits.clear() }
+  @showing = Showing.of(chosen)
   @picked = none
   settle.stop()
   restart_swing()

@@ -2,7 +2,7 @@
 import widgets/shortcuts { KeyCaps }
 import ../clicks
 import ../game
-import ../kept
+import ../saving/kept
 import ../settings
 import ../words { whole_miles }
 import ./findings { Findings }
@@ -16,8 +16,7 @@ pub view FieldBook() {
       :briefing => <Briefing/>
       :walking => <Today
         survey={game.survey}
-        judgment={game.judgment}
-        walked_on={game.walked_on}
+        news={game.news}
         outlook={game.outlook}
         on.make_camp={game.play(:make_camp, value)}
       />
@@ -31,7 +30,7 @@ pub view FieldBook() {
         <MainButton/>
       </div>
     }
-    if game.is_carrying_on {
+    if game.news == :taken_up {
       <p class="note" role="status">"Carrying on where you left off."</p>
     } else if game.has_work_to_lose and kept.has_failed {
       <p class="note unkept" role="status">"Your last move won't be kept if this tab closes."</p>

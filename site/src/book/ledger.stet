@@ -2,9 +2,9 @@
 import fields
 import extra/data_table
 import ../game
-import ../records
 import ../rules/coast { mile }
 import ../rules/lap { Lap }
+import ../saving/best_pay
 import ../words { miles, pounds }
 
 data Entry { number: Int, ruler: Int, steps: Int, gap: Int, length: Int }
@@ -45,7 +45,7 @@ pub view Ledger(laps: List<Lap>, pay: Int) {
 }
 
 pub view BestPay() {
-  if records.best_pay(game.number) is some(best) {
+  if best_pay.of_island(game.number) is some(best) {
     <p class="best">"Your best on this island is {pounds(best)}."</p>
   }
 }

@@ -1,6 +1,7 @@
 // What the field book says before the survey, during each day and at the end of one.
 import ../chart/step { Mark }
 import ../clicks { Input }
+import ../game { News }
 import ../rules/lap { Lap, Judgment }
 import ../rules/outlook { Outlook }
 import ../rules/survey { Survey, day_count, lap_count, ruler_after }
@@ -26,13 +27,7 @@ pub view Briefing() {
   </section>
 }
 
-pub view Today(
-  survey: Survey,
-  judgment: Judgment?,
-  walked_on: Int?,
-  outlook: Outlook,
-  on.make_camp: Input,
-) {
+pub view Today(survey: Survey, news: News?, outlook: Outlook, on.make_camp: Input) {
   live lap = survey.lap
 
   <section class="today">
@@ -47,10 +42,10 @@ pub view Today(
       <div><dt>"Measured"</dt><dd>{whole_miles(@lap.length())}</dd></div>
     </dl>
     <p role="status" class="remark {outlook.name}">
-      if judgment is some(slip) and slip != :accepted {
-        <span class="slip">"{reason_for(slip)} "</span>
+      if news is some(:slipped(judgment)) {
+        <span class="slip">"{reason_for(judgment)} "</span>
       }
-      if walked_on is some(steps) {
+      if news is some(:walked_on(steps)) {
         <span class="walked-on">"Walked on {steps.with_noun("step", "steps")}. "</span>
       }
       {advice(outlook)}

@@ -65,7 +65,7 @@ pub view Board() {
       if game.survey.lap_number() > 1 {
         <Inset lap={game.survey.lap} number={game.survey.lap_number()}/>
       }
-      <Warnings judgment={game.judgment} outlook={game.outlook} presses={game.survey.presses}/>
+      <Warnings news={game.news} outlook={game.outlook} presses={game.survey.presses}/>
     }
 
     // The marks come last, so that nothing can hide one.

@@ -1,5 +1,6 @@
 // What's laid over the chart during a lap, since that's where a player's eyes are.
-import ../rules/lap { Lap, Judgment }
+import ../game { News }
+import ../rules/lap { Lap }
 import ../rules/outlook { Outlook }
 import ./drawing { pairs, thinned }
 
@@ -15,11 +16,11 @@ pub view Inset(lap: Lap, number: Int) {
 }
 
 // The field book says the same at more length, so a screen reader is spared these.
-pub view Warnings(judgment: Judgment?, outlook: Outlook, presses: Int) {
+pub view Warnings(news: News?, outlook: Outlook, presses: Int) {
   if warning_for(outlook) is some(warning) {
     <div class="warning" aria-hidden="true"><p class.hurry={outlook == :tight}>{warning}</p></div>
   }
-  if judgment is some(it) and it != :accepted {
+  if news is some(:slipped(_)) {
     <div key={presses} class="flash" aria-hidden="true"><p>"Slipped!"</p></div>
   }
 }

@@ -2,8 +2,8 @@
 import json
 import page { Storage }
 import storage
-import ./island/island { IslandNumber, island_count }
-import ./rules/journal { Journal, Voyage }
+import ../island/island { IslandNumber, island_count }
+import ../rules/journal { Journal, Voyage }
 
 // The islands that have been moved on, the latest first. Not all of them still have a survey.
 live order = storage.slot("paid-by-the-mile.last-played", List<IslandNumber>())

@@ -1,16 +1,16 @@
 import random
 import test_tabs { BrowserTab, css, open_tab, wait }
-import ./testing/geometry { corners }
-import ./testing/playing {
+import ../testing/geometry { corners }
+import ../testing/playing {
   open_muted, open_saved, set_out, sleep_on_it, slip, step, step_by_hand, walk_lap_by_hand,
 }
-import ./testing/reading { is_walking }
-import ./testing/stored { bests_key, journal_key, set_aside_elsewhere }
+import ../testing/reading { is_walking }
+import ../testing/stored { bests_key, journal_key, set_aside_elsewhere }
 
 with test_tabs
 
 // The released game saved this. It has a slip, a camp, and then four laps played by the book.
-const released_journal: Str = embed "golden/journal.json"
+const released_journal: Str = embed "../golden/journal.json"
 
 test "a survey that an earlier release saved still opens, with the same laps and pay" {
   tab = open_tab("/?island=3")

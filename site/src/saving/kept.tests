@@ -1,18 +1,18 @@
 import json
 import random
 import test_tabs { BrowserTab, css, open_tab, wait }
-import ./island/island { IslandNumber }
-import ./rules/journal { Journal, Move }
-import ./testing/playing {
+import ../island/island { IslandNumber }
+import ../rules/journal { Journal, Move }
+import ../testing/playing {
   open_muted, open_saved, restore, set_out, sleep_on_it, slip, step, step_by_hand, walk_lap_by_hand,
 }
-import ./testing/reading {
+import ../testing/reading {
   Shown, carrying_on, is_finished, is_walking, on_day_one, opening_page, progress, shown,
 }
-import ./testing/stored {
+import ../testing/stored {
   bests_key, keep_elsewhere, kept_journal, kept_key, last_played_key, saved_journal,
 }
-import ./testing/voyages { before_last_move, played }
+import ../testing/voyages { before_last_move, played }
 
 with test_tabs
 

@@ -1,15 +1,13 @@
 // A tab that's behind its island's kept survey takes it up.
 import json
 import test_tabs { BrowserTab, css, open_tab, wait }
-import ./island/island { IslandNumber }
-import ./rules/journal { Journal, Move }
-import ./testing/playing {
+import ../testing/playing {
   at_first_choice, hurry_on, hurry_through, open_muted, open_saved, set_out, sleep_on_it, slip,
   step, step_by_hand,
 }
-import ./testing/reading { carrying_on, findings, on_day_one, opening_page, progress, shown }
-import ./testing/stored { keep_elsewhere, kept_key, last_played_key, set_aside_elsewhere }
-import ./testing/voyages { played, pressed }
+import ../testing/reading { carrying_on, findings, on_day_one, opening_page, progress, shown }
+import ../testing/stored { keep_elsewhere, kept_key, last_played_key, set_aside_elsewhere }
+import ../testing/voyages { played, pressed }
 
 with test_tabs
 

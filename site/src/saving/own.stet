@@ -1,10 +1,7 @@
-// A player's bests, and the surveys in which this tab has made moves of its own.
+// The surveys in which this tab has made moves of its own.
 import storage
-import ./island/island { IslandNumber }
-import ./rules/bests { Bests }
-import ./rules/journal { Journal, Move }
-
-live bests = storage.slot("paid-by-the-mile.bests", Bests())
+import ../island/island { IslandNumber }
+import ../rules/journal { Journal, Move }
 
 // Each tab has its own survey, which outlasts a reload.
 live latest = storage.slot("paid-by-the-mile.journal", Journal { island: 1 }, area: :tab)
@@ -12,10 +9,6 @@ live latest = storage.slot("paid-by-the-mile.journal", Journal { island: 1 }, ar
 // The moves on each island that the tab has left, since an address can lead away at any time.
 live set_aside =
   storage.slot("paid-by-the-mile.set-aside", Map<IslandNumber, List<Move>>(), area: :tab)
-
-pub fn best_pay(number: IslandNumber) -> Int? { @bests.value.on(number) }
-
-pub fn note_pay(number: IslandNumber, pay: Int) { @bests.change(it => it.note(number, pay)) }
 
 // The survey of this island that the tab was in the middle of, or else a new one.
 pub fn journal_for(number: IslandNumber) -> Journal {
@@ -25,7 +18,6 @@ pub fn journal_for(number: IslandNumber) -> Journal {
 
 pub fn has_moves_on(number: IslandNumber) -> Bool { not journal_for(number).moves.is_empty() }
 
-// Another page of this tab may have saved since this one last looked.
 pub fn read_again() {
   @latest.read_again()
   @set_aside.read_again()
@@ -38,3 +30,5 @@ pub fn save(journal: Journal) {
 
   @latest.set(journal)
 }
+
+pub fn give_up(number: IslandNumber) { save(Journal { island: number }) }
