@@ -1,7 +1,9 @@
 import test_tabs { BrowserTab, css, open_tab, role, wait }
 import ../testing/geometry { corners, distance, length_of, number }
-import ../testing/playing { set_out, sleep_on_it, slip, step, wait_for, walk_lap }
-import ../testing/reading { is_walking }
+import ../testing/playing {
+  break_off_on_island_3, open_muted, set_out, sleep_on_it, slip, step, wait_for, walk_lap,
+}
+import ../testing/reading { carrying_on, is_walking }
 
 with test_tabs
 
@@ -131,4 +133,16 @@ test "the legend doesn't promise that the long way always adds miles" {
   tab = open_tab("/?island=3")
   expect tab.texts(css(".legend li > span"))[0]
     == "The long way hugs the shore, often for more miles."
+}
+
+test "the note is in sight and clear of the chart, and the button doesn't move when it goes" {
+  set_time_limit(2m)
+  (width, height) = each((1280, 800), (360, 640))
+  break_off_on_island_3()
+  tab = open_muted(3)
+  tab.resize(width, height)
+  (note, button) = (tab.bounding_box(css(".note")), tab.bounding_box("Plant the point"))
+  expect note.y + note.height < F64(height) and not note.overlaps(tab.bounding_box(css(".frame")))
+  step(tab, "short_cut")
+  expect not tab.is_visible(carrying_on) and tab.bounding_box("Plant the point") == button
 }

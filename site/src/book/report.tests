@@ -148,3 +148,11 @@ test "five lost days set no best" {
   expect tab.is_visible("Out of days") and tab.count(css(".best")) == 0
   expect open_tab("/?island=3").count(css(".best")) == 0
 }
+
+test "a challenge has the pay and a link to the island" {
+  tab = open_saved(played(3, [:by_the_book]).journal)
+  tab.click("Challenge a friend")
+  copied = tab.copied() else ""
+  expect copied.starts_with("I made £185.26 from this coast. Can you? http")
+    and copied.ends_with("/?island=3")
+}

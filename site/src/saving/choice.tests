@@ -1,6 +1,7 @@
-// A tab that's behind its island's kept survey takes it up.
+// Which survey a tab shows, on arriving, on catching up and after Survey it again.
 import json
 import test_tabs { BrowserTab, css, open_tab, wait }
+import ../rules/journal { Move }
 import ../testing/playing {
   at_first_choice, hurry_on, hurry_through, open_muted, open_saved, set_out, sleep_on_it, slip,
   step, step_by_hand,
@@ -93,14 +94,21 @@ test "a tab that has missed another's moves catches up as soon as it's looked at
   expect progress(tab) == on_day_one(96, 3) and tab.is_visible(carrying_on)
 }
 
-test "New island catches up on an island where the tab has moves of its own" {
+test "New island shows the tab's own survey of the island that it picks, unless that's behind" {
   set_time_limit(2m)
+  camp: List<Move> = [:make_camp]
+  (own_moves, kept_moves, heading, is_taken_up) = each(
+    (camp, List<Move>(), "Caught by the dark", false),
+    (List<Move>(), camp, "Caught by the dark", true),
+    (camp, camp + [:begin_next_day], "Day 2 of 5 Lap 1 of 4", true),
+  )
   tab = open_muted(3)
-  set_aside_elsewhere(tab, [:make_camp])
-  keep_elsewhere(tab, [:make_camp, :begin_next_day])
+  if not own_moves.is_empty() { set_aside_elsewhere(tab, own_moves) }
+  if not kept_moves.is_empty() { keep_elsewhere(tab, kept_moves) }
   tab.reload()
   tab.click("New island")
-  expect progress(tab)[0] == "Day 2 of 5 Lap 1 of 4" and tab.is_visible(carrying_on)
+  expect tab.address() != "/?island=3" and tab.texts(css(".field-book h2")) == [heading]
+  expect tab.is_visible(carrying_on) == is_taken_up
 }
 
 test "catching up changes nothing that's kept, and an old evening's audit gives way to the new" {
@@ -113,6 +121,19 @@ test "catching up changes nothing that's kept, and an old evening's audit gives 
   expect findings(tab) == findings(open_tab("/?island=3"))
   expect tab.stored(:local, kept_key(3)) == json.encode(ahead)
   expect tab.stored(:local, last_played_key) == "[4,3]"
+}
+
+test "a tab that has only looked at a survey follows it, and has none of its own afterward" {
+  player = set_out(3)
+  step(player, "long_way")
+  onlooker = open_muted(3)
+  step(player, "long_way")
+  expect progress(onlooker) == on_day_one(64, 5)
+  onlooker.reload()
+  expect progress(onlooker) == on_day_one(64, 5) and onlooker.is_visible(carrying_on)
+  for label in ["New island", "Abandon it"] { player.click(label) }
+  onlooker.reload()
+  expect shown(onlooker) == opening_page
 }
 
 test "a tab that has played keeps what it has caught up with, though that's no longer kept" {
@@ -148,6 +169,15 @@ test "after Survey it again, a move starts the kept survey afresh, and the tab c
   for tab in [again, other] { expect progress(tab) == on_day_one(32, 6) }
   step(other, "short_cut")
   expect progress(again) == on_day_one(64, 5)
+}
+
+test "after Survey it again, the survey that was passed over is taken up if it's played anew" {
+  again = open_saved(played(3, [:hasty]).journal)
+  other = at_first_choice()
+  again.click("Survey it again")
+  for label in ["New island", "Abandon it"] { other.click(label) }
+  _ = at_first_choice()
+  expect progress(again) == on_day_one(64, 5) and again.is_visible(carrying_on)
 }
 
 test "after Survey it again, a reload takes up the kept survey" {

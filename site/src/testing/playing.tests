@@ -104,3 +104,11 @@ pub fn hurry_through(tab: BrowserTab, laps: Int) {
 pub fn hurry_on(tab: BrowserTab) {
   if can_walk_on(tab) { tab.press("w") } else { step_by_hand(tab, "short_cut") }
 }
+
+// Leaves a kept survey of two long ways and a slip, with no tab open on it.
+pub fn break_off_on_island_3() {
+  tab = set_out(3)
+  for _ in 0..2 { step(tab, "long_way") }
+  slip(tab)
+  tab.close()
+}
