@@ -6,7 +6,9 @@ import ./book/book { FieldBook }
 import ./book/options { Options }
 import ./chart/board { Board }
 import ./chart/final_chart { FinalChart }
+import ./focus
 import ./game
+import ./guards { Input }
 import ./island/names
 import ./saving/kept
 
@@ -32,18 +34,14 @@ fn press_key(event: KeyEvent) {
   if game.scene == :final_chart { return }
 
   // Space works a button as usual, for someone who has tabbed to it.
-  if event.key == " " and is_on_other_button() { return }
+  if event.key == " " and focus.is_on_other_button() { return }
   key = @listener.press(event, commands) else return
   if event.repeat { return }
   match key {
-    :press => game.play(:press, :key)
+    :press => game.play(:press, Input.key())
     :move_on => game.move_on()
-    :walk_on => game.play(:walk_on, :key)
+    :walk_on => game.play(:walk_on, Input.key())
   }
-}
-
-fn is_on_other_button() -> Bool {
-  Window.find("button:not(#main-button)", "").any(((_, has_focus)) => has_focus)
 }
 
 view Page() {

@@ -1,7 +1,7 @@
 // What the page knows, and the things that a player can do to it.
 import worker
 import ./address
-import ./clicks { Input }
+import ./guards { Input }
 import ./island/island { IslandNumber, island_count }
 import ./rules/audit { Audit }
 import ./rules/journal { Move, Voyage }
@@ -55,8 +55,7 @@ pub live has_work_to_lose = @showing.voyage.is_under_way()
 pub live scene = scene_of(@survey, @showing.has_begun)
 pub live can_move_on = settings.pace == :by_hand and @crossings.any(it => it.kind == :short_cut)
 pub live can_walk_on = @scene == :walking and @survey.only_way() is not none
-pub live is_settling = settle.running
-pub live has_just_finished = @survey.is_over() and settle.running
+pub live has_just_finished = @survey.is_over() and guards.is_settling
 
 // A view that reads these is drawn again only when they change, and not at each step or frame.
 pub live coast = @survey.coast
@@ -182,7 +181,8 @@ task audit_laps {
 
 // Every move comes this way.
 pub fn play(control: Control, input: Input) {
-  if @scene != :briefing and clicks.is_too_soon(input) { return }
+  // The wait only holds back moves, and a press on the opening page makes none.
+  if @scene != :briefing and guards.is_too_soon(input) { return }
   before = (@scene, @journal.moves.size)
 
   // A tab that was behind only catches up, since the player hasn't seen where that leaves them.
@@ -194,7 +194,7 @@ pub fn play(control: Control, input: Input) {
     }
   }
 
-  if (@scene, @journal.moves.size) != before { clicks.start_wait(input) }
+  if (@scene, @journal.moves.size) != before { guards.start_wait(input) }
 }
 
 // The game has one button, which does whatever comes next.
@@ -202,7 +202,7 @@ fn press() {
   match @scene {
     :briefing => begin()
     :walking => plant()
-    :evening => if not settle.running { make(:begin_next_day) }
+    :evening => if not guards.is_settling { make(:begin_next_day) }
     :final_chart => return
   }
 }
@@ -250,7 +250,7 @@ fn follow_move() {
   own.save(@journal)
   kept.note_move(@showing.voyage)
   if @survey.is_over() { best_pay.note(@number, @survey.pay()) }
-  if @survey.stage() != :walking { settle() }
+  if @survey.stage() != :walking { guards.settle() }
 
   // After a slip the point starts over too, so that one fumbled double press is only one slip.
   restart_swing()
@@ -279,18 +279,10 @@ fn show(take chosen: Choice) {
   if chosen.voyage.journal != @journal { @audits.clear() }
   @showing = Showing.of(chosen)
   @picked = none
-  settle.stop()
+  guards.stop_settling()
   restart_swing()
 }
 
 fn restart_swing() {
   @swing = if @survey.stage() == :walking { Swing.of(@survey.lap, settings.pace) } else { none }
-}
-
-// A player who has found a rhythm will press once more after the day has ended. While this runs,
-// that press doesn't whisk the day's result away.
-action settle() {
-  restart if running
-
-  await sleep(1500ms)
 }

@@ -1,7 +1,8 @@
 // The surveyor's field book, beside the chart. It says what's happening and what to do next.
 import widgets/shortcuts { KeyCaps }
-import ../clicks
+import ../focus
 import ../game
+import ../guards { Input }
 import ../saving/kept
 import ../settings
 import ../words { whole_miles }
@@ -52,11 +53,11 @@ view MainButton() {
   }
 
   <button
-    id="main-button"
+    id={focus.main_button}
     class="primary"
     aria-label={@label}
-    aria-disabled={game.is_settling}
-    on.click={game.play(:press, clicks.input_of(event))}
+    aria-disabled={guards.is_settling}
+    on.click={game.play(:press, Input.of_click(event))}
   >
     <span>{@label}</span>
     <KeyCaps keys="space"/>
@@ -64,12 +65,11 @@ view MainButton() {
 }
 
 view WalkOnButton() {
-  // A click gives the focus to the main button, so that Space goes on planting the point.
   <button
     aria-label="Walk on"
     aria-disabled={not game.can_walk_on}
-    on.mousedown.prevent={Window.focus("main-button")}
-    on.click={game.play(:walk_on, clicks.input_of(event))}
+    on.mousedown={focus.divert(event, :main)}
+    on.click={game.play(:walk_on, Input.of_click(event))}
   >
     <span>"Walk on"</span>
     <KeyCaps keys="w"/>
@@ -78,11 +78,10 @@ view WalkOnButton() {
 
 // With this and its announcement, the game can be played without seeing the chart.
 view NextButton() {
-  // A click doesn't take the focus, so that Space goes on planting the point.
   <button
     aria-label="Next crossing"
     aria-disabled={not game.can_move_on}
-    on.mousedown={event.prevent_default()}
+    on.mousedown={focus.divert(event, :where_it_was)}
     on.click={game.move_on()}
   >
     <span>"Next"</span>

@@ -1,8 +1,9 @@
 // The controls that aren't moves in the game.
 import icons { Icon }
 import widgets/dialog
-import ../clicks
+import ../focus
 import ../game
+import ../guards { Input }
 import ../rules/swing { Pace }
 import ../settings
 
@@ -31,12 +32,7 @@ task withdraw_question {
 }
 
 pub view Options() {
-  // A click hands the focus back, so that Space goes on planting the point.
-  <div
-    class="options"
-    role="presentation"
-    on.click={if event.click_count > 0 { Window.focus("main-button") }}
-  >
+  <div class="options" role="presentation" on.click={focus.pass_on(event)}>
     <div class="segmented" role="group" aria-label="Pace of the swing">
       for pace in Pace.all {
         <button
@@ -66,7 +62,7 @@ pub view Options() {
   </div>
 
   // The click that closes a dialog never leaves it, but the lifting of its pointer does.
-  <div role="presentation" on.pointerup={clicks.start_wait(:click(event.time_stamp))}>
+  <div role="presentation" on.pointerup={guards.start_wait(Input.of_pointer(event))}>
     <dialog.ConfirmDialog/>
   </div>
 }

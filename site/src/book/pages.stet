@@ -1,7 +1,7 @@
 // What the field book says before the survey, during each day and at the end of one.
 import ../chart/step { Mark }
-import ../clicks { Input }
 import ../game { News }
+import ../guards { Input }
 import ../rules/lap { Lap, Judgment }
 import ../rules/outlook { Outlook }
 import ../rules/survey { Survey, day_count, lap_count, ruler_after }
@@ -51,7 +51,7 @@ pub view Today(survey: Survey, news: News?, outlook: Outlook, on.make_camp: Inpu
       {advice(outlook)}
       if outlook is :another_way | :too_late {
         " "
-        <button class="link" on.click={on.make_camp(clicks.input_of(event))}>"Make camp"</button>
+        <button class="link" on.click={on.make_camp(Input.of_click(event))}>"Make camp"</button>
       }
     </p>
   </section>

@@ -1,5 +1,6 @@
 // The chart in its frame, which follows the dividers around the island.
 import ../game
+import ../guards { Input }
 import ../rules/survey { Survey }
 import ../rules/lap { Lap }
 import ../rules/point { Point }
@@ -24,12 +25,12 @@ fn camera_over(lap: Lap) -> Camera {
 }
 
 fn press_mouse(event: PointerEvent) {
-  if event.button == 0 and not event.touch { game.play(:press, :click(event.time_stamp)) }
+  if event.button == 0 and not event.touch { game.play(:press, Input.of_pointer(event)) }
 }
 
 // A finger counts only as it lifts, since it may have come down to scroll the page.
 fn lift_finger(event: PointerEvent) {
-  if event.touch { game.play(:press, :click(event.time_stamp)) }
+  if event.touch { game.play(:press, Input.of_pointer(event)) }
 }
 
 pub view Board() {

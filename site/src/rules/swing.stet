@@ -19,7 +19,7 @@ const full_turn = 1.1
 const least_travel = 0.14
 const rest = 0.6
 
-// At any speed the point takes this long to lift, so that a key's bounce doesn't plant it twice.
+// At any speed the point takes this long to lift. It's one of the three guards in guards.stet.
 const lift = 0.18
 
 // Where there's a choice, the open crossing that's nearest along the shore is the long way round,
