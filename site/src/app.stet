@@ -6,18 +6,22 @@ import ./book/book { FieldBook }
 import ./book/options { Options }
 import ./chart/board { Board }
 import ./chart/final_chart { FinalChart }
+import ./controls
 import ./focus
 import ./game
 import ./guards { Input }
 import ./island/names
 import ./saving/kept
+import ./switching
 
 // A kept survey is discarded only by a move, or by the player's yes to abandoning it.
-claim before game.abandon() { dialog.confirm returned true }
-claim never uses kept.discard except [game.abandon, kept.note_move]
+claim before switching.abandon() { dialog.confirm returned true }
+claim never uses kept.discard except [switching.abandon, kept.note_move]
 
-// No move gets round the checks in `game.play`.
-claim never uses kept.note_move except [game.play]
+// No move gets round the checks in `controls.press`, and no change of survey round `switch_to`.
+claim never uses kept.note_move except [controls.press]
+claim never uses game.begin except [controls.press]
+claim never uses game.show except [switching.switch_to]
 
 type Key = press | move_on | walk_on
 
@@ -38,9 +42,9 @@ fn press_key(event: KeyEvent) {
   key = @listener.press(event, commands) else return
   if event.repeat { return }
   match key {
-    :press => game.play(:press, Input.key())
+    :press => controls.press(:main, Input.key())
     :move_on => game.move_on()
-    :walk_on => game.play(:walk_on, Input.key())
+    :walk_on => controls.press(:walk_on, Input.key())
   }
 }
 

@@ -1,24 +1,19 @@
 // What the page knows, and the things that a player can do to it.
 import worker
 import ./address
-import ./guards { Input }
 import ./island/island { IslandNumber, island_count }
 import ./rules/audit { Audit }
 import ./rules/journal { Move, Voyage }
 import ./rules/lap { Judgment }
 import ./rules/survey { Survey, lap_count }
-import ./rules/swing { Kind, Swing }
+import ./rules/swing { Swing }
 import ./saving/best_pay
 import ./saving/choice { Choice }
 import ./saving/kept
 import ./saving/own
 import ./settings
-import ./sound
 
 pub type Scene = briefing | walking | evening | final_chart
-
-// The controls that can make a move.
-pub type Control = press | walk_on | make_camp
 
 // What the book has to tell of the last thing that happened, until the next move.
 pub type News = taken_up | slipped(Judgment) | walked_on(steps: Int)
@@ -36,13 +31,10 @@ fn Showing.of(take chosen: Choice) -> Showing {
 
 var showing = Showing.of(choice.on_arriving(first_island()))
 
-live journal = @showing.voyage.journal
+pub live journal = @showing.voyage.journal
 pub live survey = @showing.voyage.survey
 pub live news = @showing.news
 pub var swing = Swing.of(@survey.lap, settings.pace)
-
-// The page is in the browser's cache, where what it holds goes out of date.
-var is_away = false
 
 // The audits of this survey that are ready, by their lap's place on the chart.
 var audits = Map<Int, Audit>()
@@ -55,7 +47,6 @@ pub live has_work_to_lose = @showing.voyage.is_under_way()
 pub live scene = scene_of(@survey, @showing.has_begun)
 pub live can_move_on = settings.pace == :by_hand and @crossings.any(it => it.kind == :short_cut)
 pub live can_walk_on = @scene == :walking and @survey.only_way() is not none
-pub live has_just_finished = @survey.is_over() and guards.is_settling
 
 // A view that reads these is drawn again only when they change, and not at each step or frame.
 pub live coast = @survey.coast
@@ -113,39 +104,6 @@ task keep_address {
   address.show(@number)
 }
 
-// Back or Forward can bring this page out of the browser's cache, after others have played on.
-task come_back {
-  loop {
-    await Window.wait_for(["pagehide"])
-    @is_away = true
-    await Window.wait_for(["pageshow"])
-    show(choice.on_coming_back(@number))
-    @is_away = false
-  }
-}
-
-// A hidden tab may be frozen, and hear nothing of what the others store.
-task keep_up {
-  run while not @is_away
-  restart on @number
-
-  loop {
-    _ = catch_up()
-    await Window.wait_for(["storage", "visibilitychange"])
-  }
-}
-
-// Takes up the island's kept survey if the tab is behind it, and returns whether it was.
-fn catch_up() -> Bool {
-  // It isn't a move, so it's silent, and changes no kept survey and no best.
-  claim never uses sound.play
-  claim never uses Storage.set except [own.save]
-
-  ahead = choice.on_catching_up(@journal) else return false
-  show(ahead)
-  true
-}
-
 task follow_pace {
   restart on settings.pace
 
@@ -179,81 +137,8 @@ task audit_laps {
   }
 }
 
-// Every move comes this way.
-pub fn play(control: Control, input: Input) {
-  // The wait only holds back moves, and a press on the opening page makes none.
-  if @scene != :briefing and guards.is_too_soon(input) { return }
-  before = (@scene, @journal.moves.size)
-
-  // A tab that was behind only catches up, since the player hasn't seen where that leaves them.
-  if not catch_up() {
-    match control {
-      :press => press()
-      :walk_on => walk_on()
-      :make_camp => make(:make_camp)
-    }
-  }
-
-  if (@scene, @journal.moves.size) != before { guards.start_wait(input) }
-}
-
-// The game has one button, which does whatever comes next.
-fn press() {
-  match @scene {
-    :briefing => begin()
-    :walking => plant()
-    :evening => if not guards.is_settling { make(:begin_next_day) }
-    :final_chart => return
-  }
-}
-
-fn begin() {
-  @showing.has_begun = true
-  restart_swing()
-}
-
-fn plant() {
-  crossing = @current else return
-  make(:plant(crossing.place))
-  play_sound(crossing.kind)
-}
-
-fn walk_on() {
-  if not @can_walk_on { return }
-  steps = @showing.voyage.walk_on()
-  @showing.news = :walked_on(steps)
-  follow_move()
-  play_sound(:only_way)
-}
-
-fn play_sound(kind: Kind) {
-  match @survey.stage() {
-    :home => sound.home()
-    :benighted => sound.nightfall()
-    :walking if kind == :refused => sound.slip()
-    :walking => sound.step(kind == :long_way, @survey.lap.steps())
-  }
-}
-
 pub fn move_on() {
   if @can_move_on and edit @swing is some(waiting) { waiting.move_on() }
-}
-
-fn make(move: Move) {
-  judgment = @showing.voyage.make(move)
-  @showing.news = if judgment is some(it) and it != :accepted { :slipped(it) } else { none }
-  follow_move()
-}
-
-// Does all that comes after a move, or after a whole run of them.
-fn follow_move() {
-  own.save(@journal)
-  kept.note_move(@showing.voyage)
-  if @survey.is_over() { best_pay.note(@number, @survey.pay()) }
-  if @survey.stage() != :walking { guards.settle() }
-
-  // After a slip the point starts over too, so that one fumbled double press is only one slip.
-  restart_swing()
 }
 
 // Picking out the same lap again puts it back.
@@ -261,28 +146,33 @@ pub fn pick(index: Int) {
   @picked = if @picked == index { none } else { index }
 }
 
-pub fn start_over() {
-  if not @has_just_finished { show(choice.on_starting_over(@number)) }
-}
-
-pub fn abandon() {
-  kept.discard(@number)
-  sail_elsewhere()
-}
-
-pub fn sail_elsewhere() {
-  elsewhere = (@number + Random.below(island_count - 1)) % island_count + 1
-  if not @has_just_finished { show(choice.on_sailing(@number, elsewhere)) }
-}
-
-fn show(take chosen: Choice) {
+pub fn show(take chosen: Choice) {
   if chosen.voyage.journal != @journal { @audits.clear() }
   @showing = Showing.of(chosen)
   @picked = none
-  guards.stop_settling()
-  restart_swing()
 }
 
-fn restart_swing() {
+pub fn restart_swing() {
   @swing = if @survey.stage() == :walking { Swing.of(@survey.lap, settings.pace) } else { none }
+}
+
+pub fn begin() { @showing.has_begun = true }
+
+pub fn make_move(move: Move) {
+  judgment = @showing.voyage.make(move)
+  @showing.news = if judgment is some(it) and it != :accepted { :slipped(it) } else { none }
+  save()
+}
+
+// Takes every only way on, as one run.
+pub fn make_run() {
+  steps = @showing.voyage.walk_on()
+  @showing.news = :walked_on(steps)
+  save()
+}
+
+fn save() {
+  own.save(@journal)
+  kept.note_move(@showing.voyage)
+  if @survey.is_over() { best_pay.note(@number, @survey.pay()) }
 }

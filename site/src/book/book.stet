@@ -1,5 +1,6 @@
 // The surveyor's field book, beside the chart. It says what's happening and what to do next.
 import widgets/shortcuts { KeyCaps }
+import ../controls
 import ../focus
 import ../game
 import ../guards { Input }
@@ -19,7 +20,7 @@ pub view FieldBook() {
         survey={game.survey}
         news={game.news}
         outlook={game.outlook}
-        on.make_camp={game.play(:make_camp, value)}
+        on.make_camp={controls.press(:make_camp, value)}
       />
       :evening => <Evening survey={game.survey}/>
       :final_chart => <Report survey={game.survey}/>
@@ -57,7 +58,7 @@ view MainButton() {
     class="primary"
     aria-label={@label}
     aria-disabled={guards.is_settling}
-    on.click={game.play(:press, Input.of_click(event))}
+    on.click={controls.press(:main, Input.of_click(event))}
   >
     <span>{@label}</span>
     <KeyCaps keys="space"/>
@@ -69,7 +70,7 @@ view WalkOnButton() {
     aria-label="Walk on"
     aria-disabled={not game.can_walk_on}
     on.mousedown={focus.divert(event, :main)}
-    on.click={game.play(:walk_on, Input.of_click(event))}
+    on.click={controls.press(:walk_on, Input.of_click(event))}
   >
     <span>"Walk on"</span>
     <KeyCaps keys="w"/>

@@ -2,34 +2,10 @@
 import icons { Icon }
 import widgets/dialog
 import ../focus
-import ../game
 import ../guards { Input }
 import ../rules/swing { Pace }
 import ../settings
-
-action leave_island() {
-  skip if running
-
-  detail = "The laps that you've walked here will go unpaid."
-  if not game.has_work_to_lose {
-    game.sail_elsewhere()
-  } else if await dialog.confirm(
-    "Abandon this survey?",
-    detail: detail,
-    accept: "Abandon it",
-    decline: "Carry on",
-  ) {
-    game.abandon()
-  }
-}
-
-// If Back or Forward brings the page back, it may be to another survey than the one asked about.
-task withdraw_question {
-  loop {
-    await Window.wait_for(["pagehide"])
-    leave_island.stop()
-  }
-}
+import ../switching
 
 pub view Options() {
   <div class="options" role="presentation" on.click={focus.pass_on(event)}>
@@ -54,8 +30,8 @@ pub view Options() {
     </button>
     <button
       class="small ghost end"
-      aria-disabled={game.has_just_finished}
-      on.click={leave_island()}
+      aria-disabled={switching.has_just_finished}
+      on.click={switching.leave_island()}
     >
       <Icon name={icons.sailboat}/>"New island"
     </button>

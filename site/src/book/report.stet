@@ -4,6 +4,7 @@ import ../address
 import ../game
 import ../rules/review
 import ../rules/survey { Survey, lap_count }
+import ../switching
 import ../words { pounds }
 import ./findings { Findings }
 import ./ledger { BestPay, Ledger }
@@ -60,7 +61,11 @@ pub view Report(survey: Survey) {
     }
     <BestPay/>
     <div class="row">
-      <button class="primary" aria-disabled={game.has_just_finished} on.click={game.start_over()}>
+      <button
+        class="primary"
+        aria-disabled={switching.has_just_finished}
+        on.click={switching.start_over()}
+      >
         "Survey it again"
       </button>
       <button on.click={copy_challenge(survey.pay())}>"Challenge a friend"</button>

@@ -1,4 +1,5 @@
 // The chart in its frame, which follows the dividers around the island.
+import ../controls
 import ../game
 import ../guards { Input }
 import ../rules/survey { Survey }
@@ -25,12 +26,12 @@ fn camera_over(lap: Lap) -> Camera {
 }
 
 fn press_mouse(event: PointerEvent) {
-  if event.button == 0 and not event.touch { game.play(:press, Input.of_pointer(event)) }
+  if event.button == 0 and not event.touch { controls.press(:main, Input.of_pointer(event)) }
 }
 
 // A finger counts only as it lifts, since it may have come down to scroll the page.
 fn lift_finger(event: PointerEvent) {
-  if event.touch { game.play(:press, Input.of_pointer(event)) }
+  if event.touch { controls.press(:main, Input.of_pointer(event)) }
 }
 
 pub view Board() {
