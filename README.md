@@ -215,11 +215,14 @@ list of a survey's moves, which is what gets saved, and a **voyage** is a survey
 | rules/ | The coast, a lap, a survey, its journal, the bests, the advice, the swing and the audit, with no vars or views |
 | rules/promises.stet, rules/proofs/ | What the advice promises, and lemmas. Only the prover reads them |
 | island/ | Makes an island, its name and its scenery from a number |
-| game.stet | The page's state, and what a player can do to it |
-| records.stet, kept.stet | The bests and a tab's own surveys, and those that are kept for every tab |
-| clicks.stet | The wait after a click |
+| game.stet | The survey on show |
+| controls.stet, guards.stet, focus.stet | The way from a press to a move, the guards against a stray one, and who gets Space |
+| swinging.stet, auditors.stet | The swing's clock, and the audits of the survey on show |
+| switching.stet, catching_up.stet, going_back.stet | When another survey is shown: at the player's wish, after another tab's move, or on Back |
+| saving/ | The bests, a tab's own surveys, the kept ones, and the choice between own and kept |
 | chart/ | The SVG chart, the dividers, the auditors' marks and the final overlay |
 | book/ | The field book beside the chart |
+| testing/ | What the tests share: ways to play, to read the book, the chart and storage, and surveys that are already played |
 
 The page uses Stet's look, data_table, zoomable, dialog, toasts, shortcuts and icons. Only the final
 chart is a `Zoomable`, since during a lap the view follows the dividers, and a press has to plant the

@@ -12,6 +12,7 @@ import ./game
 import ./guards { Input }
 import ./island/names
 import ./saving/kept
+import ./swinging
 import ./switching
 
 // A kept survey is discarded only by a move, or by the player's yes to abandoning it.
@@ -43,7 +44,7 @@ fn press_key(event: KeyEvent) {
   if event.repeat { return }
   match key {
     :press => controls.press(:main, Input.key())
-    :move_on => game.move_on()
+    :move_on => swinging.move_on()
     :walk_on => controls.press(:walk_on, Input.key())
   }
 }

@@ -5,6 +5,7 @@ import ./game
 import ./guards { Input }
 import ./rules/swing { Kind }
 import ./sound
+import ./swinging
 
 // The controls that can make a move. Space and the chart count as the main button.
 pub type Control = main | walk_on | make_camp
@@ -33,11 +34,11 @@ fn carry_out(control: Control) {
 
 fn begin_survey() {
   game.begin()
-  game.restart_swing()
+  swinging.start_afresh()
 }
 
 fn plant_point() {
-  crossing = game.current else return
+  crossing = swinging.current else return
   game.make_move(:plant(crossing.place))
   after_move()
   sound_step(crossing.kind)
@@ -65,7 +66,7 @@ fn after_move() {
   if game.survey.stage() != :walking { guards.settle() }
 
   // After a slip the point starts over too, so that one fumbled double press is only one slip.
-  game.restart_swing()
+  swinging.start_afresh()
 }
 
 fn sound_step(kind: Kind) {

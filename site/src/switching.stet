@@ -1,19 +1,22 @@
 // Puts another survey on show, which a player asks for by Survey it again or New island.
 import widgets/dialog
+import ./auditors
 import ./game
 import ./guards
 import ./island/island { island_count }
 import ./saving/choice { Choice }
 import ./saving/kept
+import ./swinging
 
 // Neither button works while this is true.
 pub live has_just_finished = game.survey.is_over() and guards.is_settling
 
 // Every change of survey comes this way, so that nothing of the last one lingers.
 pub fn switch_to(take chosen: Choice) {
+  auditors.prepare_for(chosen.voyage.journal)
   game.show(chosen)
   guards.stop_settling()
-  game.restart_swing()
+  swinging.start_afresh()
 }
 
 pub fn start_over() {

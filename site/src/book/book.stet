@@ -1,11 +1,13 @@
 // The surveyor's field book, beside the chart. It says what's happening and what to do next.
 import widgets/shortcuts { KeyCaps }
+import ../auditors
 import ../controls
 import ../focus
 import ../game
 import ../guards { Input }
 import ../saving/kept
 import ../settings
+import ../swinging
 import ../words { whole_miles }
 import ./findings { Findings }
 import ./ledger { BestPay, Ledger }
@@ -40,7 +42,9 @@ pub view FieldBook() {
     if game.scene is :briefing | :walking { <Legend/> }
     if game.scene == :briefing { <BestPay/> }
     // The audit comes after the button, which so stays where it is when the audit is ready.
-    if game.scene == :evening and game.audited is not none { <Findings audit={game.audit}/> }
+    if game.scene == :evening and auditors.audited is not none {
+      <Findings audit={auditors.audit}/>
+    }
     if game.scene == :evening { <Ledger laps={game.charted} pay={game.survey.pay()}/> }
   </div>
 }
@@ -81,15 +85,15 @@ view WalkOnButton() {
 view NextButton() {
   <button
     aria-label="Next crossing"
-    aria-disabled={not game.can_move_on}
+    aria-disabled={not swinging.can_move_on}
     on.mousedown={focus.divert(event, :where_it_was)}
-    on.click={game.move_on()}
+    on.click={swinging.move_on()}
   >
     <span>"Next"</span>
     <KeyCaps keys="right"/>
   </button>
   <p class="sr-only" aria-live="polite">
-    if game.current is some(crossing) {
+    if swinging.current is some(crossing) {
       ahead = crossing.place - game.survey.lap.pivot()
       "{name_of(crossing.kind)}, {whole_miles(ahead)} along the shore"
     }

@@ -1,6 +1,7 @@
 // The last page of the field book, with the Admiralty's view of the survey.
 import widgets/toasts
 import ../address
+import ../auditors
 import ../game
 import ../rules/review
 import ../rules/survey { Survey, lap_count }
@@ -20,7 +21,7 @@ action copy_challenge(pay: Int) {
 }
 
 pub view Report(survey: Survey) {
-  live verdict = review.verdict(survey, game.island_most)
+  live verdict = review.verdict(survey, auditors.island_most)
   live extra = survey.pay() - review.hasty_pay(survey)
 
   <section>
@@ -28,10 +29,10 @@ pub view Report(survey: Survey) {
       <p class="kicker">"The Admiralty's verdict"</p>
       <h2>{@verdict?.title else "Awaiting the audit"}</h2>
     </div>
-    if game.audited is some(index) {
+    if auditors.audited is some(index) {
       <div class="audit lap-{index + 1}">
         <p class="kicker">"The audit of lap {index + 1}"</p>
-        <Findings audit={game.audit}/>
+        <Findings audit={auditors.audit}/>
       </div>
     } else if not survey.charted.is_empty() {
       <p class="hint">"Pick out a lap in the key to see its audit."</p>
@@ -43,7 +44,7 @@ pub view Report(survey: Survey) {
     if @extra > 0 {
       <p>"That's {pounds(@extra)} more than the short cuts would have paid."</p>
     }
-    if game.island_most is some(most) {
+    if auditors.island_most is some(most) {
       <p>"This island could have paid {pounds(most)}."</p>
     } else if @verdict is none {
       <p class="hint">"The island's audit isn't ready yet."</p>

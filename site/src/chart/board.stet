@@ -1,4 +1,5 @@
 // The chart in its frame, which follows the dividers around the island.
+import ../auditors
 import ../controls
 import ../game
 import ../guards { Input }
@@ -46,7 +47,7 @@ pub view Board() {
       <svg viewBox={drawing.view_box()} aria-hidden="true">
         <g class.faint={game.scene == :walking}>
           for i, lap in game.charted key i {
-            <g class.faint={game.drawn_audit is not none and game.audited != i}>
+            <g class.faint={auditors.drawn_audit is not none and auditors.audited != i}>
               <Outline lap={lap} number={i + 1} unit={@unit}/>
             </g>
           }
@@ -56,13 +57,13 @@ pub view Board() {
         }
         if game.survey.stage() == :walking { <Step unit={@unit}/> }
         <Flag at={game.coast.point_at(0)} unit={@unit}/>
-        if game.drawn_audit is some(audit) {
+        if auditors.drawn_audit is some(audit) {
           <AuditMarks audit={audit} unit={@unit} pixel={screen.pixel_below(0.0)}/>
         }
       </svg>
     </Sheet>
     <div class="dusk" style.opacity={dusk(game.survey)}></div>
-    if game.drawn_audit is not none { <RouteKey number={game.survey.lap_number()}/> }
+    if auditors.drawn_audit is not none { <RouteKey number={game.survey.lap_number()}/> }
     if game.scene == :walking {
       if game.survey.lap_number() > 1 {
         <Inset lap={game.survey.lap} number={game.survey.lap_number()}/>

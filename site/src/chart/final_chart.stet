@@ -1,5 +1,6 @@
 // The finished chart, with every lap's outline laid over the island and a key to their lengths.
 import extra/zoomable { Zoom, Zoomable }
+import ../auditors
 import ../game
 import ../island/island { IslandNumber }
 import ../rules/coast { Coast }
@@ -34,17 +35,17 @@ pub view FinalChart(number: IslandNumber, coast: Frozen<Coast>, laps: List<Lap>)
         >
           <g class="backdrop"><Terrain number={number} coast={coast}/></g>
           for i, lap in laps key i {
-            <g class="inked order-{i}" class.faint={game.picked is some(other) and other != i}>
+            <g class="inked order-{i}" class.faint={auditors.picked is some(other) and other != i}>
               <Outline lap={lap} number={i + 1} unit={@unit}/>
             </g>
           }
           <Flag at={coast.point_at(0)} unit={@unit}/>
-          if game.drawn_audit is some(audit) {
+          if auditors.drawn_audit is some(audit) {
             <AuditMarks audit={audit} unit={@unit} pixel={@pixel}/>
           }
         </svg>
       </Zoomable>
-      if game.drawn_audit is not none and game.picked is some(index) {
+      if auditors.drawn_audit is not none and auditors.picked is some(index) {
         <RouteKey number={index + 1}/>
       }
     </div>
@@ -60,8 +61,8 @@ view Key(laps: List<Lap>) {
     for i, lap in laps key i {
       <button
         class="plain inked order-{i} lap-{i + 1}"
-        aria-pressed={game.picked == i}
-        on.click={game.pick(i)}
+        aria-pressed={auditors.picked == i}
+        on.click={auditors.pick(i)}
       >
         <span>"by {whole_miles(lap.reach.ruler)} "</span>
         <strong>{miles(lap.length())}</strong>

@@ -3,6 +3,7 @@ import ../game
 import ../rules/lap { Lap }
 import ../rules/point { Point }
 import ../rules/swing { Crossing, Kind }
+import ../swinging
 import ./dividers { Dividers }
 import ./drawing { pair, pairs }
 
@@ -14,11 +15,11 @@ pub view Step(unit: F64) {
   live ruler = F64(@lap.reach.ruler)
   live allowed = shore_until(@lap, min(@lap.pivot() + @lap.reach.stretch, @lap.coast.length))
   live passed =
-    game.current.map(it => if it.kind == :refused { "" } else { shore_until(@lap, it.place) })
+    swinging.current.map(it => if it.kind == :refused { "" } else { shore_until(@lap, it.place) })
 
   <polyline class="allowed" points={@allowed} stroke-width={9.0 * unit}/>
   <polyline
-    class="passed {(game.current?.kind else :refused).name}"
+    class="passed {(swinging.current?.kind else :refused).name}"
     points={@passed}
     stroke-width={3.5 * unit}
   />
@@ -30,7 +31,7 @@ pub view Step(unit: F64) {
     stroke-width={1.2 * unit}
     stroke-dasharray="{2.0 * unit} {5.0 * unit}"
   />
-  if game.swing is some(swing) {
+  if swinging.swing is some(swing) {
     tip = @pivot + Point.polar(@ruler, swing.angle())
     if swing.rest_left() is some(share) {
       <circle
@@ -46,10 +47,10 @@ pub view Step(unit: F64) {
 
 // Two marks can be in almost the same spot, across an inlet, so the current one is drawn last.
 pub view Crossings(unit: F64) {
-  live is_resting = game.swing?.rest_left() is not none
-  live current = game.current?.place
+  live is_resting = swinging.swing?.rest_left() is not none
+  live current = swinging.current?.place
 
-  for crossing in game.crossings.sorted_by(it => @current == it.place) {
+  for crossing in swinging.crossings.sorted_by(it => @current == it.place) {
     <g transform="translate({pair(crossing.point)}) scale({unit})">
       <g
         class="crossing {crossing.kind.name}"
