@@ -42,19 +42,19 @@ Stet's compiler **proves** these for every input.
   only by a lap's length, on the step that closes it. No move takes a lap off the chart.
 - **Crossings.** A step to an open crossing is accepted, and the point rests at no other. The long way
   is the nearest along the shore, and the short cut is the farthest.
-- **The advice** follows its table below. If you take any open crossing when there's light to spare,
-  and the short cut when it'll be close, you're never caught by the dark. Once it says that no way
-  gets you home, no open crossing does, and until then there's always one that keeps a way home.
+- **The advice** follows its table below. Once it says that there's light to spare or that it'll be
+  close, a player who keeps doing as it says isn't caught by the dark that day. Once it says that no
+  way gets you home, no open crossing does, and until then one always closes the lap or keeps a way.
 - **The audit.** The auditors' route can really be walked in the day's light, and no lap on open
   crossings in that light is longer. Such a lap's misses are as the rules below define them, and
   add up exactly to its most less its length.
-- **Walking on** never slips or chooses, and stops only at a choice or the day's end. It gives the
-  very same survey as planting its steps one by one.
-- **Saving.** A survey that's written as text and read back is the very same survey. Whatever text is
-  kept, it's either ignored or taken up as an unfinished survey of that island, with just its own
-  moves, which begin with all that the tab showed. Catching up is silent, and stores nothing but the
-  tab's own survey. Noting a pay keeps the greater of it and that island's best, and changes no other.
-  A kept survey is discarded only at a move, or after the player has said yes in a dialog.
+- **Walking on** never slips or chooses, and lasts for as long as the day does and there's just one
+  way on. It gives the very same survey as planting its steps one by one.
+- **Saving.** A survey that's written as text and read back is the very same survey. Kept text is
+  accepted if it's an unfinished survey of the island that goes beyond the tab's moves, and otherwise
+  never. Catching up is silent, and stores nothing but the tab's own survey. A kept survey is
+  discarded only at a move, or after the player has said yes in a dialog.
+- **Bests.** Noting a pay keeps the greater of it and that island's best, and changes no other.
 
 Three more are **proved on one condition**, `has_no_jumps`, which says that rounding never makes a
 distance jump. `slow/no_jumps.sh` checks it on all 999 islands, and that each has room for a step.
@@ -68,14 +68,15 @@ The proofs say nothing of a call that panics or never ends, and they take the ar
 
 - **It isn't proved that saved work is never lost.** Storing, choosing which survey to show, catching
   up before a move and discarding only a finished survey are tested. Three tabs play at random against
-  a plain model, and a script presses Back in Chromium.
+  a plain model, a script presses Back in Chromium, and an earlier release's saves are opened.
 - All 999 islands match recorded checksums, natively and as JavaScript. On each, the shore never
   touches itself, and no player is stranded. The short cuts close four laps in four days, with the
   last longer than the first. Heeding the advice closes all four too, and taking every long way doesn't.
 - The way from a press to a move is tested, which covers the swing, the keys and the guards against
   stray presses. So are the Admiralty's verdict and the settings.
-- Page tests play whole surveys and read back the book and the chart. In many sizes of window, they
-  check that the buttons, the current crossing, the misses' numbers and the final chart are in sight.
+- No proof covers what the page shows. Page tests play whole surveys and read back the book and the
+  chart. In several sizes of window, they check that the buttons, the current crossing, the misses'
+  numbers and the whole final chart are in sight. No two soundings overlap.
 
 Nothing tests the sounds or the speed. Timed by hand on a desktop, the longest wait was 0.3 seconds,
 for all four audits of island 952. Only Chromium has been tried, and Stet's pages are experimental.
@@ -127,7 +128,8 @@ The chart warns of all but the third.
 - For 0.4 seconds after a click or tap that makes a move, begins the survey or closes a dialog, no
   other makes a move. One that's ignored doesn't start the wait again. The keys and **Next** never wait.
 - For a second and a half after a day ends, no press takes its result away.
-- If you tab to a button, Space works that button. Clicking one leaves Space planting the point.
+- If you tab to a button, Space works that button. During a lap, a click on one doesn't take Space
+  away from the point.
 - **By hand** is the default on a device that asks for less motion. All tabs share the pace and **Mute**.
 
 ### The audit and the verdict
@@ -186,7 +188,8 @@ kept survey begins with all the moves that the tab shows, and has more.
   one is reloaded. Either takes up any kept survey. Before then, a move of your own replaces it.
 - An address that names no island opens the kept survey that was last moved in, or else a random island.
 - A kept survey that can't be read is ignored, and costs no best and no other island's survey.
-- If the browser won't store a move, what was kept before stays, and the book warns of it until a reload.
+- If the browser won't store a move, what was kept before stays. The book warns of it until a move is
+  stored or the page is reloaded.
 - The browser keeps your best pay on each island, from finished surveys that earned something. One
   best that can't be read hides them all, and the next finished survey starts them afresh.
 
